@@ -1,0 +1,42 @@
+// A whole dance, from the opening ring to the last.
+import ./dancer { CastSize, Dancer, opening_size }
+import ./ring { Ring, Step }
+
+pub type Dance { pub readonly size: CastSize, pub readonly steps: List<Step> }
+  // There's a step for each newcomer, and it starts from the ring that the last one left.
+  claim @steps.size == @size - opening_size
+  claim every at, step in @steps { step.after.size() == opening_size + at + 1 }
+  claim every at in 1..@steps.size { @steps[at].before == @steps[at - 1].after }
+  claim every step in @steps { step.after.dancers.all(dancer => dancer.is_in_cast(@size)) }
+
+// Returns none unless the steps make up a whole dance.
+pub fn Dance.of(steps: [Step]) -> Dance? {
+  claim if result is some(dance) { dance.steps == steps }
+
+  size = try CastSize.of(opening_size + steps.size)
+  for at, step in steps {
+    if step.after.size() != opening_size + at + 1 { return none }
+    if at > 0 and step.before != steps[at - 1].after { return none }
+    if not step.after.dancers.all(dancer => dancer.is_in_cast(size)) { return none }
+  }
+
+  Dance { size, steps }
+}
+
+// The dance that ends in the ring `last`, and whose newcomers came in the order of `arrivals`.
+pub fn Dance.ending_in(last: Ring, arrivals: [Dancer]) -> Dance? {
+  var steps = List<Step>(), ring = copy last
+  for newcomer in reverse arrivals {
+    seat = try ring.dancers.find(newcomer)
+    if seat == 0 { return none }
+    step = Step(ring, seat)
+    ring = step.before
+    steps.insert(0, step)
+  }
+
+  Dance.of(steps)
+}
+
+pub fn Dance.opening(self) -> Ring { @steps[0].before }
+
+pub fn Dance.rings(self) -> List<Ring> { [@opening()] + @steps.map(step => step.after) }

@@ -1,0 +1,16 @@
+// Tests spell a ring by its dancers' initials, as in "mbn".
+import ./dance { Dance }
+import ./dancer { Dancer }
+import ./ring { Ring }
+
+pub fn dancers(initials: Str) -> List<Dancer> {
+  List.filled_by(initials.size, at => {
+    Dancer.all.first_where(dancer => dancer.name[0] == initials[at]) else panic("no such dancer")
+  })
+}
+
+pub fn spell(ring: Ring) -> Text { ring.dancers.map(dancer => dancer.initial()).join("") }
+
+pub fn dance(last: Str, arrivals: Str) -> Dance {
+  Dance.ending_in(Ring(dancers(last)), dancers(arrivals)) else panic("that isn't a dance")
+}

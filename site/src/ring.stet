@@ -1,0 +1,78 @@
+// A ring of dancers at one moment, and the step by which it gains one more.
+import ./dancer { Dancer, anchor }
+
+pub type Hand = left | right
+
+// The dancers are listed clockwise, as seen from above. A position in that list is called a seat.
+pub type Ring { pub readonly dancers: List<Dancer> }
+  claim is_ring(@dancers)
+
+// A ring begins with the anchor, and has nobody in it twice.
+pub fn is_ring(dancers: [Dancer]) -> Bool {
+  claim result
+    == (dancers.first() == anchor and every later in 0..dancers.size {
+      every earlier in 0..later { dancers[earlier] != dancers[later] }
+    })
+
+  for seat, dancer in dancers {
+    if dancers[..seat].has(dancer) { return false }
+  }
+
+  dancers.first() == anchor
+}
+
+pub fn Ring.new(take dancers: List<Dancer>) -> Ring {
+  require is_ring(dancers)
+
+  Ring { dancers }
+}
+
+pub fn Ring.size(self) -> Size { @dancers.size }
+
+pub fn Ring.has(self, dancer: Dancer) -> Bool { @dancers.has(dancer) }
+
+// Everyone faces the middle, so a dancer's left hand is held by the next one clockwise.
+pub fn seat_beside(seat: Int, hand: Hand, size: Int) -> Int {
+  match hand {
+    :left => (seat + 1) % size
+    :right => (seat + size - 1) % size
+  }
+}
+
+// Who holds this hand of `dancer`. It's none if `dancer` hasn't arrived.
+pub fn Ring.neighbor(self, dancer: Dancer, hand: Hand) -> Dancer? {
+  seat = try @dancers.find(dancer)
+  @dancers[seat_beside(seat, hand, @size())]
+}
+
+pub fn Ring.joins_hands(self, one: Dancer, other: Dancer) -> Bool {
+  @neighbor(one, :left) == other or @neighbor(one, :right) == other
+}
+
+// Nobody is directly opposite anybody in a ring of an odd size.
+pub fn Ring.opposite(self, dancer: Dancer) -> Dancer? {
+  if @size() % 2 == 1 { return none }
+  seat = try @dancers.find(dancer)
+  @dancers[(seat + @size() / 2) % @size()]
+}
+
+// One arrival. The newcomer takes `seat` in the ring that follows.
+pub type Step {
+  pub readonly before: Ring,
+  pub readonly after: Ring,
+  pub readonly newcomer: Dancer,
+  pub readonly seat: Int,
+}
+  // The new ring is exactly the old one with one person inserted, and nobody else changes order.
+  claim 1 <= @seat <= @before.dancers.size
+  claim @after.dancers == @before.dancers[..@seat] + [@newcomer] + @before.dancers[@seat..]
+
+// The step that made `after`, if its newcomer is the one at `seat`.
+pub fn Step.new(after: Ring, seat: Int) -> Step {
+  require 1 <= seat < after.size()
+  claim result.after == after and result.seat == seat
+
+  var dancers = after.dancers
+  newcomer = dancers.remove(seat)
+  Step { before: Ring(dancers), after, newcomer, seat }
+}
