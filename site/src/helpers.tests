@@ -1,4 +1,5 @@
 // Tests spell a ring by its dancers' initials, as in "mbn".
+import random
 import ./dance { Dance }
 import ./dancer { Dancer }
 import ./ring { Ring }
@@ -13,4 +14,11 @@ pub fn spell(ring: Ring) -> Text { ring.dancers.map(dancer => dancer.initial()).
 
 pub fn dance(last: Str, arrivals: Str) -> Dance {
   Dance.ending_in(Ring(dancers(last)), dancers(arrivals)) else panic("that isn't a dance")
+}
+
+pub fn random_dance(size: Int, seed: Int) -> Dance {
+  var rng = random.new(seed)
+  others = Dancer.all[1..size]
+  last = Ring([Dancer.mayor] + rng.sample(others, others.size))
+  Dance.ending_in(last, rng.sample(others, size - 3)) else panic("that isn't a dance")
 }

@@ -1,0 +1,76 @@
+// A slow and obvious model of the puzzle, which shares no code with the real rules. A dance is a
+// list of rings, and a memory is read as the sentence that it stands for.
+import ./dance { Dance }
+import ./dancer { Dancer }
+import ./memory { Memory }
+import ./ring { Hand }
+
+pub type Rings = List<List<Dancer>>
+
+pub fn rings_of(dance: Dance) -> Rings { dance.rings().map(ring => ring.dancers) }
+
+pub fn every_dance(size: Int) -> List<Rings> {
+  var dances: List<Rings> = [[[Dancer.mayor]]]
+  for _ in 1..size {
+    dances = dances.flat_map(rings => continuations(rings, size))
+  }
+
+  // The order in which the first three came doesn't count.
+  var distinct = Set<Rings>()
+  for rings in dances { distinct.add(rings[2..]) }
+  distinct.keys()
+}
+
+fn continuations(rings: Rings, size: Int) -> List<Rings> {
+  last = rings[rings.size - 1]
+  var found = List<Rings>()
+  for newcomer in Dancer.all[..size] {
+    if last.has(newcomer) { continue }
+    for gap in 1..=last.size { found.push(rings + [last[..gap] + [newcomer] + last[gap..]]) }
+  }
+
+  found
+}
+
+// How many places `to` is clockwise from `from`, or none unless both are dancing.
+fn distance(ring: [Dancer], from: Dancer, to: Dancer) -> Int? {
+  (try ring.find(to) - try ring.find(from)).floor_mod(ring.size)
+}
+
+fn holds(ring: [Dancer], from: Dancer, hand: Hand, to: Dancer) -> Bool {
+  distance(ring, from, to) == if hand == :left { 1 } else { ring.size - 1 }
+}
+
+fn touches(ring: [Dancer], from: Dancer, to: Dancer) -> Bool {
+  holds(ring, from, :left, to) or holds(ring, from, :right, to)
+}
+
+fn faces(ring: [Dancer], from: Dancer, to: Dancer) -> Bool {
+  (distance(ring, from, to) else 0) * 2 == ring.size
+}
+
+fn first_ring_with(rings: Rings, dancer: Dancer) -> Int {
+  rings.find_where(ring => ring.has(dancer)) else panic("everyone dances in the end")
+}
+
+pub fn is_true(memory: Memory, rings: Rings) -> Bool {
+  me = memory.speaker
+  came = first_ring_with(rings, me)
+  match memory.recalls {
+    :parted(partner, newcomer) => {
+      moment = first_ring_with(rings, newcomer)
+      moment > 0
+        and touches(rings[moment - 1], me, partner)
+        and not touches(rings[moment], me, partner)
+    }
+    :faced(other, size) => faces(rings[size - 3], me, other)
+    :held(other, size) => touches(rings[size - 3], me, other)
+    :held_by(hand, other, size) => holds(rings[size - 3], me, hand, other)
+    :never_held(other) => not rings.any(ring => touches(ring, me, other))
+    :arrived_by(hand, other) => came > 0 and holds(rings[came], me, hand, other)
+    :arrived_facing(other) => came > 0 and faces(rings[came], me, other)
+    :arrived_after(other) => first_ring_with(rings, other) < came
+    :arrived_as(size) => rings[came].size == size
+    :opened => came == 0
+  }
+}
