@@ -4,8 +4,9 @@ import ./dancer { Dancer, anchor }
 pub type Hand = left | right
 
 // The dancers are listed clockwise, as seen from above. A position in that list is called a seat.
-pub type Ring { pub readonly dancers: List<Dancer> }
+pub type Ring { pub readonly dancers: List<Dancer>, pub readonly rank: Int }
   claim is_ring(@dancers)
+  claim @rank == rank_of(@dancers)
 
 // A ring begins with the anchor, and has nobody in it twice.
 pub fn is_ring(dancers: [Dancer]) -> Bool {
@@ -24,7 +25,21 @@ pub fn is_ring(dancers: [Dancer]) -> Bool {
 pub fn Ring.new(take dancers: List<Dancer>) -> Ring {
   require is_ring(dancers)
 
-  Ring { dancers }
+  Ring { rank: rank_of(dancers), dancers }
+}
+
+// Seven people can follow the anchor in this many orders, so every rank is below it.
+pub const rank_limit = 5040
+
+// Numbers the rings of one size, so that the solver can keep a flag for each in a plain list.
+fn rank_of(dancers: [Dancer]) -> Int {
+  var rank = 0
+  for seat in 1..dancers.size {
+    seated_earlier = dancers[..seat].count(dancer => Int(dancer) < Int(dancers[seat]))
+    rank = rank * (Dancer.all.size - seat) + Int(dancers[seat]) - seated_earlier
+  }
+
+  rank
 }
 
 pub fn Ring.size(self) -> Size { @dancers.size }
