@@ -2,6 +2,7 @@
 import random
 import ./dance { Dance }
 import ./dancer { Dancer }
+import ./place { Entry }
 import ./ring { Ring }
 
 pub fn dancers(initials: Str) -> List<Dancer> {
@@ -22,3 +23,9 @@ pub fn random_dance(size: Int, seed: Int) -> Dance {
   last = Ring([Dancer.mayor] + rng.sample(others, others.size))
   Dance.ending_in(last, rng.sample(others, size - 3)) else panic("that isn't a dance")
 }
+
+pub fn seated(size: Int, seat: Int, dancer: Dancer) -> Entry {
+  Entry { place: :seat(size, seat), dancer }
+}
+
+pub fn arriving(size: Int, dancer: Dancer) -> Entry { Entry { place: :arrival(size), dancer } }

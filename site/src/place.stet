@@ -1,0 +1,64 @@
+// The places where a name can be written, and who belongs in each.
+import json { Json }
+import ./dance { Dance }
+import ./dancer { Dancer, opening_size }
+import ./ring { Step }
+
+// A place is a seat in the ring of some size, or the arrival that made the ring that size.
+pub type Place = seat(size: Int, seat: Int) | arrival(size: Int)
+pub Place is Json
+
+pub data Entry { place: Place, dancer: Dancer }
+pub Entry is Json
+
+// Every place but the anchor's, from the inside out.
+pub fn open_places(cast_size: Int) -> List<Place> {
+  var places = List<Place>()
+  for size in opening_size..=cast_size {
+    if size > opening_size { places.push(:arrival(size)) }
+    for seat in 1..size { places.push(:seat(size, seat)) }
+  }
+
+  places
+}
+
+pub fn Place.size(self) -> Int {
+  match self {
+    :seat(size, _) | :arrival(size) => size
+  }
+}
+
+// A row is a ring, or the order of arrival. Nobody is in the same row twice.
+pub fn Place.shares_row(self, other: Place) -> Bool {
+  match (self, other) {
+    (:seat(size, _), :seat(other_size, _)) => size == other_size
+    (:arrival(_), :arrival(_)) => true
+    else => false
+  }
+}
+
+// Which of a dance's steps shows this place. The first step shows the opening ring too.
+pub fn Place.step_index(self) -> Int { max(@size(), opening_size + 1) - opening_size - 1 }
+
+// Who's here, according to `step`. It's none if that's a step of some other moment.
+pub fn Place.in_step(self, step: Step) -> Dancer? {
+  if step.after.size() != max(@size(), opening_size + 1) { return none }
+
+  match self {
+    :seat(size, seat) if size == opening_size => step.before.dancers.get(seat)
+    :seat(_, seat) => step.after.dancers.get(seat)
+    :arrival(_) => step.newcomer
+  }
+}
+
+pub fn Place.in_dance(self, dance: Dance) -> Dancer? {
+  @in_step(try dance.steps.get(@step_index()))
+}
+
+pub fn Entry.allows(self, step: Step) -> Bool { (@place.in_step(step) else @dancer) == @dancer }
+
+pub fn Entry.is_true_of(self, dance: Dance) -> Bool { @place.in_dance(dance) == @dancer }
+
+pub fn name_at(entries: [Entry], place: Place) -> Dancer? {
+  entries.first_where(entry => entry.place == place)?.dancer
+}
