@@ -16,16 +16,19 @@ pub spec fn Possibilities.includes(self, dance: Dance) -> Bool {
   dance.size == @size and has_path(@arrivals, dance)
 }
 
+pub spec fn Possibilities.is_complete(self) -> Bool {
+  every dance: Dance {
+    if dance.size == @size { @includes(dance) }
+  }
+}
+
 spec fn has_path(arrivals: [Steps], dance: Dance) -> Bool {
   dance.steps.size == arrivals.size
     and every at, step in dance.steps { arrivals[at].has(Frozen.of(step)) }
 }
 
 pub fn Possibilities.all(size: CastSize) -> Possibilities {
-  claim result.size == size
-  claim every dance: Dance {
-    if dance.size == size { result.includes(dance) }
-  }
+  claim result.size == size and result.is_complete()
 
   arrivals = List.filled_by(size - opening_size, at => steps_into(opening_size + at + 1, size))
   Possibilities { size, arrivals }

@@ -1,0 +1,27 @@
+import ./helpers { dance }
+import ./ring
+
+// These leave a dance and its mirror image: mbn, mbpn and mfbpn, or mnb, mnpb and mnpbf.
+const even_handed: List<Memory> = [
+  Memory { speaker: :baker, recalls: :parted(:nurse, :painter) },
+  Memory { speaker: :baker, recalls: :parted(:mayor, :fisherman) },
+  Memory { speaker: :painter, recalls: :arrived_as(4) },
+]
+
+fn plus(hand: ring.Hand) -> Memory {
+  Memory { speaker: :fisherman, recalls: :arrived_by(hand, :baker) }
+}
+
+test "it takes a memory of left or right to rule out the mirror image" {
+  dances = Possibilities.all(5)
+  expect Puzzle.of(dances, even_handed) is none
+  expect Puzzle.of(dances, even_handed + [plus(:left)])?.answer == dance("mfbpn", "pf")
+  expect Puzzle.of(dances, even_handed + [plus(:right)])?.answer == dance("mnpbf", "pf")
+}
+
+test "memories that say too little, or can't all be true, aren't a puzzle" {
+  dances = Possibilities.all(5)
+  expect Puzzle.of(dances, []) is none
+  expect Puzzle.of(dances, [plus(:left)]) is none
+  expect Puzzle.of(dances, even_handed + [plus(:left), plus(:right)]) is none
+}
