@@ -3,7 +3,10 @@ import random
 import ./dance { Dance }
 import ./dancer { Dancer }
 import ./place { Entry }
+import ./memory { Memory }
+import ./puzzle { Puzzle }
 import ./ring { Ring }
+import ./solver { Possibilities }
 
 pub fn dancers(initials: Str) -> List<Dancer> {
   List.filled_by(initials.size, at => {
@@ -29,3 +32,14 @@ pub fn seated(size: Int, seat: Int, dancer: Dancer) -> Entry {
 }
 
 pub fn arriving(size: Int, dancer: Dancer) -> Entry { Entry { place: :arrival(size), dancer } }
+
+// Its rings are mbn, mbpn and mfbpn.
+pub fn small_puzzle() -> Puzzle {
+  memories: List<Memory> = [
+    Memory { speaker: :baker, recalls: :parted(:nurse, :painter) },
+    Memory { speaker: :baker, recalls: :parted(:mayor, :fisherman) },
+    Memory { speaker: :painter, recalls: :arrived_as(4) },
+    Memory { speaker: :fisherman, recalls: :arrived_by(:left, :baker) },
+  ]
+  Puzzle.of(Possibilities.all(5), memories) else panic("that isn't a puzzle")
+}
