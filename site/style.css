@@ -10,6 +10,8 @@
   --paper: #fbf5e9;
   --sheet: #fffdf8;
   --edge: #e8d9bc;
+  --rope: #c5a56c;
+  --alarm: #d81e06;
 }
 
 /* Each dancer's clothes are dark enough to be read as text, and to carry white text. */
@@ -23,6 +25,7 @@
 [data-dancer=gardener] { --dancer: #3a7724; --skin: #edbb93; --hair: #7a4a1f }
 
 body, .page { background: var(--paper) }
+.page { min-height: 100dvh }
 h2 { font-family: var(--font-heading) }
 
 /* The four red bars on gold are the Catalan flag. */
@@ -39,5 +42,7 @@ h2 { font-family: var(--font-heading) }
 .masthead h1 { margin: 0; color: var(--senyera-red); font-size: 1.9rem; line-height: 1.1 }
 .masthead p { margin: 0; color: var(--muted-foreground) }
 
-.table { display: grid; grid-template-columns: minmax(0, 1fr) minmax(20rem, 27rem); gap: 1.5rem; align-items: start }
-.stage { width: min(100%, max(26rem, 100dvh - 11rem)); margin-inline: auto }
+.table { display: grid; grid-template-columns: 9.5rem minmax(0, 1fr) minmax(19rem, 26rem); gap: 1.2rem; align-items: start; padding-block-end: 1rem }
+.cast, .stage { position: sticky; top: 0.5rem }
+.notes { display: grid; gap: 0.8rem }
+.stage { width: min(100%, max(26rem, 100dvh - 9.5rem)); margin-inline: auto }

@@ -1,6 +1,8 @@
 // A puzzle about the sardana, a Catalan circle dance that passersby may join.
 import ./board { Board }
+import ./coach { Coach }
 import ./memories { Memories }
+import ./tray { Arrivals, Tray }
 
 view Page() {
   <div class="page light">
@@ -11,8 +13,9 @@ view Page() {
       </hgroup>
     </header>
     <main class="table">
-      <div class="stage"><Board/></div>
-      <div class="notes"><Memories/></div>
+      <div class="cast"><Tray/></div>
+      <div class="stage"><Board/><Arrivals/></div>
+      <div class="notes"><Coach/><Memories/></div>
     </main>
   </div>
 }

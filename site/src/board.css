@@ -2,14 +2,32 @@
 .ground { fill: #f3e3c3; stroke: #e0c99c; stroke-width: 1 }
 .even .ground { fill: #f9eed8 }
 .middle { fill: #e6cd9e; stroke: #d6b880 }
-.arms { fill: none; stroke: #c5a56c; stroke-width: 1.5 }
+.arms { fill: none; stroke: var(--rope); stroke-width: 1.5 }
 .hands { fill: #b08a4a }
 .size { fill: var(--senyera-red) }
 .band text { fill: white; font: 700 16px var(--font-heading) }
-.band text, .seat text { text-anchor: middle; dominant-baseline: central }
-.guide { fill: var(--muted-foreground); font: italic 13px var(--font-heading) }
+.band text, .given-name, .symbol { text-anchor: middle; dominant-baseline: central }
+.guide { fill: var(--muted-foreground); font: italic 14px var(--font-heading) }
+.guide .title { fill: #453c55; font-style: normal; font-weight: 700 }
 
-.rim, .plate { fill: none; stroke-linecap: round }
-.rim { stroke: var(--dancer, #c5a56c); stroke-width: 37 }
-.plate { stroke: var(--dancer, #fffdf8); stroke-width: 34 }
-.seat text { fill: white; font: 600 19px var(--font-heading); pointer-events: none }
+.seat[role=button] { outline: none; cursor: pointer }
+.glow, .rim, .plate { fill: none; stroke-linecap: round; transition: stroke 0.15s }
+.glow { stroke: transparent; stroke-width: 48 }
+.rim { stroke: var(--dancer, var(--rope)); stroke-width: 37 }
+.plate { stroke: var(--dancer, var(--sheet)); stroke-width: 34 }
+.given-name { fill: white; font: 600 19px var(--font-heading); pointer-events: none }
+
+.seat:hover .glow { stroke: color-mix(in srgb, var(--senyera-gold) 45%, transparent) }
+.seat:focus-visible .rim { stroke: #2e2430; stroke-width: 40 }
+.seat[aria-pressed=true] .glow { stroke: var(--senyera-gold) }
+[data-mark=pencilled] .rim { stroke: color-mix(in srgb, var(--dancer) 45%, white) }
+[data-mark=pencilled] .plate { stroke: color-mix(in srgb, var(--dancer) 7%, white) }
+[data-mark=pencilled] .given-name { fill: var(--dancer); font-style: italic; font-weight: 400 }
+
+.disc { stroke: white; stroke-width: 1.5 }
+.symbol { fill: white; font: 700 13px var(--font-sans) }
+.alarm .disc { fill: var(--alarm) }
+.newcomer .disc { fill: var(--senyera-gold) }
+.newcomer .symbol { fill: #6b3d00 }
+.hand { pointer-events: none }
+.hand .disc { fill: #6b4a2f }

@@ -3,7 +3,8 @@ import ./bags { Pile }
 import ./dancer { Dancer, anchor, cast, opening_size }
 import ./game
 import ./layout
-import ./wording { place_name }
+import ./place { Place }
+import ./wording { place_label }
 
 pub view Board() {
   live cast_size = game.puzzle.size()
@@ -25,6 +26,7 @@ pub view Board() {
         for seat in 1..size { <Seat size={size} seat={seat}/> }
       </g>
     }
+    if game.pick is :place(:seat(size, seat)) { <Hands size={size} seat={seat}/> }
   </svg>
 }
 
@@ -48,8 +50,9 @@ view Band(size: Int) {
 
 view HandGuide(y: F64) {
   <g class="guide" aria-hidden="true">
-    <text x="-14" y={y} text-anchor="end">"← her right hand"</text>
-    <text x="14" y={y}>"her left hand →"</text>
+    <text x="-50" y={y} text-anchor="end">"← her right"</text>
+    <text class="title" y={y} text-anchor="middle">"the {anchor.name}"</text>
+    <text x="50" y={y}>"her left →"</text>
   </g>
 }
 
@@ -60,8 +63,44 @@ view AnchorSeat(size: Int) {
 }
 
 view Seat(size: Int, seat: Int) {
-  <g class="seat empty-seat" aria-label={place_name(:seat(size, seat))}>
-    <Plate size={size} seat={seat} dancer={none}/>
+  live place = Place.seat(size, seat)
+  live dancer = game.name_in(@place)
+  live mark = game.mark_of(@place)
+  live is_picked = game.pick == :place(@place)
+
+  <g
+    class="seat"
+    id={@place.id()}
+    role="button"
+    tabindex="0"
+    data-dancer={@dancer?.name}
+    data-mark={@mark.name}
+    aria-label={place_label(@place, @dancer, @mark)}
+    aria-pressed={@is_picked}
+    on.click={game.pick_place(@place)}
+    on.keydown.enter={game.pick_place(@place)}
+    on.keydown.space.prevent={game.pick_place(@place)}
+  >
+    <path class="glow" d={layout.seat_path(size, seat)}/>
+    <Plate size={size} seat={seat} dancer={@dancer}/>
+    if @mark == :clashing {
+      <Badge class="alarm" at={layout.beside_seat(size, seat, 47.0)} label="!"/>
+    } else if @dancer is not none and @dancer == game.name_in(:arrival(size)) {
+      <Badge class="newcomer" at={layout.beside_seat(size, seat, 47.0)} label="★"/>
+    }
+  </g>
+}
+
+// Shows which hand is which for whoever stands in a seat, since they're facing the middle.
+view Hands(size: Int, seat: Int) {
+  <Badge class="hand" at={layout.beside_seat(size, seat, 68.0)} label="L"/>
+  <Badge class="hand" at={layout.beside_seat(size, seat, -68.0)} label="R"/>
+}
+
+view Badge(at: layout.Point, label: Str, ...g) {
+  <g transform="translate({at.text()})" aria-hidden="true" ...>
+    <circle class="disc" r="10"/>
+    <text class="symbol">{label}</text>
   </g>
 }
 
@@ -73,7 +112,7 @@ view Plate(size: Int, seat: Int, dancer: Dancer?) {
   <path class="plate" d={@path}/>
   if dancer is some(named) {
     <path id="line-{size}-{seat}" fill="none" d={layout.seat_path(size, seat, length: 110.0)}/>
-    <text>
+    <text class="given-name">
       <textPath href="#line-{size}-{seat}" startOffset="50%">{named.given_name}</textPath>
     </text>
   }

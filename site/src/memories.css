@@ -15,4 +15,10 @@ ol { display: grid; gap: 0.4rem; margin: 0; padding: 0; list-style: none }
 .memory > div { flex: 1 }
 cite { display: block; color: var(--dancer); font-size: 0.78rem; font-style: normal; font-weight: 700 }
 p { margin: 0; font: 1.02rem/1.3 var(--font-heading) }
-b { color: var(--dancer) }
+b { color: var(--dancer); white-space: nowrap }
+
+.verdict { flex: none; width: 1.2rem; font-size: 1.2rem }
+[data-verdict=kept] { background: transparent }
+[data-verdict=kept] .verdict { color: #3a7724 }
+[data-verdict=broken] { border-color: var(--alarm); background: #fff3ef }
+[data-verdict=broken] .verdict { color: var(--alarm) }

@@ -1,20 +1,24 @@
 // The list of what the dancers remember.
+import icons { Icon }
 import ./game
 import ./memory { Memory }
 import ./portrait { Portrait }
+import ./review { Verdict }
 import ./wording { sentence }
 
 pub view Memories() {
   <section class="memories" aria-labelledby="memories-title">
     <h2 id="memories-title">"What they remember"</h2>
     <ol>
-      for at, memory in game.puzzle.memories key at { <Card memory={memory}/> }
+      for at, memory in game.puzzle.memories key at {
+        <Card memory={memory} verdict={game.findings.verdicts[at]}/>
+      }
     </ol>
   </section>
 }
 
-view Card(memory: Memory) {
-  <li class="memory">
+view Card(memory: Memory, verdict: Verdict) {
+  <li class="memory" data-verdict={verdict.name}>
     <Portrait dancer={memory.speaker}/>
     <div>
       <cite data-dancer={memory.speaker.name}>{memory.speaker.full_name()}</cite>
@@ -28,5 +32,16 @@ view Card(memory: Memory) {
         }
       </p>
     </div>
+    <span class="verdict">
+      match verdict {
+        :open => {}
+        :kept => {
+          <Icon name={icons.check}/><span class="sr-only">"This fits."</span>
+        }
+        :broken => {
+          <Icon name={icons.x}/><span class="sr-only">"This doesn’t fit."</span>
+        }
+      }
+    </span>
   </li>
 }

@@ -11,6 +11,9 @@ pub Place is Json
 pub data Entry { place: Place, dancer: Dancer }
 pub Entry is Json
 
+// How a place is shown. A pencilled name wasn't written, but follows from those that were.
+pub type Mark = blank | written | pencilled | clashing
+
 // Every place but the anchor's, from the inside out.
 pub fn open_places(cast_size: Int) -> List<Place> {
   var places = List<Place>()
@@ -25,6 +28,14 @@ pub fn open_places(cast_size: Int) -> List<Place> {
 pub fn Place.size(self) -> Int {
   match self {
     :seat(size, _) | :arrival(size) => size
+  }
+}
+
+// The id of the place's element on the page.
+pub fn Place.id(self) -> HtmlName {
+  match self {
+    :seat(size, seat) => "seat-{size}-{seat}"
+    :arrival(size) => "arrival-{size}"
   }
 }
 

@@ -1,7 +1,7 @@
 // Puts memories and places into words.
 import ./dancer { Dancer }
 import ./memory { Recollection }
-import ./place { Place }
+import ./place { Mark, Place }
 
 // A sentence comes in pieces, so that the page can stress some and color others.
 pub type Piece = words(Text) | stressed(Text) | person(Dancer)
@@ -42,9 +42,18 @@ const numbers: List<Text> = ["no", "one", "two", "three", "four", "five", "six",
 pub fn in_words(number: Int) -> Text { numbers[number] }
 
 // Places in a ring are counted clockwise, and the mayor's is the first.
-pub fn place_name(place: Place) -> Text {
+fn place_name(place: Place) -> Text {
   match place {
     :seat(size, seat) => "Ring of {size}, place {seat + 1}"
     :arrival(size) => "Arrived {size}th"
+  }
+}
+
+// What a screen reader says of a place.
+pub fn place_label(place: Place, dancer: Dancer?, mark: Mark) -> Text {
+  name = dancer?.given_name else "empty"
+  match mark {
+    :blank | :written => "{place_name(place)}: {name}"
+    :pencilled | :clashing => "{place_name(place)}: {name}, {mark.name}"
   }
 }

@@ -1,0 +1,12 @@
+.coach {
+  display: flex;
+  gap: 0.7rem;
+  align-items: center;
+  min-height: 3.9rem;
+  padding: 0.5rem 0.8rem;
+  border-radius: 0.8rem;
+  background: #f5e9cf;
+}
+
+.problem { background: #fbdfd8; color: #8c1d10 }
+p { flex: 1; margin: 0; line-height: 1.35 }

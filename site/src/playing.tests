@@ -1,0 +1,31 @@
+// Steps and readings that the page tests share.
+import test_tabs { BrowserTab, css }
+import ./helpers { dancers }
+
+pub fn write(tab: BrowserTab, place_id: Str, initial: Str) {
+  tab.click(css("#{place_id}"))
+  tab.click(dancers(initial)[0].full_name())
+}
+
+// Spells a ring clockwise from the mayor. A written name is a capital, and a blank is a dot.
+pub fn ring(tab: BrowserTab, size: Int) -> Text {
+  "M" + List.filled_by(size - 1, at => letter(tab, "#seat-{size}-{at + 1}", "textPath")).join("")
+}
+
+pub fn arrivals(tab: BrowserTab) -> Text {
+  List
+    .filled_by(tab.count(css(".arrival")), at => letter(tab, "#arrival-{at + 4}", "span"))
+    .join("")
+}
+
+fn letter(tab: BrowserTab, place: Str, part: Str) -> Text {
+  initial = tab.texts(css("{place} {part}")).join("").first_bytes(1)
+  if initial.is_empty() { return "." }
+  if tab.attribute(css(place), "data-mark") == "pencilled" {
+    initial.lower_ascii()
+  } else {
+    initial
+  }
+}
+
+pub fn status(tab: BrowserTab) -> Text { tab.texts(css(".coach [role=status]")).join("") }

@@ -1,0 +1,57 @@
+.tray { display: grid; gap: 0.4rem }
+
+.name {
+  display: flex;
+  gap: 0.6rem;
+  align-items: center;
+  justify-content: start;
+  padding: 0.35rem 0.8rem 0.35rem 0.35rem;
+  border: 1px solid var(--edge);
+  border-radius: 2rem;
+  background: var(--sheet);
+  text-align: start;
+  user-select: none;
+}
+
+.name:enabled:hover { border-color: var(--dancer, currentColor) }
+.name:disabled { opacity: 0.5 }
+.name b { display: block; color: var(--dancer); font: 700 1.1rem/1.1 var(--font-heading) }
+.name small { display: block; color: var(--muted-foreground); font-size: 0.78rem; line-height: 1.2 }
+.name[aria-pressed=true] { border-color: var(--dancer); box-shadow: 0 0 0 4px var(--senyera-gold) }
+.round { display: grid; place-items: center; width: var(--portrait, 2.75rem); aspect-ratio: 1; border-radius: 50%; background: var(--paper) }
+
+.arrivals { display: flex; flex-wrap: wrap; gap: 0.3rem 0.4rem; align-items: center; justify-content: center }
+.arrivals h2 { margin: 0 0.3rem 0 0; font-size: 1rem }
+
+.arrival {
+  position: relative;
+  display: flex;
+  flex: 0 1 5.7rem;
+  gap: 0.3rem;
+  align-items: center;
+  height: 2.4rem;
+  padding: 0 0.6rem;
+  border: 1.5px solid var(--dancer, var(--rope));
+  border-radius: 2rem;
+  background: var(--dancer, var(--sheet));
+  color: white;
+  font: 600 1rem var(--font-heading);
+}
+
+.arrival small { color: inherit; font: 0.72rem var(--font-sans) }
+.arrival[data-mark=blank] { color: var(--muted-foreground) }
+.arrival[data-mark=pencilled] { border-color: color-mix(in srgb, var(--dancer) 45%, white); background: color-mix(in srgb, var(--dancer) 7%, white); color: var(--dancer); font-style: italic; font-weight: 400 }
+.arrival:hover { box-shadow: 0 0 0 4px color-mix(in srgb, var(--senyera-gold) 45%, transparent) }
+.arrival[aria-pressed=true] { box-shadow: 0 0 0 4px var(--senyera-gold) }
+
+.arrival[data-mark=clashing]::after {
+  content: "!";
+  position: absolute;
+  inset: -0.5rem -0.3rem auto auto;
+  width: 1.3rem;
+  border: 2px solid white;
+  border-radius: 50%;
+  background: var(--alarm);
+  font: 700 0.8rem/1.05rem var(--font-sans);
+  text-align: center;
+}
