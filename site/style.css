@@ -46,3 +46,15 @@ h2 { font-family: var(--font-heading) }
 .cast, .stage { position: sticky; top: 0.5rem }
 .notes { display: grid; gap: 0.8rem }
 .stage { width: min(100%, max(26rem, 100dvh - 9.5rem)); margin-inline: auto }
+.toolbar { display: flex; flex-wrap: wrap; gap: 0.2rem }
+.tuning .stage, .tuning .memories { opacity: 0.35 }
+
+/* This shows while the first puzzle is being composed. */
+body:empty::before {
+  content: "The band is tuning up…";
+  display: block;
+  padding-top: 40dvh;
+  color: var(--senyera-red);
+  font: italic 1.4rem var(--font-heading);
+  text-align: center;
+}

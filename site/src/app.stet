@@ -1,7 +1,10 @@
 // A puzzle about the sardana, a Catalan circle dance that passersby may join.
 import ./board { Board }
 import ./coach { Coach }
+import ./game
 import ./memories { Memories }
+import ./shelf { Shelf }
+import ./toolbar { Toolbar }
 import ./tray { Arrivals, Tray }
 
 view Page() {
@@ -11,11 +14,12 @@ view Page() {
         <h1>"Joining the Sardana"</h1>
         <p>"Rebuild the ring, one newcomer at a time, from the hands that they remember."</p>
       </hgroup>
+      <Shelf/>
     </header>
-    <main class="table">
+    <main class="table" class.tuning={game.open.running}>
       <div class="cast"><Tray/></div>
       <div class="stage"><Board/><Arrivals/></div>
-      <div class="notes"><Coach/><Memories/></div>
+      <div class="notes"><Coach/><Memories/><Toolbar/></div>
     </main>
   </div>
 }

@@ -1,6 +1,6 @@
 // The first puzzle's rings are mfp, mfnp and mfnpb.
 import test_tabs { css, open_tab }
-import ./playing { arrivals, ring, status, write }
+import ./playing { arrivals, ring, status, write_in }
 
 with test_tabs
 
@@ -46,8 +46,8 @@ test "a name that's chosen twice is put down again" {
 
 test "a name moves within its ring, and can be rubbed out" {
   tab = open_tab("/")
-  write(tab, "seat-5-1", "b")
-  write(tab, "seat-5-3", "b")
+  write_in(tab, "seat-5-1", "b")
+  write_in(tab, "seat-5-3", "b")
   expect ring(tab, 5) == "M..B." and tab.is_disabled("Rub out")
   tab.click(css("#seat-5-3"))
   tab.click("Rub out")
@@ -59,7 +59,7 @@ test "names that follow are pencilled in, and go when their reason does" {
   for (place, name) in [
     ("seat-4-1", "f"), ("seat-4-2", "n"), ("seat-4-3", "p"), ("arrival-4", "n"),
   ] {
-    write(tab, place, name)
+    write_in(tab, place, name)
   }
 
   expect ring(tab, 3) == "Mfp" and ring(tab, 5) == "M...." and arrivals(tab) == "Nb"
@@ -72,21 +72,21 @@ test "names that follow are pencilled in, and go when their reason does" {
 
 test "a memory is ticked or crossed as the names decide it" {
   tab = open_tab("/")
-  write(tab, "seat-4-2", "n")
+  write_in(tab, "seat-4-2", "n")
   expect tab.texts(css("[data-verdict=kept] cite")) == ["Montse the mayor"]
-  write(tab, "seat-4-2", "f")
+  write_in(tab, "seat-4-2", "f")
   expect tab.count(css("[data-verdict=kept]")) == 0
-  write(tab, "seat-4-2", "n")
-  write(tab, "seat-4-1", "p")
+  write_in(tab, "seat-4-2", "n")
+  write_in(tab, "seat-4-1", "p")
   expect tab.texts(css("[data-verdict=broken] cite")) == ["Núria the nurse"]
   expect status(tab) == "That isn’t how Núria the nurse remembers it."
 }
 
 test "two people can't swap places between one ring and the next" {
   tab = open_tab("/")
-  write(tab, "arrival-5", "b")
-  write(tab, "seat-3-1", "f")
-  write(tab, "seat-4-3", "f")
+  write_in(tab, "arrival-5", "b")
+  write_in(tab, "seat-3-1", "f")
+  write_in(tab, "seat-4-3", "f")
   expect status(tab).starts_with("No ring can grow like that.")
   expect tab.count(css("[data-mark=clashing]")) == 2
   expect tab.is_visible("Ring of 3, place 2: Ferran, clashing")

@@ -23,7 +23,13 @@ live prompt = match game.pick {
 pub view Coach() {
   <div class="coach" class.problem={@problem is not none}>
     <p role="status">
-      if game.findings.is_solved { "That’s just how it went!" } else { "{@problem else @prompt}" }
+      if game.open.running {
+        "The band is tuning up…"
+      } else if game.findings.is_solved {
+        "That’s just how it went!"
+      } else {
+        "{@problem else @prompt}"
+      }
     </p>
   </div>
 }

@@ -1,6 +1,10 @@
 // The puzzle that's being played, and what the player has done to it.
+import router
+import storage
+import extra/undo
 import ./dancer { Dancer }
 import ./place { Entry, Mark, Place, name_at }
+import ./progress { Progress, PuzzleId }
 import ./review { review }
 import ./setter { compose }
 import ./sheet { Sheet }
@@ -8,10 +12,20 @@ import ./sheet { Sheet }
 // A name is written by picking it and its place, in either order. This is whichever came first.
 pub type Pick = nothing | place(Place) | name(Dancer)
 
-pub var pick = Pick.nothing
-var sheet = Sheet()
+live saved = storage.slot("sardana", Progress(), on.outside_change: follow_other_tab())
 
-pub live puzzle = Frozen.of(compose(:rehearsal, 1))
+pub var current = PuzzleId.parse(router.query("puzzle") else "") else @saved.value.latest()
+pub var pick = Pick.nothing
+
+// The sheet has a var of its own, so that play goes on in a browser that won't save it.
+var sheet = @saved.value.sheet(@current)
+var history = undo.History<Sheet>.new()
+
+pub live progress = @saved.value
+pub live puzzle = Frozen.of(compose(@current.level, @current.number))
+pub live is_blank = @sheet.entries.is_empty()
+pub live can_undo = @history.can_undo()
+pub live can_redo = @history.can_redo()
 pub live findings = review(@puzzle, @sheet.entries)
 pub live can_rub_out = @pick is :place(place) and name_at(@sheet.entries, place) is not none
 
@@ -43,8 +57,57 @@ pub fn pick_name(dancer: Dancer) {
 
 pub fn drop_pick() { @pick = :nothing }
 
-pub fn write(entry: Entry) { @sheet.write(entry) }
+pub fn write(entry: Entry) {
+  @history.change(edit @sheet, it => it.write(entry))
+  after_change()
+}
 
 pub fn rub_out() {
-  if @pick is :place(place) { @sheet.rub_out(place) }
+  :place(place) = @pick else return
+  @history.change(edit @sheet, it => it.rub_out(place))
+  after_change()
+}
+
+pub fn start_over() {
+  @history.change(edit @sheet, it => it = Sheet())
+  drop_pick()
+  after_change()
+}
+
+pub fn undo_change() {
+  if @history.undo(edit @sheet) { after_change() }
+}
+
+pub fn redo_change() {
+  if @history.redo(edit @sheet) { after_change() }
+}
+
+fn after_change() {
+  (id, written, is_solved) = (@current, @sheet, @findings.is_solved)
+  @saved.change(it => {
+    it.record(id, written, is_solved)
+    it.visit(id)
+  })
+}
+
+fn follow_other_tab() {
+  theirs = @saved.value.sheet(@current)
+  if theirs != @sheet { load(theirs) }
+}
+
+fn load(take written: Sheet) {
+  @sheet = written
+  @history.clear()
+  drop_pick()
+}
+
+pub action open(id: PuzzleId) {
+  restart if running
+
+  // A large puzzle takes a moment to compose, so the page is given time to say so.
+  await sleep(50ms)
+  @current = id
+  load(@saved.value.sheet(id))
+  @saved.change(it => it.visit(id))
+  router.replace("?puzzle={id.text()}")
 }

@@ -1,8 +1,8 @@
 // Steps and readings that the page tests share.
-import test_tabs { BrowserTab, css }
+import test_tabs { BrowserTab, css, wait }
 import ./helpers { dancers }
 
-pub fn write(tab: BrowserTab, place_id: Str, initial: Str) {
+pub fn write_in(tab: BrowserTab, place_id: Str, initial: Str) {
   tab.click(css("#{place_id}"))
   tab.click(dancers(initial)[0].full_name())
 }
@@ -29,3 +29,19 @@ fn letter(tab: BrowserTab, place: Str, part: Str) -> Text {
 }
 
 pub fn status(tab: BrowserTab) -> Text { tab.texts(css(".coach [role=status]")).join("") }
+
+pub fn solve_first_puzzle(tab: BrowserTab) {
+  write_in(tab, "arrival-4", "n")
+  for seat, name in ["f", "n", "p", "b"] { write_in(tab, "seat-5-{seat + 1}", name) }
+  write_in(tab, "arrival-5", "b")
+}
+
+pub fn choose_level(tab: BrowserTab, title: Str) {
+  tab.click(css(".level b", text: title))
+  wait(1s)
+}
+
+pub fn turn_to(tab: BrowserTab, direction: Str) {
+  tab.click("{direction} puzzle")
+  wait(1s)
+}

@@ -1,0 +1,101 @@
+import test_tabs { css, open_tab, wait }
+import ./playing { arrivals, choose_level, ring, solve_first_puzzle, turn_to, write_in }
+
+with test_tabs
+
+test "undo and redo go through the changes, and starting over is one of them" {
+  tab = open_tab("/")
+  expect tab.is_disabled("Undo") and tab.is_disabled("Start over")
+  write_in(tab, "seat-5-1", "f")
+  write_in(tab, "seat-5-1", "f")
+  write_in(tab, "seat-5-2", "n")
+  tab.click("Start over")
+  expect ring(tab, 5) == "M...."
+  for expected in ["MFN..", "MF...", "M...."] {
+    tab.click("Undo")
+    expect ring(tab, 5) == expected
+  }
+
+  expect tab.is_disabled("Undo")
+  tab.click("Redo")
+  tab.reload()
+  expect ring(tab, 5) == "MF..."
+}
+
+test "each puzzle keeps its own sheet, and each level its place" {
+  tab = open_tab("/")
+  expect tab.is_disabled("Previous puzzle")
+  write_in(tab, "seat-5-1", "f")
+  turn_to(tab, "Next")
+  expect ring(tab, 5) == "M...." and tab.is_disabled("Undo")
+  write_in(tab, "seat-5-2", "p")
+
+  choose_level(tab, "Sunday")
+  expect ring(tab, 6) == "M....." and tab.is_visible("No. 1")
+  choose_level(tab, "Rehearsal")
+  expect ring(tab, 5) == "M.P.." and tab.is_visible("No. 2")
+  turn_to(tab, "Previous")
+  expect ring(tab, 5) == "MF..."
+}
+
+test "a name that's been picked up isn't carried to a puzzle that it's not in" {
+  tab = open_tab("/?puzzle=sunday-1")
+  tab.click("Laia the librarian")
+  choose_level(tab, "Rehearsal")
+  tab.click(css("#seat-5-1"))
+  expect ring(tab, 5) == "M...."
+}
+
+test "the address names the puzzle, and without one the last puzzle comes back" {
+  tab = open_tab("/")
+  choose_level(tab, "Sunday")
+  turn_to(tab, "Next")
+  expect tab.address() == "/?puzzle=sunday-2"
+  memories = tab.texts(css(".memory"))
+  expect open_tab(tab.address(), browser: "friend").texts(css(".memory")) == memories
+  expect open_tab("/").texts(css(".memory")) == memories
+  expect open_tab("/?puzzle=nonsense").texts(css(".memory")) == memories
+}
+
+test "a solved puzzle is counted once, even if it's solved again" {
+  tab = open_tab("/")
+  expect tab.count(css(".solved-count")) == 0
+  for _ in 0..2 {
+    solve_first_puzzle(tab)
+    tab.click("Start over")
+    expect tab.texts(css(".level small")) == ["5 dancers ★1", "6 dancers", "7 dancers", "8 dancers"]
+  }
+
+  expect tab.texts(css(".puzzle-number")) == ["No. 1 ★"]
+  turn_to(tab, "Next")
+  expect tab.texts(css(".puzzle-number")) == ["No. 2"]
+}
+
+test "two tabs share a sheet, and neither undoes or loses the other's work" {
+  (first, second, elsewhere) = (open_tab("/"), open_tab("/"), open_tab("/?puzzle=sunday-1"))
+  write_in(first, "seat-5-1", "f")
+  write_in(elsewhere, "seat-6-1", "l")
+  write_in(second, "seat-5-2", "n")
+  wait(1s)
+  expect ring(first, 5) == "MFN.." and first.is_disabled("Undo")
+  expect not elsewhere.is_disabled("Undo")
+  elsewhere.reload()
+  expect ring(elsewhere, 6) == "ML...."
+}
+
+test "play goes on when nothing can be saved" {
+  tab = open_tab("/")
+  tab.set_storage_full(true)
+  write_in(tab, "seat-5-1", "f")
+  write_in(tab, "arrival-5", "b")
+  expect ring(tab, 5) == "MF..." and arrivals(tab) == ".B"
+}
+
+test "a damaged save is a fresh start" {
+  tab = open_tab("/")
+  tab.store(:local, "sardana", "[oops")
+  tab.reload()
+  write_in(tab, "seat-5-1", "f")
+  tab.reload()
+  expect ring(tab, 5) == "MF..."
+}

@@ -1,0 +1,11 @@
+.shelf { display: flex; flex-wrap: wrap; gap: 0.4rem 0.8rem; align-items: center }
+.levels { display: flex; padding: 3px; border-radius: 0.8rem; background: #f1e4c8 }
+.level { display: block; flex: 1 1 auto; padding: 0.25rem 0.8rem; border-radius: 0.65rem; line-height: 1.2; text-align: center; white-space: nowrap }
+.level b { display: block; font: 700 0.98rem/1.2 var(--font-heading) }
+.level small { color: #66553a; font-size: 0.72rem }
+.level[aria-pressed=true] { background: var(--senyera-red); color: white }
+.level[aria-pressed=true] small { color: #ffe9c2 }
+
+.pager { display: flex; align-items: center }
+.puzzle-number { min-width: 4.2rem; font: 700 1.05rem var(--font-heading); text-align: center; white-space: nowrap }
+.star { color: #b97d00 }
