@@ -11,6 +11,7 @@
   --sheet: #fffdf8;
   --edge: #e8d9bc;
   --rope: #c5a56c;
+  --hint: #1fa8c9;
   --alarm: #d81e06;
 }
 

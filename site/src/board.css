@@ -20,6 +20,7 @@
 .seat:hover .glow { stroke: color-mix(in srgb, var(--senyera-gold) 45%, transparent) }
 .seat:focus-visible .rim { stroke: #2e2430; stroke-width: 40 }
 .seat[aria-pressed=true] .glow { stroke: var(--senyera-gold) }
+.seat.hinted .glow { stroke: var(--hint) }
 [data-mark=pencilled] .rim { stroke: color-mix(in srgb, var(--dancer) 45%, white) }
 [data-mark=pencilled] .plate { stroke: color-mix(in srgb, var(--dancer) 7%, white) }
 [data-mark=pencilled] .given-name { fill: var(--dancer); font-style: italic; font-weight: 400 }

@@ -71,6 +71,7 @@ view Seat(size: Int, seat: Int) {
   <g
     class="seat"
     id={@place.id()}
+    class.hinted={game.hint?.place() == @place}
     role="button"
     tabindex="0"
     data-dancer={@dancer?.name}

@@ -10,3 +10,5 @@
 
 .problem { background: #fbdfd8; color: #8c1d10 }
 p { flex: 1; margin: 0; line-height: 1.35 }
+.hinting { background: #d8f0f6 }
+button { flex: none }

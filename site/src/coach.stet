@@ -1,5 +1,7 @@
-// A line that says what to do next, or what's wrong.
+// A line that says what to do next, or what's wrong, and the button for a hint.
+import icons { Icon }
 import ./game
+import ./hint { Hint }
 import ./wording { in_words }
 
 live objector = game.findings.verdicts.find(:broken).map(at => game.puzzle.memories[at].speaker)
@@ -14,22 +16,40 @@ live problem: Text? = if not game.findings.clash.is_empty() {
 
 live prompt = match game.pick {
   :nothing =>
-    "Each ring is the one inside it, with one newcomer slipped in. Choose a place, and then a name."
+    "Each ring is the one inside it, with one newcomer slipped in. Choose a place, then a name."
   :name(dancer) => "Now choose a place for {dancer.given_name}."
   :place(:seat(size, _)) => "Who stood here when {in_words(size)} were dancing?"
   :place(:arrival(size)) => "Who stepped in to make it {in_words(size)}?"
 }
 
+live message: Text = if game.open.running {
+  "The band is tuning up…"
+} else if game.findings.is_solved {
+  "That’s just how it went!"
+} else {
+  game.hint.map(hint => advice(hint)) else @problem else @prompt
+}
+
+fn advice(hint: Hint) -> Text {
+  match hint {
+    :mistake(entry) =>
+      "{entry.dancer.given_name} doesn’t belong in the place that’s outlined in blue."
+    :deduction([memory], _) => "Look again at {memory.speaker.given_name}’s memory. It settles the place that’s outlined in blue."
+    :deduction(memories, _) => "Read the {in_words(memories.size)} outlined memories together. They settle the place that’s outlined in blue."
+  }
+}
+
 pub view Coach() {
-  <div class="coach" class.problem={@problem is not none}>
-    <p role="status">
-      if game.open.running {
-        "The band is tuning up…"
-      } else if game.findings.is_solved {
-        "That’s just how it went!"
-      } else {
-        "{@problem else @prompt}"
-      }
-    </p>
+  <div class="coach" class.problem={@problem is not none} class.hinting={game.hint is not none}>
+    <p role="status">{@message}</p>
+    if not game.findings.is_solved {
+      <button on.click={if game.hint is none { game.ask_for_hint() } else { game.take_hint() }}>
+        match game.hint {
+          none => { <Icon name={icons.lightbulb}/>"Hint" }
+          some(:mistake(_)) => "Remove it"
+          some(:deduction(_, _)) => "Tell me who"
+        }
+      </button>
+    }
   </div>
 }

@@ -60,24 +60,50 @@ fn certain_name(possible: Possibilities, place: Place) -> Dancer? {
   if steps.all(step => place.in_step(step) == dancer) { dancer } else { none }
 }
 
-// Some memories, by their positions in a list, and the new names that they settle together.
-pub data Deduction { memories: List<Int>, entries: List<Entry> }
+// Some memories, and the new names that they settle together.
+pub data Deduction { memories: List<Memory>, entries: List<Entry> }
 
-// Some memories, and the dances that they leave.
-data Reading { memories: List<Int>, possible: Possibilities }
+// Some memories, and the dances that they leave. Only those from `next` on may still be added.
+data Reading { memories: List<Memory>, next: Int, possible: Possibilities }
+
+// Whether a reading has lost none of the `possible` dances that its memories are true of.
+spec fn Reading.is_sound(self, possible: Possibilities, memories: [Memory]) -> Bool {
+  @memories.all(memory => memories.has(memory)) and every dance: Dance {
+    if possible.includes(dance) and @memories.all(memory => memory.is_true_of(dance)) {
+      @possible.includes(dance)
+    }
+  }
+}
 
 // Finds the fewest memories that settle a name which isn't yet certain, if `most` are enough.
 pub fn next_deduction(possible: Possibilities, memories: [Memory], most: Int) -> Deduction? {
+  claim if result is some(deduction) {
+    deduction.memories.all(memory => memories.has(memory)) and every dance: Dance {
+      if possible.includes(dance) and deduction.memories.all(memory => memory.is_true_of(dance)) {
+        deduction.entries.all(entry => entry.is_true_of(dance))
+      }
+    }
+  }
+
   known = certain_names(possible)
-  var readings: List<Reading> = [Reading { memories: [], possible }]
+  var readings: List<Reading> = [Reading { memories: [], next: 0, possible }]
   for _ in 0..most {
+    invariant readings.all(reading => reading.is_sound(possible, memories))
+
     var longer = List<Reading>()
     for reading in readings {
-      for at in (reading.memories.last() else -1) + 1..memories.size {
-        next = reading.adding(at, memories[at]) else continue
-        entries = certain_names(next.possible).filter(entry => not known.has(entry))
-        if not entries.is_empty() { return Deduction { memories: next.memories, entries } }
-        longer.push(next)
+      invariant longer.all(other => other.is_sound(possible, memories))
+
+      for at in reading.next..memories.size {
+        invariant longer.all(other => other.is_sound(possible, memories))
+
+        if is_implied(reading.possible, memories[at]) { continue }
+
+        more = reading.adding(memories[at], next: at + 1)
+        prove more.is_sound(possible, memories)
+        entries = certain_names(more.possible).filter(entry => not known.has(entry))
+        if not entries.is_empty() { return Deduction { memories: more.memories, entries } }
+        longer.push(more)
       }
     }
 
@@ -87,11 +113,17 @@ pub fn next_deduction(possible: Possibilities, memories: [Memory], most: Int) ->
   none
 }
 
-// It's none if the memory would add nothing.
-fn Reading.adding(self, at: Int, memory: Memory) -> Reading? {
-  if is_implied(@possible, memory) { return none }
+fn Reading.adding(self, memory: Memory, next: Int) -> Reading {
+  claim result.memories == @memories + [memory]
+  claim every dance: Dance {
+    if @possible.includes(dance) and memory.is_true_of(dance) { result.possible.includes(dance) }
+  }
 
-  Reading { memories: @memories + [at], possible: @possible.narrowed(step => memory.allows(step)) }
+  Reading {
+    memories: @memories + [memory],
+    next,
+    possible: @possible.narrowed(step => memory.allows(step)),
+  }
 }
 
 // Writes in every name that can be reached by deductions of at most `most` memories each.

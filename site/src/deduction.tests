@@ -26,7 +26,7 @@ const memories: List<Memory> = [
 
 test "a deduction uses as few memories as it can" {
   deduction = next_deduction(Possibilities.all(5), memories, 3)
-  expect deduction == Deduction { memories: [2], entries: [seated(4, 1, :nurse)] }
+  expect deduction == Deduction { memories: [memories[2]], entries: [seated(4, 1, :nurse)] }
 }
 
 test "two memories may settle what neither does alone" {
@@ -34,7 +34,7 @@ test "two memories may settle what neither does alone" {
   possible = given_names(Possibilities.all(5), [arriving(4, :nurse)])
   expect next_deduction(possible, pair, 1) is none
   expect next_deduction(possible, pair, 2)
-    == Deduction { memories: [0, 1], entries: [arriving(5, :painter)] }
+    == Deduction { memories: pair, entries: [arriving(5, :painter)] }
 }
 
 test "one deduction leads to another" {

@@ -3,6 +3,7 @@ import router
 import storage
 import extra/undo
 import ./dancer { Dancer }
+import ./hint { Hint, next_hint }
 import ./place { Entry, Mark, Place, name_at }
 import ./progress { Progress, PuzzleId }
 import ./review { review }
@@ -16,6 +17,7 @@ live saved = storage.slot("sardana", Progress(), on.outside_change: follow_other
 
 pub var current = PuzzleId.parse(router.query("puzzle") else "") else @saved.value.latest()
 pub var pick = Pick.nothing
+pub var hint: Hint? = none
 
 // The sheet has a var of its own, so that play goes on in a browser that won't save it.
 var sheet = @saved.value.sheet(@current)
@@ -82,7 +84,24 @@ pub fn redo_change() {
   if @history.redo(edit @sheet) { after_change() }
 }
 
+pub fn ask_for_hint() {
+  @hint = next_hint(@puzzle, @sheet.entries, @current.level.at_once)
+  if @hint is some(given) { @pick = :place(given.place()) }
+}
+
+pub fn take_hint() {
+  given = @hint else return
+  match given {
+    :mistake(entry) => @history.change(edit @sheet, it => it.rub_out(entry.place))
+    :deduction(_, entry) => @history.change(edit @sheet, it => it.write(entry))
+  }
+
+  drop_pick()
+  after_change()
+}
+
 fn after_change() {
+  @hint = none
   (id, written, is_solved) = (@current, @sheet, @findings.is_solved)
   @saved.change(it => {
     it.record(id, written, is_solved)
@@ -98,6 +117,7 @@ fn follow_other_tab() {
 fn load(take written: Sheet) {
   @sheet = written
   @history.clear()
+  @hint = none
   drop_pick()
 }
 

@@ -22,3 +22,4 @@ b { color: var(--dancer); white-space: nowrap }
 [data-verdict=kept] .verdict { color: #3a7724 }
 [data-verdict=broken] { border-color: var(--alarm); background: #fff3ef }
 [data-verdict=broken] .verdict { color: var(--alarm) }
+.hinted { border-color: var(--hint); box-shadow: 0 0 0 2px var(--hint) }

@@ -18,7 +18,11 @@ pub view Memories() {
 }
 
 view Card(memory: Memory, verdict: Verdict) {
-  <li class="memory" data-verdict={verdict.name}>
+  <li
+    class="memory"
+    data-verdict={verdict.name}
+    class.hinted={game.hint?.points_to(memory) else false}
+  >
     <Portrait dancer={memory.speaker}/>
     <div>
       <cite data-dancer={memory.speaker.name}>{memory.speaker.full_name()}</cite>

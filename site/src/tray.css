@@ -43,6 +43,7 @@
 .arrival[data-mark=pencilled] { border-color: color-mix(in srgb, var(--dancer) 45%, white); background: color-mix(in srgb, var(--dancer) 7%, white); color: var(--dancer); font-style: italic; font-weight: 400 }
 .arrival:hover { box-shadow: 0 0 0 4px color-mix(in srgb, var(--senyera-gold) 45%, transparent) }
 .arrival[aria-pressed=true] { box-shadow: 0 0 0 4px var(--senyera-gold) }
+.arrival.hinted { box-shadow: 0 0 0 4px var(--hint) }
 
 .arrival[data-mark=clashing]::after {
   content: "!";

@@ -42,6 +42,7 @@ view Arrival(place: Place) {
 
   <button
     class="plain arrival"
+    class.hinted={game.hint?.place() == place}
     id={place.id()}
     data-dancer={@dancer?.name}
     data-mark={@mark.name}
