@@ -2,13 +2,14 @@
 import ./board { Board }
 import ./coach { Coach }
 import ./game
+import ./keys
 import ./memories { Memories }
 import ./shelf { Shelf }
 import ./toolbar { Toolbar }
 import ./tray { Arrivals, Tray }
 
 view Page() {
-  <div class="page light">
+  <div class="page light" on.keydown={keys.press(event)}>
     <header class="masthead">
       <hgroup>
         <h1>"Joining the Sardana"</h1>

@@ -2,9 +2,16 @@
 import ./bags { Pile }
 import ./dancer { Dancer, anchor, cast, opening_size }
 import ./game
+import ./keys
 import ./layout
 import ./place { Place }
 import ./wording { place_label }
+
+// The Tab key stops at just one seat, and the arrow keys reach the rest.
+live tab_stop: Place = match game.pick {
+  :place(:seat(size, seat)) => :seat(size, seat)
+  else => :seat(opening_size, 1)
+}
 
 pub view Board() {
   live cast_size = game.puzzle.size()
@@ -73,14 +80,14 @@ view Seat(size: Int, seat: Int) {
     id={@place.id()}
     class.hinted={game.hint?.place() == @place}
     role="button"
-    tabindex="0"
+    tabindex={if @place == @tab_stop { 0 } else { -1 }}
     data-dancer={@dancer?.name}
     data-mark={@mark.name}
     aria-label={place_label(@place, @dancer, @mark)}
     aria-pressed={@is_picked}
     on.click={game.pick_place(@place)}
-    on.keydown.enter={game.pick_place(@place)}
-    on.keydown.space.prevent={game.pick_place(@place)}
+    on.focus={game.focus_on(@place)}
+    on.keydown={keys.press_on_seat(event, size, seat)}
   >
     <path class="glow" d={layout.seat_path(size, seat)}/>
     <Plate size={size} seat={seat} dancer={@dancer}/>

@@ -57,6 +57,16 @@ pub fn pick_name(dancer: Dancer) {
   }
 }
 
+// Moving the focus to a place picks it, unless a name is waiting for the right one.
+pub fn focus_on(place: Place) {
+  if @pick is not :name(_) { @pick = :place(place) }
+}
+
+// Typing leaves the place picked, so that a slip can be typed over.
+pub fn type_name(dancer: Dancer) {
+  if @pick is :place(place) { write(Entry { place, dancer }) } else { pick_name(dancer) }
+}
+
 pub fn drop_pick() { @pick = :nothing }
 
 pub fn write(entry: Entry) {

@@ -49,6 +49,7 @@ view Arrival(place: Place) {
     aria-label={place_label(place, @dancer, @mark)}
     aria-pressed={game.pick == :place(place)}
     on.click={game.pick_place(place)}
+    on.focus={game.focus_on(place)}
   >
     <small>"{place.size()}th"</small>
     <span>{@dancer?.given_name else ""}</span>

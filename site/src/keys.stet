@@ -1,0 +1,60 @@
+// The keyboard's shortcuts, and its way round the rings.
+import widgets/shortcuts { Command }
+import ./dancer { Dancer, anchor, cast, opening_size }
+import ./game
+import ./place { Place }
+
+type Shortcut = name(Dancer) | rub_out | cancel | undo | redo
+
+var listener = shortcuts.Listener()
+
+live commands = cast(game.puzzle.size()).filter(dancer => dancer != anchor).map(dancer => Command {
+  id: Shortcut.name(dancer),
+  label: dancer.full_name(),
+  keys: dancer.initial(),
+})
+  + [
+    Command { id: Shortcut.rub_out, label: "Rub out", keys: "backspace" },
+    Command { id: Shortcut.rub_out, label: "Rub out", keys: "delete" },
+    Command { id: Shortcut.cancel, label: "Cancel", keys: "escape" },
+    Command { id: Shortcut.undo, label: "Undo", keys: "mod+z" },
+    Command { id: Shortcut.redo, label: "Redo", keys: "mod+shift+z" },
+  ]
+
+pub fn press(event: KeyEvent) {
+  shortcut = @listener.press(event, @commands) else return
+  match shortcut {
+    :name(dancer) => game.type_name(dancer)
+    :rub_out => game.rub_out()
+    :cancel => game.drop_pick()
+    :undo => game.undo_change()
+    :redo => game.redo_change()
+  }
+}
+
+// Handles a key that's pressed while a seat has the focus.
+pub fn press_on_seat(event: KeyEvent, size: Int, seat: Int) {
+  if event.key == "Enter" or event.key == " " {
+    game.pick_place(:seat(size, seat))
+  } else {
+    next = seat_toward(event.key, size, seat, game.puzzle.size()) else return
+    Window.focus(next.id())
+  }
+
+  event.prevent_default()
+}
+
+// Left and Right go round a ring, past the anchor. Up and Down go outward and inward.
+fn seat_toward(key: Str, size: Int, seat: Int, cast_size: Int) -> Place? {
+  match key {
+    "ArrowRight" => :seat(size, seat % (size - 1) + 1)
+    "ArrowLeft" => :seat(size, if seat == 1 { size - 1 } else { seat - 1 })
+    "ArrowUp" => nearest_seat(min(size + 1, cast_size), size, seat)
+    "ArrowDown" => nearest_seat(max(size - 1, opening_size), size, seat)
+    else => none
+  }
+}
+
+fn nearest_seat(size: Int, from_size: Int, from_seat: Int) -> Place {
+  :seat(size, ((2 * from_seat * size + from_size) / (2 * from_size)).clamp(1, size - 1))
+}

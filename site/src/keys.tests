@@ -1,0 +1,63 @@
+import test_tabs { css, open_tab }
+import ./playing { arrivals, ring, status }
+
+with test_tabs
+
+test "the arrow keys go round a ring past the mayor, and from ring to ring" {
+  tab = open_tab("/")
+  tab.focus(css("#seat-3-1"))
+  for (key, id) in [
+    ("down", "seat-3-1"),
+    ("left", "seat-3-2"),
+    ("up", "seat-4-3"),
+    ("up", "seat-5-4"),
+    ("up", "seat-5-4"),
+    ("right", "seat-5-1"),
+    ("right", "seat-5-2"),
+    ("down", "seat-4-2"),
+  ] {
+    tab.press(key)
+    expect tab.is_focused(css("#{id}")) and tab.attribute(css("#{id}"), "aria-pressed") == "true"
+  }
+}
+
+test "an initial writes a name, and the usual keys rub it out and undo" {
+  tab = open_tab("/")
+  tab.focus(css("#seat-5-1"))
+  for (key, expected) in [
+    ("b", "MB..."),
+    ("f", "MF..."),
+    ("backspace", "M...."),
+    ("ctrl+z", "MF..."),
+    ("ctrl+shift+z", "M...."),
+  ] {
+    tab.press(key)
+    expect ring(tab, 5) == expected
+  }
+
+  tab.focus(css("#arrival-5"))
+  tab.press("b")
+  expect arrivals(tab) == ".B"
+}
+
+test "the mayor, and people who aren't in this dance, can't be typed" {
+  tab = open_tab("/")
+  tab.focus(css("#seat-5-1"))
+  for key in ["m", "g", "x"] { tab.press(key) }
+  expect ring(tab, 5) == "M...."
+}
+
+test "a name that's been picked up waits for Enter, or is dropped by Escape" {
+  tab = open_tab("/")
+  tab.press("n")
+  tab.focus(css("#seat-4-1"))
+  tab.press("right")
+  tab.press("enter")
+  expect ring(tab, 4) == "M.N."
+
+  tab.press("b")
+  expect status(tab) == "Now choose a place for Berta."
+  tab.press("escape")
+  tab.click(css("#seat-4-1"))
+  expect ring(tab, 4) == "M.N."
+}
