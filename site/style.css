@@ -47,7 +47,8 @@ h2 { font-family: var(--font-heading) }
 .cast, .stage { position: sticky; top: 0.5rem }
 .notes { display: grid; gap: 0.8rem }
 .stage { width: min(100%, max(26rem, 100dvh - 9.5rem)); margin-inline: auto }
-.toolbar { display: flex; flex-wrap: wrap; gap: 0.2rem }
+.toolbar { display: grid; margin-top: 0.6rem }
+.toolbar button { justify-content: start }
 .tuning .stage, .tuning .memories { opacity: 0.35 }
 
 /* This shows while the first puzzle is being composed. */

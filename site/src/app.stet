@@ -1,6 +1,7 @@
 // A puzzle about the sardana, a Catalan circle dance that passersby may join.
 import ./board { Board }
 import ./coach { Coach }
+import ./finale { Finale }
 import ./game
 import ./keys
 import ./memories { Memories }
@@ -18,9 +19,13 @@ view Page() {
       <Shelf/>
     </header>
     <main class="table" class.tuning={game.open.running}>
-      <div class="cast"><Tray/></div>
-      <div class="stage"><Board/><Arrivals/></div>
-      <div class="notes"><Coach/><Memories/><Toolbar/></div>
+      if game.findings.is_solved {
+        <Finale key={game.current} dance={game.puzzle.answer}/>
+      } else {
+        <div class="cast"><Tray/><Toolbar/></div>
+        <div class="stage"><Board/><Arrivals/></div>
+      }
+      <div class="notes"><Coach/><Memories/></div>
     </main>
   </div>
 }

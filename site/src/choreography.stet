@@ -67,7 +67,7 @@ pub fn frame_at(dance: Dance, seconds: F64) -> Frame {
   has_landed = phase >= tossing.1
 
   Frame {
-    carried: if has_landed {
+    carried: if has_landed or phase <= 0.0 {
       none
     } else {
       (step.newcomer, bag_at(figures[step.seat].feet, phase))

@@ -42,7 +42,11 @@ fn advice(hint: Hint) -> Text {
 pub view Coach() {
   <div class="coach" class.problem={@problem is not none} class.hinting={game.hint is not none}>
     <p role="status">{@message}</p>
-    if not game.findings.is_solved {
+    if game.findings.is_solved {
+      if game.current.plus(1) is some(next) {
+        <button class="primary" on.click={game.open(next)}>"Another dance"</button>
+      }
+    } else {
       <button on.click={if game.hint is none { game.ask_for_hint() } else { game.take_hint() }}>
         match game.hint {
           none => { <Icon name={icons.lightbulb}/>"Hint" }

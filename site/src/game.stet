@@ -70,12 +70,16 @@ pub fn type_name(dancer: Dancer) {
 pub fn drop_pick() { @pick = :nothing }
 
 pub fn write(entry: Entry) {
+  if @findings.is_solved { return }
+
   @history.change(edit @sheet, it => it.write(entry))
   after_change()
 }
 
 pub fn rub_out() {
   :place(place) = @pick else return
+  if @findings.is_solved { return }
+
   @history.change(edit @sheet, it => it.rub_out(place))
   after_change()
 }
@@ -112,6 +116,8 @@ pub fn take_hint() {
 
 fn after_change() {
   @hint = none
+  if @findings.is_solved { drop_pick() }
+
   (id, written, is_solved) = (@current, @sheet, @findings.is_solved)
   @saved.change(it => {
     it.record(id, written, is_solved)

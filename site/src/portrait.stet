@@ -16,7 +16,7 @@ pub view Head(dancer: Dancer, is_from_behind: Bool = false) {
     <circle class="skin" cx="11" cy="1" r="2.2"/>
     <circle class="skin" r="11"/>
     if is_from_behind {
-      <path class="hair" d="M -10.6 5 A 11.7 11.7 0 1 1 10.6 5 Q 0 12 -10.6 5"/>
+      <path class="hair" d="M -10.6 5 A 11.7 11.7 0 1 1 10.6 5 Q 0 18 -10.6 5"/>
     } else {
       <Face dancer={dancer}/>
     }

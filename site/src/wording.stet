@@ -1,5 +1,6 @@
 // Puts memories and places into words.
-import ./dancer { Dancer }
+import ./dance { Dance }
+import ./dancer { Dancer, opening_size }
 import ./memory { Recollection }
 import ./place { Mark, Place }
 
@@ -56,4 +57,16 @@ pub fn place_label(place: Place, dancer: Dancer?, mark: Mark) -> Text {
     :blank | :written => "{place_name(place)}: {name}"
     :pencilled | :clashing => "{place_name(place)}: {name}, {mark.name}"
   }
+}
+
+// What happens in the replay as the ring reaches this size.
+pub fn caption(dance: Dance, size: Int) -> Text {
+  if size == opening_size {
+    names = dance.opening().dancers.map(dancer => dancer.given_name)
+    return "{names[0]}, {names[1]} and {names[2]} put down their bags and join hands."
+  }
+
+  step = dance.steps[size - opening_size - 1]
+  (one, other) = (step.after.dancers[step.seat - 1], step.after.dancers[(step.seat + 1) % size])
+  "{step.newcomer.full_name()} steps in between {one.given_name} and {other.given_name}."
 }
