@@ -67,6 +67,8 @@ pub fn type_name(dancer: Dancer) {
   if @pick is :place(place) { write(Entry { place, dancer }) } else { pick_name(dancer) }
 }
 
+pub fn aim_at(place: Place) { @pick = :place(place) }
+
 pub fn drop_pick() { @pick = :nothing }
 
 pub fn write(entry: Entry) {

@@ -11,6 +11,7 @@
   background: var(--sheet);
   text-align: start;
   user-select: none;
+  touch-action: none;
 }
 
 .name:enabled:hover { border-color: var(--dancer, currentColor) }
@@ -19,6 +20,7 @@
 .name small { display: block; color: var(--muted-foreground); font-size: 0.78rem; line-height: 1.2 }
 .name[aria-pressed=true] { border-color: var(--dancer); box-shadow: 0 0 0 4px var(--senyera-gold) }
 .round { display: grid; place-items: center; width: var(--portrait, 2.75rem); aspect-ratio: 1; border-radius: 50%; background: var(--paper) }
+.dragged { position: fixed; z-index: 9; translate: -50% -85%; filter: drop-shadow(0 3px 4px rgb(60 40 10 / 0.4)); pointer-events: none }
 
 .arrivals { display: flex; flex-wrap: wrap; gap: 0.3rem 0.4rem; align-items: center; justify-content: center }
 .arrivals h2 { margin: 0 0.3rem 0 0; font-size: 1rem }

@@ -1,28 +1,79 @@
 // The names to write, and the order of arrival to write them in.
+import browser
 import icons { Icon }
+import extra/sortable/dragging
 import ./dancer { Dancer, anchor, cast, opening_size }
 import ./game
-import ./place { Place }
+import ./place { Entry, Place, open_places }
 import ./portrait { Portrait }
 import ./wording { place_label }
 
 pub view Tray() {
+  var dragged: Dancer? = none
+  live drag = dragging.drag<Dancer>(
+    on.lift: lift(value),
+    on.follow: aim(),
+    on.drop: put_down(),
+    on.cancel: let_go(),
+  )
+
+  task cancel_on_escape {
+    run while @dragged is not none
+
+    await Window.wait_for_key("Escape")
+    @drag.stop()
+    let_go()
+  }
+
+  fn lift(dancer: Dancer) { @dragged = dancer }
+
+  // The place under the pointer is picked, so that it lights up as it would for a click.
+  fn aim() {
+    if place_under(@drag.pointer) is some(place) { game.aim_at(place) } else { game.drop_pick() }
+  }
+
+  fn put_down() {
+    if @dragged is some(dancer) and place_under(@drag.pointer) is some(place) {
+      game.write(Entry { place, dancer })
+    }
+
+    let_go()
+  }
+
+  fn let_go() {
+    @dragged = none
+    game.drop_pick()
+  }
+
   <div class="tray" role="group" aria-label="The dancers">
-    for dancer in cast(game.puzzle.size()) if dancer != anchor { <Name dancer={dancer}/> }
+    for dancer in cast(game.puzzle.size()) if dancer != anchor {
+      <Name dancer={dancer} on.pointerdown={@drag.begin(dancer, event.handle, on_handle: true)}/>
+    }
     <button class="plain name eraser" disabled={not game.can_rub_out} on.click={game.rub_out()}>
       <span class="round"><Icon name={icons.eraser}/></span>
       <span>"Rub out"</span>
     </button>
   </div>
+  if @dragged is some(dancer) {
+    <div class="dragged" style.left="{@drag.pointer.x}px" style.top="{@drag.pointer.y}px">
+      <Portrait dancer={dancer}/>
+    </div>
+  }
 }
 
-view Name(dancer: Dancer) {
+fn place_under(pointer: dragging.Point) -> Place? {
+  element = try (try document.element_from_point(pointer.x, pointer.y)).closest("[data-mark]")
+  open_places(game.puzzle.size()).first_where(place => "{place.id()}" == element.id)
+}
+
+view Name(dancer: Dancer, ...button) {
   <button
     class="plain name"
     data-dancer={dancer.name}
     aria-label={dancer.full_name()}
     aria-pressed={game.pick == :name(dancer)}
     on.click={game.pick_name(dancer)}
+    ...
   >
     <Portrait dancer={dancer}/>
     <span><b>{dancer.given_name}</b><small>"the {dancer.name}"</small></span>
