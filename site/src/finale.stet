@@ -5,6 +5,7 @@ import ./board { Board }
 import ./choreography { end_of, rest_of, size_at, start_of }
 import ./dance { Dance }
 import ./dancer { opening_size }
+import ./music
 import ./portrait { Portrait }
 import ./scene { Scene }
 import ./toolbar { Toolbar }
@@ -38,6 +39,12 @@ pub view Finale(dance: Dance) {
       @seconds += min(now - last_frame, 250.0) / 1000.0
       last_frame = now
     }
+  }
+
+  task accompany {
+    run while music.is_on and @is_playing and @showing == :dance
+
+    await music.play()
   }
 
   fn jump_to(target: Int) {
@@ -81,6 +88,9 @@ pub view Finale(dance: Dance) {
         </button>
         <button class="ghost" on.click={(@seconds, @is_playing) = (0.0, true)}>
           <Icon name={icons.skip_back}/>"Replay"
+        </button>
+        <button class="ghost" aria-pressed={music.is_on} on.click={music.toggle()}>
+          <Icon name={if music.is_on { icons.volume_2 } else { icons.volume_x }}/>"Music"
         </button>
       }
     </div>

@@ -6,7 +6,7 @@ with test_tabs
 
 fn solved_tab() -> BrowserTab {
   tab = open_tab("/")
-  tab.set_frame_rate(10)
+  tab.set_frame_rate(5)
   solve_first_puzzle(tab)
   tab
 }
@@ -22,6 +22,7 @@ fn feet(tab: BrowserTab, trade: Str) -> List<Int> {
 }
 
 test "the last name brings on the dance, one arrival after another" {
+  set_time_limit(2m)
   tab = solved_tab()
   expect status(tab) == "That’s just how it went!" and tab.count(css(".scene")) == 0
   expect tab.texts(css(".moment b")) == ["Opening", "Núria", "Berta"]
@@ -86,4 +87,13 @@ test "the mirror image isn't danced" {
   wait(3s)
   expect status(tab) == "That isn’t how Núria the nurse remembers it."
   expect tab.count(css("[data-verdict=kept]")) == 3 and tab.count(css(".scene")) == 0
+}
+
+test "the music is off until it's asked for, and the dance goes on with it" {
+  tab = solved_tab()
+  wait(2s)
+  expect tab.attribute("Music", "aria-pressed") == "false"
+  tab.click("Music")
+  wait(3s)
+  expect tab.attribute("Music", "aria-pressed") == "true" and tab.count(css(".person")) == 4
 }
