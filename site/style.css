@@ -37,19 +37,55 @@ h2 { font-family: var(--font-heading) }
   background: repeating-linear-gradient(var(--senyera-gold) 0 1px, var(--senyera-red) 1px 2px);
 }
 
-.masthead, .table { max-width: 84rem; margin-inline: auto; padding-inline: 1.5rem }
-.masthead { display: flex; flex-wrap: wrap; gap: 0.6rem 1rem; align-items: center; padding-block: 0.8rem }
-.masthead hgroup { margin-inline-end: auto }
+.masthead, .table { max-width: 90rem; margin-inline: auto; padding-inline: 1.5rem }
+.masthead { display: flex; flex-wrap: wrap; gap: 0.5rem 1rem; align-items: center; padding-block: 0.8rem }
+.masthead hgroup { flex: 1 1 19rem }
 .masthead h1 { margin: 0; color: var(--senyera-red); font-size: 1.9rem; line-height: 1.1 }
 .masthead p { margin: 0; color: var(--muted-foreground) }
 
-.table { display: grid; grid-template-columns: 9.5rem minmax(0, 1fr) minmax(19rem, 26rem); gap: 1.2rem; align-items: start; padding-block-end: 1rem }
-.cast, .stage { position: sticky; top: 0.5rem }
-.notes { display: grid; gap: 0.8rem }
-.stage { width: min(100%, max(26rem, 100dvh - 9.5rem)); margin-inline: auto }
+/* The names, the rings and the memories are side by side, and only the memories scroll. */
+.table {
+  display: grid;
+  grid-template-columns: 9.5rem minmax(0, 1fr) clamp(19rem, 33%, 27rem);
+  gap: 1.2rem;
+  align-items: start;
+  padding-block-end: 1rem;
+}
+
+.cast, .stage, .coach { position: sticky; top: 0.5rem }
+.cast { z-index: 2 }
+.stage { width: min(100%, max(24rem, 100dvh - 9.5rem)); margin-inline: auto }
+.notes { display: grid; gap: 0.7rem }
 .toolbar { display: grid; margin-top: 0.6rem }
 .toolbar button { justify-content: start }
 .tuning .stage, .tuning .memories { opacity: 0.35 }
+
+/* On a narrow screen they're in one column, and the names stay along the bottom. */
+@media (max-width: 60rem) {
+  .masthead, .table { padding-inline: 0.6rem }
+  .masthead { padding-block: 0.5rem }
+  .masthead h1 { font-size: 1.5rem }
+  .masthead p { font-size: 0.85rem }
+  .table { display: flex; flex-direction: column; gap: 0.5rem; align-items: stretch; max-width: 44rem; padding-block-end: 0 }
+  .cast { display: contents }
+  .stage, .coach { position: static }
+  .stage { order: -1; width: min(100%, max(22rem, 55dvh)) }
+  .notes { order: 1 }
+  .toolbar { display: flex; order: 2; justify-content: center; margin: 0 }
+}
+
+/* If there's the height for it, the rings stay in view while the memories scroll under them. */
+@media (max-width: 60rem) and (min-height: 45rem) {
+  .stage:has(> .board) {
+    position: sticky;
+    top: 0;
+    z-index: 1;
+    width: 100%;
+    padding: 0 max(0px, 50% - 24dvh) 0.3rem;
+    border-bottom: 1px solid var(--edge);
+    background: var(--paper);
+  }
+}
 
 /* This shows while the first puzzle is being composed. */
 body:empty::before {

@@ -3,6 +3,7 @@ import ./board { Board }
 import ./coach { Coach }
 import ./finale { Finale }
 import ./game
+import ./guide { Guide }
 import ./keys
 import ./memories { Memories }
 import ./shelf { Shelf }
@@ -25,7 +26,7 @@ view Page() {
         <div class="cast"><Tray/><Toolbar/></div>
         <div class="stage"><Board/><Arrivals/></div>
       }
-      <div class="notes"><Coach/><Memories/></div>
+      <div class="notes"><Coach/><Memories/><Guide/></div>
     </main>
   </div>
 }

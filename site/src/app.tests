@@ -100,3 +100,19 @@ test "the L and the R are on the sides of someone who faces the middle" {
   // At the bottom of the ring, a dancer faces up the screen.
   expect tab.bounding_box(css(".hand", text: "L")).x < tab.bounding_box(css(".hand", text: "R")).x
 }
+
+test "the rules are unfolded only on the easiest level" {
+  expect open_tab("/").is_visible(css(".guide b"))
+  expect not open_tab("/?puzzle=sunday-1").is_visible(css(".guide b"))
+}
+
+test "the largest puzzle fits a phone, with the names in reach" {
+  set_time_limit(2m)
+  tab = open_tab("/?puzzle=festa-2")
+  tab.resize(360, 740)
+  expect not tab.overflows_horizontally(css("html"))
+  tray = tab.bounding_box(css(".tray"))
+  expect tray.y + tray.height <= 741.0
+  write_in(tab, "seat-8-7", "g")
+  expect ring(tab, 8) == "M......G"
+}

@@ -2,7 +2,7 @@
   display: flex;
   gap: 0.7rem;
   align-items: center;
-  min-height: 3.9rem;
+  min-height: 4.7rem;
   padding: 0.5rem 0.8rem;
   border-radius: 0.8rem;
   background: #f5e9cf;
@@ -12,3 +12,4 @@
 p { flex: 1; margin: 0; line-height: 1.35 }
 .hinting { background: #d8f0f6 }
 button { flex: none }
+button:not(.primary) { border: 1px solid var(--rope); background: var(--sheet); color: var(--foreground) }

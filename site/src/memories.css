@@ -1,20 +1,20 @@
 h2 { margin: 0 0 0.5rem; font-size: 1.15rem }
-ol { display: grid; gap: 0.4rem; margin: 0; padding: 0; list-style: none }
+ol { display: grid; gap: 0.3rem; margin: 0; padding: 0; list-style: none }
 
 .memory {
   display: flex;
   gap: 0.7rem;
   align-items: center;
   margin: 0;
-  padding: 0.45rem 0.7rem;
+  padding: 0.3rem 0.6rem;
   border: 1px solid var(--edge);
   border-radius: 0.8rem;
   background: var(--sheet);
 }
 
 .memory > div { flex: 1 }
-cite { display: block; color: var(--dancer); font-size: 0.78rem; font-style: normal; font-weight: 700 }
-p { margin: 0; font: 1.02rem/1.3 var(--font-heading) }
+cite { display: block; color: var(--dancer); font-size: 0.78rem; font-style: normal; font-weight: 700; line-height: 1.3 }
+p { margin: 0; font: 1rem/1.22 var(--font-heading) }
 b { color: var(--dancer); white-space: nowrap }
 
 .verdict { flex: none; width: 1.2rem; font-size: 1.2rem }

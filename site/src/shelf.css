@@ -9,3 +9,10 @@
 .pager { display: flex; align-items: center }
 .puzzle-number { min-width: 4.2rem; font: 700 1.05rem var(--font-heading); text-align: center; white-space: nowrap }
 .star { color: #b97d00 }
+
+@media (max-width: 30rem) {
+  .shelf { flex: 1; gap: 0; justify-content: center }
+  .levels { flex-basis: 100% }
+  .level { padding-inline: 0.2rem }
+  .level b { font-size: 0.9rem }
+}

@@ -1,0 +1,24 @@
+// The rules, which are unfolded for the easiest level.
+import widgets/shortcuts { KeyCaps }
+import ./game
+
+pub view Guide() {
+  <details class="guide" open={game.current.level == :rehearsal}>
+    <summary>"How it works"</summary>
+    <p>
+      "The sardana is a Catalan circle dance that any passerby may join. Three people open it. "
+      "Then each newcomer parts two hands and steps in, and nobody else changes order."
+    </p>
+    <ul>
+      <li>"The rings are the same circle as it grew. Montse the mayor is always at the top."</li>
+      <li>"Everyone faces the bags, so a dancer’s " <b>"left hand is clockwise"</b> "."</li>
+      <li>"Pale names follow from the ones you wrote. A ★ marks a ring’s newcomer."</li>
+      <li>"Every memory is true, and exactly one dance fits them all."</li>
+    </ul>
+    <p class="keys">
+      "Arrow keys move round the rings, an initial writes a name, and "
+      <KeyCaps keys="backspace"/>
+      " rubs it out."
+    </p>
+  </details>
+}
