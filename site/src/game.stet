@@ -147,5 +147,11 @@ pub action open(id: PuzzleId) {
   @current = id
   load(@saved.value.sheet(id))
   @saved.change(it => it.visit(id))
-  router.replace("?puzzle={id.text()}")
+}
+
+// The address always names the puzzle, so that it can be sent to a friend.
+task show_address {
+  restart on @current
+
+  router.replace("?puzzle={@current.text()}")
 }

@@ -48,6 +48,7 @@ test "a name that's been picked up isn't carried to a puzzle that it's not in" {
 
 test "the address names the puzzle, and without one the last puzzle comes back" {
   tab = open_tab("/")
+  expect tab.address() == "/?puzzle=rehearsal-1"
   choose_level(tab, "Sunday")
   turn_to(tab, "Next")
   expect tab.address() == "/?puzzle=sunday-2"
@@ -72,6 +73,7 @@ test "a solved puzzle is counted once, even if it's solved again" {
 }
 
 test "two tabs share a sheet, and neither undoes or loses the other's work" {
+  set_time_limit(2m)
   (first, second, elsewhere) = (open_tab("/"), open_tab("/"), open_tab("/?puzzle=sunday-1"))
   write_in(first, "seat-5-1", "f")
   write_in(elsewhere, "seat-6-1", "l")
@@ -98,4 +100,12 @@ test "a damaged save is a fresh start" {
   write_in(tab, "seat-5-1", "f")
   tab.reload()
   expect ring(tab, 5) == "MF..."
+}
+
+test "clicking about at random breaks nothing" {
+  set_time_limit(3m)
+  tab = open_tab("/?puzzle=sunday-2")
+  tab.set_frame_rate(2)
+  tab.run_random_steps(80)
+  expect tab.count(css(".memory")) >= 2
 }
