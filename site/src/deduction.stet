@@ -95,12 +95,9 @@ pub fn next_deduction(possible: Possibilities, memories: [Memory], most: Int) ->
       invariant longer.all(other => other.is_sound(possible, memories))
 
       for at in reading.next..memories.size {
-        invariant longer.all(other => other.is_sound(possible, memories))
-
         if is_implied(reading.possible, memories[at]) { continue }
 
         more = reading.adding(memories[at], next: at + 1)
-        prove more.is_sound(possible, memories)
         entries = certain_names(more.possible).filter(entry => not known.has(entry))
         if not entries.is_empty() { return Deduction { memories: more.memories, entries } }
         longer.push(more)

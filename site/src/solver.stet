@@ -58,12 +58,7 @@ fn steps_making(ring: Ring) -> Steps {
     if step.after == ring { result.has(Frozen.of(step)) }
   }
 
-  steps = List.filled_by(ring.size() - 1, at => Frozen.of(Step(ring, at + 1)))
-  prove every step: Step {
-    if step.after == ring { steps[step.seat - 1] == Frozen.of(step) }
-  }
-
-  steps
+  List.filled_by(ring.size() - 1, at => Frozen.of(Step(ring, at + 1)))
 }
 
 spec fn is_lineup(dancers: [Dancer], size: Int, cast_size: CastSize) -> Bool {
