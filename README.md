@@ -37,17 +37,19 @@ These are proved.
 - A puzzle's memories are all true of its answer, one of them is about left or right, and no other
   dance fits them all, so the mirror image doesn't (`puzzle.stet`). This is checked for every puzzle
   as it's composed, by a solver that's proved never to lose a dance that fits (`solver.stet`).
-- A pencilled name, a tick and a cross each hold for every dance that has the names you wrote. Names
-  are said to clash only if no dance has them all. So a player who has made no mistake is never told
-  of one, and a sheet counts as solved only if it fits no dance but the answer (`review.stet`).
+- A pencilled name, a tick and a cross each hold for every dance that has the names you wrote. A
+  clash is reported only if no dance has all of your names. So a player who has made no mistake is
+  never told of one, and a sheet counts as solved only if it fits no dance but the answer
+  (`review.stet`).
 - A hint points out a mistake exactly when there is one. A name that it gives is right, and follows
   from your names and the memories that it points to (`hint.stet`).
 
 These are only tested.
 
-- That the code for each memory means what its sentence says. The proofs take that code as given.
-  It's compared with a plain model that shares none of it (`plain.tests`), and so are the solver and
-  the setter, on every dance of up to six people.
+- That the code for each memory means what its sentence says, and that a place is looked up in the
+  right ring. The proofs take both as given. The memories are compared with a plain model that
+  shares none of their code (`plain.tests`). For 40 puzzles of five or six people, that model also
+  tries every dance, and finds just the answer.
 - That the setter always gets a puzzle past the check. If it didn't, the page would report an error
   and wouldn't show an unfair puzzle.
 - That a puzzle can be solved by putting together no more than one, two or three memories at a

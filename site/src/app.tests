@@ -116,3 +116,11 @@ test "the largest puzzle fits a phone, with the names in reach" {
   write_in(tab, "seat-8-7", "g")
   expect ring(tab, 8) == "M......G"
 }
+
+test "the rings are numbered from the outside in, and the mayor's left is clockwise" {
+  tab = open_tab("/")
+  expect tab.texts(css(".band text")) == ["5", "4", "3"]
+  expect tab.texts(css(".guide text")) == ["← her right", "the mayor", "her left →"]
+  mayor = tab.bounding_box(css(".ring[data-size='4'] .anchor"))
+  expect tab.bounding_box(css("#seat-4-3")).x < mayor.x < tab.bounding_box(css("#seat-4-1")).x
+}

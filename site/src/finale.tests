@@ -49,6 +49,12 @@ test "a paused dance shows each ring the same way round as the board" {
   expect ["mayor", "fisherman", "nurse", "painter"].map(trade => feet(tab, trade))
     == [[0, -59], [95, 0], [0, 59], [-95, 0]]
 
+  // The mayor's left hand reaches halfway to the fisherman, and her right halfway to the painter.
+  for (hand, reach) in [(1, 47.5), (2, -47.5)] {
+    x = tab.attribute(css(".person[data-dancer=mayor] .hand:nth-of-type({hand})"), "cx")
+    expect ((x?.to_float() else 0.0) - reach).abs() < 0.01
+  }
+
   tab.click("Replay")
   expect tab.count(css(".person")) == 3
   wait(3s)

@@ -45,3 +45,17 @@ test "a hint goes when the sheet changes" with test_tabs {
   tab.click("Undo")
   expect tab.is_visible("Hint") and tab.count(css(".hinted")) == 0
 }
+
+// The painter came late, so the fisherman can only have arrived opposite him in the ring of six.
+test "a hint may take two memories, and point to the order of arrival" with test_tabs {
+  tab = open_tab("/?puzzle=sunday-2")
+  tab.click("Hint")
+  expect status(tab).starts_with("Read the two outlined memories together.")
+  expect tab.texts(css(".memory.hinted p")) == [
+    "I stepped in directly opposite the painter.",
+    "I held the mayor’s hand until the painter arrived.",
+  ]
+  expect tab.attribute(css(".arrival.hinted"), "aria-label") == "Arrived 6th: empty"
+  tab.click("Tell me who")
+  expect tab.is_visible("Arrived 6th: Ferran")
+}
