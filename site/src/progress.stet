@@ -18,6 +18,8 @@ pub fn PuzzleId.parse(text: Str) -> PuzzleId? {
   PuzzleId { level: try Level.from_name(level), number: try Number.of(try number.to_int()) }
 }
 
+pub proof fn link_leads_back(id: PuzzleId) { claim PuzzleId.parse(id.text()) == id }
+
 // The puzzle that's `steps` further along the same level, if there is one.
 pub fn PuzzleId.plus(self, steps: Int) -> PuzzleId? {
   PuzzleId { level: @level, number: try Number.of(@number + steps) }
@@ -35,10 +37,19 @@ pub fn Progress.new() -> Progress { Progress { attempts: [], bookmarks: [] } }
 pub fn Progress.latest(self) -> PuzzleId { @bookmarks.last() else PuzzleId { level: :rehearsal } }
 
 pub fn Progress.bookmark(self, level: Level) -> PuzzleId {
+  claim result.level == level
+
   @bookmarks.first_where(id => id.level == level) else PuzzleId { level }
 }
 
 pub fn Progress.visit(edit self, id: PuzzleId) {
+  claim @latest() == id and @bookmark(id.level) == id
+  claim every level: Level {
+    level == id.level or @bookmark(level) == (old self).bookmark(level)
+  }
+
+  claim @attempts == old @attempts
+
   @bookmarks.retain(other => other.level != id.level)
   @bookmarks.push(id)
 }
@@ -51,12 +62,33 @@ pub fn Progress.was_solved(self, id: PuzzleId) -> Bool {
   @attempts.any(attempt => attempt.id == id and attempt.was_solved)
 }
 
-pub fn Progress.solved_count(self, level: Level) -> Int {
-  @attempts.count(attempt => attempt.id.level == level and attempt.was_solved)
+// It's a set, so that a puzzle has one star even in a save that's been altered to list it twice.
+pub fn Progress.solved(self, level: Level) -> Set<PuzzleId> {
+  claim every id: PuzzleId { result.has(id) == (id.level == level and @was_solved(id)) }
+
+  var ids = Set<PuzzleId>()
+  for attempt in @attempts {
+    if attempt.id.level == level and attempt.was_solved { ids.add(attempt.id) }
+  }
+
+  ids
 }
 
 // A puzzle that was once solved still counts after it's been started over.
 pub fn Progress.record(edit self, id: PuzzleId, sheet: Sheet, is_solved: Bool) {
+  claim @sheet(id) == sheet
+  claim @was_solved(id) == (is_solved or old @was_solved(id))
+
+  // Every other sheet and star stays as it was, and so does the player's place on each level.
+  claim every other: PuzzleId {
+    if other != id {
+      @sheet(other) == (old self).sheet(other)
+        and @was_solved(other) == (old self).was_solved(other)
+    }
+  }
+
+  claim @bookmarks == old @bookmarks
+
   was_solved = is_solved or @was_solved(id)
   @attempts.retain(attempt => attempt.id != id)
   @attempts.push(Attempt { id, sheet, was_solved })
@@ -68,4 +100,10 @@ test "a garbled link names no puzzle" {
   for text in ["", "sunday", "sunday-", "sunday-0", "sunday--1", "sunday-10000", "monday-1"] {
     expect PuzzleId.parse(text) is none
   }
+}
+
+test "a save that lists a puzzle twice gives it one star" {
+  attempt = Attempt { id: PuzzleId { level: :market }, sheet: Sheet(), was_solved: true }
+  progress = Progress { attempts: [attempt, attempt], bookmarks: [] }
+  expect Level.all.map(level => progress.solved(level).size) == [0, 0, 1, 0]
 }

@@ -22,7 +22,7 @@ pub view Shelf() {
 }
 
 view LevelButton(level: Level) {
-  live solved = game.progress.solved_count(level)
+  live solved = game.progress.solved(level).size
 
   <button
     class="plain level"
