@@ -39,4 +39,26 @@ pub fn Dance.ending_in(last: Ring, arrivals: [Dancer]) -> Dance? {
 
 pub fn Dance.opening(self) -> Ring { @steps[0].before }
 
-pub fn Dance.rings(self) -> List<Ring> { [@opening()] + @steps.map(step => step.after) }
+pub fn Dance.rings(self) -> List<Ring> {
+  claim result.size == @size - opening_size + 1
+  claim every at, ring in result {
+    ring.size() == opening_size + at and ring.dancers == @ring_of(ring.size())
+  }
+
+  [@opening()] + @steps.map(step => step.after)
+}
+
+// The dancers, clockwise from the anchor, when there were `size` of them.
+pub spec fn Dance.ring_of(self, size: Int) -> [Dancer] {
+  if not (opening_size <= size <= @size) { return [] }
+  if size == opening_size {
+    @steps[0].before.dancers
+  } else {
+    @steps[size - opening_size - 1].after.dancers
+  }
+}
+
+// Whether it was this dancer's arrival that made the ring this size.
+pub spec fn Dance.arrives_as(self, dancer: Dancer, size: Int) -> Bool {
+  size > opening_size and @ring_of(size).has(dancer) and not @ring_of(size - 1).has(dancer)
+}

@@ -51,6 +51,7 @@ pub fn certain_names(possible: Possibilities) -> List<Entry> {
 }
 
 fn certain_name(possible: Possibilities, place: Place) -> Dancer? {
+  proved require place.is_open(possible.size)
   claim every dance: Dance {
     if result is not none and possible.includes(dance) { place.in_dance(dance) == result }
   }

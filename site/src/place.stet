@@ -1,7 +1,7 @@
 // The places where a name can be written, and who belongs in each.
 import json { Json }
 import ./dance { Dance }
-import ./dancer { Dancer, opening_size }
+import ./dancer { CastSize, Dancer, opening_size }
 import ./ring { Step }
 
 // A place is a seat in the ring of some size, or the arrival that made the ring that size.
@@ -14,8 +14,18 @@ pub Entry is Json
 // How a place is shown. A pencilled name wasn't written, but follows from those that were.
 pub type Mark = blank | written | pencilled | clashing
 
+// Whether a puzzle for this many dancers has this place to fill in. The anchor's seats are given.
+pub fn Place.is_open(self, cast_size: Int) -> Bool {
+  match self {
+    :seat(size, seat) => opening_size <= size <= cast_size and 1 <= seat < size
+    :arrival(size) => opening_size < size <= cast_size
+  }
+}
+
 // Every place but the anchor's, from the inside out.
-pub fn open_places(cast_size: Int) -> List<Place> {
+pub fn open_places(cast_size: CastSize) -> List<Place> {
+  claim every place: Place { result.has(place) == place.is_open(cast_size) }
+
   var places = List<Place>()
   for size in opening_size..=cast_size {
     if size > opening_size { places.push(:arrival(size)) }
@@ -62,7 +72,17 @@ pub fn Place.in_step(self, step: Step) -> Dancer? {
   }
 }
 
+// Who belongs here. It's none unless this is one of the places that the player fills in.
 pub fn Place.in_dance(self, dance: Dance) -> Dancer? {
+  claim (result is not none) == @is_open(dance.size)
+  claim if result is some(dancer) {
+    match self {
+      :seat(size, seat) => dance.ring_of(size).get(seat) == dancer
+      :arrival(size) => dance.arrives_as(dancer, size)
+    }
+  }
+
+  if not @is_open(dance.size) { return none }
   @in_step(try dance.steps.get(@step_index()))
 }
 

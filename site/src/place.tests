@@ -10,3 +10,11 @@ test "a place beyond the dance has nobody in it" {
     expect place.in_dance(dance("mfbnlp", "nfl")) is none
   }
 }
+
+test "no name is right in a place before the opening, or in the mayor's own" {
+  for place in [
+    Place.seat(2, 1), :seat(Int.min_value(), 1), :arrival(3), :arrival(0), :seat(4, 0),
+  ] {
+    expect place.in_dance(dance("mfbnlp", "nfl")) is none
+  }
+}
