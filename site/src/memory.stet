@@ -1,7 +1,10 @@
 // What the dancers remember, and what each memory means.
 import ./dance { Dance }
 import ./dancer { Dancer, cast, opening_size }
+import ./meaning { happened, touches }
 import ./ring { Hand, Ring, Step }
+
+part proofs/memory
 
 // A `size` picks out a moment, by how many people were dancing.
 pub type Recollection =
@@ -20,6 +23,20 @@ pub data Memory { speaker: Dancer, recalls: Recollection }
 
 // Only a memory of left or right can tell a dance from its mirror image.
 pub fn Memory.is_left_or_right(self) -> Bool { @recalls is :held_by(_, _, _) | :arrived_by(_, _) }
+
+// Whether it speaks only of people and moments that a dance of this size has.
+pub fn Memory.suits(self, cast_size: Int) -> Bool {
+  @speaker.is_in_cast(cast_size) and match @recalls {
+    :parted(partner, newcomer) =>
+      partner != @speaker and partner.is_in_cast(cast_size) and newcomer.is_in_cast(cast_size)
+    :faced(other, size) | :held(other, size) | :held_by(_, other, size) =>
+      other.is_in_cast(cast_size) and opening_size <= size <= cast_size
+    :never_held(other) | :arrived_by(_, other) | :arrived_facing(other) | :arrived_after(other) =>
+      other.is_in_cast(cast_size)
+    :arrived_as(size) => opening_size < size <= cast_size
+    :opened => true
+  }
+}
 
 pub fn Memory.is_true_of(self, dance: Dance) -> Bool { dance.steps.all(step => @allows(step)) }
 

@@ -1,7 +1,8 @@
 // A set of memories that has exactly one answer.
 import ./dance { Dance }
 import ./deduction { given_memories }
-import ./memory { Memory }
+import ./meaning { happened }
+import ./memory { Memory, means_what_it_says }
 import ./solver { Possibilities }
 
 pub type Puzzle {
@@ -10,6 +11,8 @@ pub type Puzzle {
   // Every dance for this cast, which is slow to list and is needed at each move.
   pub readonly dances: Possibilities,
 }
+  // Nobody speaks of a person or a ring that isn't on the board.
+  claim @memories.all(memory => memory.suits(@answer.size))
   // Nobody misremembers.
   claim @memories.all(memory => memory.is_true_of(@answer))
   // Somebody remembers left from right.
@@ -27,9 +30,20 @@ pub fn Puzzle.of(take dances: Possibilities, take memories: List<Memory>) -> Puz
   proved require dances.is_complete()
 
   answer = try given_memories(dances, memories).only()
+  if not memories.all(memory => memory.suits(answer.size)) { return none }
   if not memories.all(memory => memory.is_true_of(answer)) { return none }
   if not memories.any(memory => memory.is_left_or_right()) { return none }
   Puzzle { memories, answer, dances }
 }
 
 pub fn Puzzle.size(self) -> Int { @answer.size }
+
+// Read as sentences, and not by the solver's code, the memories fit the answer and no other dance.
+pub proof fn has_one_answer(puzzle: Puzzle, dance: Dance) {
+  require dance.size == puzzle.size()
+  claim puzzle.memories.all(memory => happened(memory, dance)) == (dance == puzzle.answer)
+
+  prove every memory in puzzle.memories { memory.is_true_of(dance) == happened(memory, dance) } by {
+    means_what_it_says(memory, dance)
+  }
+}

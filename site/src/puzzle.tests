@@ -25,3 +25,13 @@ test "memories that say too little, or can't all be true, aren't a puzzle" {
   expect Puzzle.of(dances, [plus(:left)]) is none
   expect Puzzle.of(dances, even_handed + [plus(:left), plus(:right)]) is none
 }
+
+test "a memory of a person or a ring that the dance doesn't have spoils a puzzle" {
+  for recalls in [
+    memory.Recollection.faced(:nurse, 6), :held(:nurse, 2), :parted(:nurse, :gardener),
+    :never_held(:tailor),
+  ] {
+    stray = Memory { speaker: :baker, recalls }
+    expect Puzzle.of(Possibilities.all(5), even_handed + [plus(:left), stray]) is none
+  }
+}

@@ -1,5 +1,6 @@
 // A ring of dancers at one moment, and the step by which it gains one more.
 import ./dancer { Dancer, anchor }
+import ./meaning { faces, gives, touches }
 
 pub type Hand = left | right
 
@@ -56,16 +57,24 @@ pub fn seat_beside(seat: Int, hand: Hand, size: Int) -> Int {
 
 // Who holds this hand of `dancer`. It's none if `dancer` hasn't arrived.
 pub fn Ring.neighbor(self, dancer: Dancer, hand: Hand) -> Dancer? {
+  claim every other: Dancer {
+    if @size() > 1 { (result == other) == gives(@dancers, dancer, hand, other) }
+  }
+
   seat = try @dancers.find(dancer)
   @dancers[seat_beside(seat, hand, @size())]
 }
 
 pub fn Ring.joins_hands(self, one: Dancer, other: Dancer) -> Bool {
+  claim if @size() > 1 { result == touches(@dancers, one, other) }
+
   @neighbor(one, :left) == other or @neighbor(one, :right) == other
 }
 
 // Nobody is directly opposite anybody in a ring of an odd size.
 pub fn Ring.opposite(self, dancer: Dancer) -> Dancer? {
+  claim every other: Dancer { (result == other) == faces(@dancers, dancer, other) }
+
   if @size() % 2 == 1 { return none }
   seat = try @dancers.find(dancer)
   @dancers[(seat + @size() / 2) % @size()]
