@@ -5,6 +5,7 @@ import extra/undo
 import ./dancer { Dancer }
 import ./hint { Hint, next_hint }
 import ./place { Entry, Mark, Place, name_at }
+import ./play { Play }
 import ./progress { Progress, PuzzleId }
 import ./review { review }
 import ./setter { compose }
@@ -15,14 +16,16 @@ pub type Pick = nothing | place(Place) | name(Dancer)
 
 live saved = storage.slot("sardana", Progress(), on.outside_change: follow_other_tab())
 
-pub var current = PuzzleId.parse(router.query("puzzle") else "") else @saved.value.latest()
 pub var pick = Pick.nothing
 pub var hint: Hint? = none
 
 // The sheet has a var of its own, so that play goes on in a browser that won't save it.
-var sheet = @saved.value.sheet(@current)
-var history = undo.History<Sheet>.new()
+var play = resume(PuzzleId.parse(router.query("puzzle") else "") else @saved.value.latest())
+var history = undo.History<Play>.new()
 
+live sheet = @play.sheet
+
+pub live current = @play.id
 pub live progress = @saved.value
 pub live puzzle = Frozen.of(compose(@current.level, @current.number))
 pub live is_blank = @sheet.entries.is_empty()
@@ -74,7 +77,7 @@ pub fn drop_pick() { @pick = :nothing }
 pub fn write(entry: Entry) {
   if @findings.is_solved { return }
 
-  @history.change(edit @sheet, it => it.write(entry))
+  @history.change(edit @play, it => it.write(entry))
   after_change()
 }
 
@@ -82,22 +85,22 @@ pub fn rub_out() {
   :place(place) = @pick else return
   if @findings.is_solved { return }
 
-  @history.change(edit @sheet, it => it.rub_out(place))
+  @history.change(edit @play, it => it.rub_out(place))
   after_change()
 }
 
 pub fn start_over() {
-  @history.change(edit @sheet, it => it = Sheet())
+  @history.change(edit @play, it => it = Play(it.id, Sheet()))
   drop_pick()
   after_change()
 }
 
 pub fn undo_change() {
-  if @history.undo(edit @sheet) { after_change() }
+  if @history.undo(edit @play) { after_change() }
 }
 
 pub fn redo_change() {
-  if @history.redo(edit @sheet) { after_change() }
+  if @history.redo(edit @play) { after_change() }
 }
 
 pub fn ask_for_hint() {
@@ -108,8 +111,8 @@ pub fn ask_for_hint() {
 pub fn take_hint() {
   given = @hint else return
   match given {
-    :mistake(entry) => @history.change(edit @sheet, it => it.rub_out(entry.place))
-    :deduction(_, entry) => @history.change(edit @sheet, it => it.write(entry))
+    :mistake(entry) => @history.change(edit @play, it => it.rub_out(entry.place))
+    :deduction(_, entry) => @history.change(edit @play, it => it.write(entry))
   }
 
   drop_pick()
@@ -127,13 +130,15 @@ fn after_change() {
   })
 }
 
+fn resume(id: PuzzleId) -> Play { Play(id, @saved.value.sheet(id)) }
+
 fn follow_other_tab() {
-  theirs = @saved.value.sheet(@current)
-  if theirs != @sheet { load(theirs) }
+  theirs = resume(@current)
+  if theirs != @play { load(theirs) }
 }
 
-fn load(take written: Sheet) {
-  @sheet = written
+fn load(take play: Play) {
+  @play = play
   @history.clear()
   @hint = none
   drop_pick()
@@ -144,8 +149,7 @@ pub action open(id: PuzzleId) {
 
   // A large puzzle takes a moment to compose, so the page is given time to say so.
   await sleep(50ms)
-  @current = id
-  load(@saved.value.sheet(id))
+  load(resume(id))
   @saved.change(it => it.visit(id))
 }
 

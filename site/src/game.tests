@@ -1,5 +1,5 @@
 import test_tabs { css, open_tab, wait }
-import ./playing { arrivals, choose_level, ring, solve_first_puzzle, turn_to, write_in }
+import ./playing { arrivals, choose_level, ring, solve_first_puzzle, status, turn_to, write_in }
 
 with test_tabs
 
@@ -100,6 +100,35 @@ test "a damaged save is a fresh start" {
   write_in(tab, "seat-5-1", "f")
   tab.reload()
   expect ring(tab, 5) == "MF..."
+}
+
+test "a saved name that isn't for this puzzle is dropped, and the rest of the save is kept" {
+  set_time_limit(2m)
+  tab = open_tab("/")
+  solve_first_puzzle(tab)
+  tab.click("Start over")
+  write_in(tab, "seat-5-1", "f")
+  write_in(tab, "seat-5-2", "n")
+  text = tab.stored(:local, "sardana") else panic("nothing was saved")
+  for (was, altered) in [
+    (`"seat":[5,1]`, `"seat":[7,1]`),
+    (`"seat":[5,1]`, `"seat":[5,0]`),
+    (`"seat":[5,1]`, `"seat":[5,5]`),
+    (`"seat":[5,1]`, `"seat":[2,1]`),
+    ("fisherman", "gardener"),
+    ("fisherman", "mayor"),
+  ] {
+    // The page hears of it first as another tab's change, and then finds it as it loads.
+    tab.store(:local, "sardana", text.replace(was, altered))
+    for _ in 0..2 {
+      wait(1s)
+      tab.click("Hint")
+      expect status(tab).starts_with("Look again") and ring(tab, 5) == "M.N.."
+      expect tab.count(css("[data-mark].hinted")) == 1
+      expect tab.texts(css(".puzzle-number")) == ["No. 1 ★"]
+      tab.reload()
+    }
+  }
 }
 
 test "clicking about at random breaks nothing" {

@@ -1,7 +1,7 @@
 // The places where a name can be written, and who belongs in each.
 import json { Json }
 import ./dance { Dance }
-import ./dancer { CastSize, Dancer, opening_size }
+import ./dancer { CastSize, Dancer, anchor, opening_size }
 import ./ring { Step }
 
 // A place is a seat in the ring of some size, or the arrival that made the ring that size.
@@ -88,7 +88,17 @@ pub fn Place.in_dance(self, dance: Dance) -> Dancer? {
 
 pub fn Entry.allows(self, step: Step) -> Bool { (@place.in_step(step) else @dancer) == @dancer }
 
+// Whether this could be written in a puzzle for this many dancers, rightly or wrongly.
+pub fn Entry.suits(self, cast_size: Int) -> Bool {
+  @place.is_open(cast_size) and @dancer.is_in_cast(cast_size) and @dancer != anchor
+}
+
 pub fn Entry.is_true_of(self, dance: Dance) -> Bool { @place.in_dance(dance) == @dancer }
+
+pub proof fn right_name_is_never_refused(entry: Entry, dance: Dance) {
+  require entry.is_true_of(dance)
+  claim entry.suits(dance.size)
+}
 
 pub fn name_at(entries: [Entry], place: Place) -> Dancer? {
   entries.first_where(entry => entry.place == place)?.dancer

@@ -33,3 +33,7 @@ pub fn Sheet.rub_out(edit self, place: Place) {
 
   @entries.retain(entry => entry.place != place)
 }
+
+pub fn Sheet.suited_to(self, cast_size: Int) -> Sheet {
+  Sheet { entries: @entries.filter(entry => entry.suits(cast_size)) }
+}

@@ -1,4 +1,4 @@
-import test_tabs { css, open_tab }
+import test_tabs { css, open_tab, wait }
 import ./playing { arrivals, ring, status }
 
 with test_tabs
@@ -28,4 +28,20 @@ test "a name that's dropped on the mayor, or let go with Escape, isn't written" 
   tab.pointer_up()
   expect tab.is_disabled("Undo") and tab.count(css(".dragged")) == 0
   expect tab.count(css(".table [aria-pressed=true]")) == 0
+}
+
+test "a name can't be dragged into a puzzle that it's not in" {
+  tab = open_tab("/?puzzle=sunday-1")
+  tab.resize(1280, 800)
+
+  // The puzzle changes a moment after the click, by when the name has been lifted.
+  tab.click(css(".level b", text: "Rehearsal"))
+  tab.hover("Laia the librarian")
+  tab.pointer_down()
+  tab.hover(css("#seat-5-1"))
+  wait(1s)
+  tab.hover(css("#seat-4-2"))
+  expect tab.count(css(".dragged")) == 1 and tab.address() == "/?puzzle=rehearsal-1"
+  tab.pointer_up()
+  expect ring(tab, 4) == "M..." and tab.is_disabled("Undo")
 }

@@ -1,0 +1,32 @@
+// A puzzle, together with the sheet that's being filled in for it.
+import ./place { Entry, Place }
+import ./progress { PuzzleId }
+import ./sheet { Sheet }
+
+pub type Play { pub readonly id: PuzzleId, pub readonly sheet: Sheet }
+  // Every name is one of this puzzle's cast, in one of this puzzle's places.
+  claim @sheet.entries.all(entry => entry.suits(@id.level.size))
+
+// A saved sheet may have been altered. Just its stray names are dropped, where a claim on the saved
+// type would throw away every sheet and star.
+pub fn Play.new(id: PuzzleId, saved: Sheet) -> Play {
+  claim result.id == id
+  claim result.sheet.entries == saved.entries.filter(entry => entry.suits(id.level.size))
+
+  Play { id, sheet: saved.suited_to(id.level.size) }
+}
+
+// Ignores a name or a place that this puzzle doesn't have.
+pub fn Play.write(edit self, entry: Entry) {
+  claim @id == old @id
+  claim if entry.suits(@id.level.size) { @sheet.entries.has(entry) } else { @sheet == old @sheet }
+
+  if entry.suits(@id.level.size) { @sheet.write(entry) }
+}
+
+pub fn Play.rub_out(edit self, place: Place) {
+  claim @id == old @id
+  claim @sheet.entries == (old @sheet).entries.filter(entry => entry.place != place)
+
+  @sheet.rub_out(place)
+}
