@@ -2,12 +2,14 @@
 import ./dancer { Dancer, anchor }
 import ./meaning { faces, gives, touches }
 
+part proofs/ring
+
 pub type Hand = left | right
 
 // The dancers are listed clockwise, as seen from above. A position in that list is called a seat.
 pub type Ring { pub readonly dancers: List<Dancer>, pub readonly rank: Int }
   claim is_ring(@dancers)
-  claim @rank == rank_of(@dancers)
+  claim @rank == rank_by_digits(@dancers)
 
 // A ring begins with the anchor, and has nobody in it twice.
 pub fn is_ring(dancers: [Dancer]) -> Bool {
@@ -34,8 +36,12 @@ pub const rank_limit = 5040
 
 // Numbers the rings of one size, so that the solver can keep a flag for each in a plain list.
 fn rank_of(dancers: [Dancer]) -> Int {
+  claim result == rank_by_digits(dancers)
+
   var rank = 0
   for seat in 1..dancers.size {
+    invariant rank == rank_by_digits(dancers[..min(seat, dancers.size)])
+
     seated_earlier = dancers[..seat].count(dancer => Int(dancer) < Int(dancers[seat]))
     rank = rank * (Dancer.all.size - seat) + Int(dancers[seat]) - seated_earlier
   }
