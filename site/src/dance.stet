@@ -9,9 +9,28 @@ pub type Dance { pub readonly size: CastSize, pub readonly steps: List<Step> }
   claim every at in 1..@steps.size { @steps[at].before == @steps[at - 1].after }
   claim every step in @steps { step.after.dancers.all(dancer => dancer.is_in_cast(@size)) }
 
+pub spec fn are_a_dance(size: CastSize, steps: [Step]) -> Bool {
+  steps.size == size - opening_size and every at, step in steps {
+    step.after.size() == opening_size + at + 1
+      and (at == 0 or step.before == steps[at - 1].after)
+      and step.after.dancers.all(dancer => dancer.is_in_cast(size))
+  }
+}
+
+pub proof fn make_a_dance(size: CastSize, steps: [Step]) {
+  require are_a_dance(size, steps)
+  claim any dance: Dance { dance.size == size and dance.steps == steps }
+
+  dance = Dance { size, steps }
+  prove dance.size == size and dance.steps == steps
+}
+
 // Returns none unless the steps make up a whole dance.
 pub fn Dance.of(steps: [Step]) -> Dance? {
   claim if result is some(dance) { dance.steps == steps }
+  claim every dance: Dance {
+    if dance.steps == steps { result == dance }
+  }
 
   size = try CastSize.of(opening_size + steps.size)
   for at, step in steps {
