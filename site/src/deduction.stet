@@ -6,44 +6,65 @@ import ./place { Entry, Place, open_places }
 import ./solver { Possibilities }
 
 pub fn given_names(possible: Possibilities, entries: [Entry]) -> Possibilities {
-  claim result.size == possible.size
+  claim result.size == possible.size and result.has_no_dead_ends()
   claim every dance: Dance {
-    if possible.includes(dance) and entries.all(entry => entry.is_true_of(dance)) {
-      result.includes(dance)
-    }
+    result.includes(dance)
+      == (possible.includes(dance) and entries.all(entry => entry.is_true_of(dance)))
   }
 
-  possible.narrowed(step => entries.all(entry => entry.allows(step)))
+  // No step would object to a place that the dance doesn't have.
+  are_on_board = entries.all(entry => entry.place.is_open(possible.size))
+  possible.narrowed(step => are_on_board and entries.all(entry => entry.allows(step)))
 }
 
 pub fn given_memories(possible: Possibilities, memories: [Memory]) -> Possibilities {
-  claim result.size == possible.size
+  claim result.size == possible.size and result.has_no_dead_ends()
   claim every dance: Dance {
-    if possible.includes(dance) and memories.all(memory => memory.is_true_of(dance)) {
-      result.includes(dance)
-    }
+    result.includes(dance)
+      == (possible.includes(dance) and memories.all(memory => memory.is_true_of(dance)))
   }
 
   possible.narrowed(step => memories.all(memory => memory.allows(step)))
 }
 
+pub spec fn implies(possible: Possibilities, memory: Memory) -> Bool {
+  every dance: Dance {
+    if possible.includes(dance) { memory.is_true_of(dance) }
+  }
+}
+
 // Whether the memory is true of every dance that's left, so that it has no more to tell.
 pub fn is_implied(possible: Possibilities, memory: Memory) -> Bool {
-  claim every dance: Dance {
-    if result and possible.includes(dance) { memory.is_true_of(dance) }
-  }
+  claim if result { implies(possible, memory) }
+  claim if possible.has_no_dead_ends() and implies(possible, memory) { result }
 
   possible.arrivals.all(steps => steps.all(step => memory.allows(step)))
 }
 
+pub spec fn is_certain(possible: Possibilities, entry: Entry) -> Bool {
+  every dance: Dance {
+    if possible.includes(dance) { entry.is_true_of(dance) }
+  }
+}
+
 // The names on which every dance that's left agrees.
 pub fn certain_names(possible: Possibilities) -> List<Entry> {
-  claim every dance: Dance {
-    if possible.includes(dance) { result.all(entry => entry.is_true_of(dance)) }
+  claim every entry in result { is_certain(possible, entry) }
+  claim if possible.has_no_dead_ends() and any dance: Dance { possible.includes(dance) } {
+    every entry: Entry {
+      if is_certain(possible, entry) { result.has(entry) }
+    }
   }
 
   var entries = List<Entry>()
-  for place in open_places(possible.size) {
+  places = open_places(possible.size)
+  for at, place in places {
+    invariant if possible.has_no_dead_ends() and any dance: Dance { possible.includes(dance) } {
+      every entry: Entry {
+        if places[..at].has(entry.place) and is_certain(possible, entry) { entries.has(entry) }
+      }
+    }
+
     if certain_name(possible, place) is some(dancer) { entries.push(Entry { place, dancer }) }
   }
 
@@ -52,8 +73,11 @@ pub fn certain_names(possible: Possibilities) -> List<Entry> {
 
 fn certain_name(possible: Possibilities, place: Place) -> Dancer? {
   proved require place.is_open(possible.size)
-  claim every dance: Dance {
-    if result is not none and possible.includes(dance) { place.in_dance(dance) == result }
+  claim if result is some(dancer) { is_certain(possible, Entry { place, dancer }) }
+  claim if possible.has_no_dead_ends() and any dance: Dance { possible.includes(dance) } {
+    every dancer: Dancer {
+      if is_certain(possible, Entry { place, dancer }) { result == dancer }
+    }
   }
 
   steps = try possible.arrivals.get(place.step_index())

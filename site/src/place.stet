@@ -103,3 +103,23 @@ pub proof fn right_name_is_never_refused(entry: Entry, dance: Dance) {
 pub fn name_at(entries: [Entry], place: Place) -> Dancer? {
   entries.first_where(entry => entry.place == place)?.dancer
 }
+
+// So a sheet that has the right name in every place fits no other dance.
+pub proof fn places_tell_dances_apart(one: Dance, other: Dance) {
+  require one.size == other.size
+  require every place: Place { place.in_dance(one) == place.in_dance(other) }
+  claim one == other
+
+  prove every at, step in one.steps { step == other.steps[at] } by {
+    size = step.after.size()
+    prove Place.arrival(size).in_dance(one) == step.newcomer
+    prove step.newcomer == other.steps[at].newcomer
+    prove every seat in 1..size {
+      step.after.dancers[seat] == other.steps[at].after.dancers[seat]
+    } by {
+      prove Place.seat(size, seat).in_dance(one) == step.after.dancers[seat]
+    }
+
+    prove step.after == other.steps[at].after
+  }
+}

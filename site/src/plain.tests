@@ -3,6 +3,7 @@
 import ./dance { Dance }
 import ./dancer { Dancer }
 import ./memory { Memory }
+import ./place { Entry }
 import ./ring { Hand }
 
 pub type Rings = List<List<Dancer>>
@@ -73,4 +74,36 @@ pub fn is_true(memory: Memory, rings: Rings) -> Bool {
     :arrived_as(size) => rings[came].size == size
     :opened => came == 0
   }
+}
+
+// Every name that a player would write for this dance.
+pub fn names_in(rings: Rings) -> List<Entry> {
+  var names = List<Entry>()
+  for at, ring in rings {
+    for seat, dancer in ring {
+      if seat > 0 { names.push(Entry { place: :seat(ring.size, seat), dancer }) }
+      if at > 0 and not rings[at - 1].has(dancer) {
+        names.push(Entry { place: :arrival(ring.size), dancer })
+      }
+    }
+  }
+
+  names
+}
+
+pub fn having(dances: [Rings], entries: [Entry]) -> List<Rings> {
+  dances.filter(rings => {
+    names = names_in(rings)
+    entries.all(entry => names.has(entry))
+  })
+}
+
+pub fn shared_names(dances: [Rings]) -> List<Entry> {
+  var names = names_in(dances.first() else return [])
+  for rings in dances {
+    theirs = names_in(rings)
+    names.retain(name => theirs.has(name))
+  }
+
+  names
 }
