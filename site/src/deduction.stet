@@ -5,6 +5,8 @@ import ./memory { Memory }
 import ./place { Entry, Place, open_places }
 import ./solver { Possibilities }
 
+part proofs/deduction
+
 pub fn given_names(possible: Possibilities, entries: [Entry]) -> Possibilities {
   claim result.size == possible.size and result.has_no_dead_ends()
   claim every dance: Dance {
@@ -91,17 +93,44 @@ pub data Deduction { memories: List<Memory>, entries: List<Entry> }
 // Some memories, and the dances that they leave. Only those from `next` on may still be added.
 data Reading { memories: List<Memory>, next: Int, possible: Possibilities }
 
-// Whether a reading has lost none of the `possible` dances that its memories are true of.
-spec fn Reading.is_sound(self, possible: Possibilities, memories: [Memory]) -> Bool {
-  @memories.all(memory => memories.has(memory)) and every dance: Dance {
-    if possible.includes(dance) and @memories.all(memory => memory.is_true_of(dance)) {
-      @possible.includes(dance)
+// Whether these memories, read together, make certain a name that isn't yet.
+pub spec fn settle_more(possible: Possibilities, chosen: [Memory]) -> Bool {
+  any entry: Entry {
+    not is_certain(possible, entry) and every dance: Dance {
+      if possible.includes(dance) and chosen.all(memory => memory.is_true_of(dance)) {
+        entry.is_true_of(dance)
+      }
+    }
+  }
+}
+
+// Whether it would take more than `most` of the memories to settle another name.
+pub spec fn is_stuck(possible: Possibilities, memories: [Memory], most: Int) -> Bool {
+  every chosen: List<Memory> {
+    if chosen.all(memory => memories.has(memory)) and settle_more(possible, chosen) {
+      chosen.size > most
     }
   }
 }
 
 // Finds the fewest memories that settle a name which isn't yet certain, if `most` are enough.
 pub fn next_deduction(possible: Possibilities, memories: [Memory], most: Int) -> Deduction? {
+  spec is_in_play = possible.has_no_dead_ends() and any dance: Dance {
+    possible.includes(dance) and memories.all(memory => memory.is_true_of(dance))
+  }
+
+  claim if is_in_play {
+    match result {
+      none => is_stuck(possible, memories, most)
+      some(deduction) => is_stuck(possible, memories, deduction.memories.size - 1)
+        and deduction.entries.all(entry => not is_certain(possible, entry))
+    }
+  }
+
+  claim if result is some(found) {
+    1 <= found.memories.size <= most and not found.entries.is_empty()
+  }
+
   claim if result is some(deduction) {
     deduction.memories.all(memory => memories.has(memory)) and every dance: Dance {
       if possible.includes(dance) and deduction.memories.all(memory => memory.is_true_of(dance)) {
@@ -112,33 +141,70 @@ pub fn next_deduction(possible: Possibilities, memories: [Memory], most: Int) ->
 
   known = certain_names(possible)
   var readings: List<Reading> = [Reading { memories: [], next: 0, possible }]
-  for _ in 0..most {
-    invariant readings.all(reading => reading.is_sound(possible, memories))
+  for round in 0..most {
+    invariant readings.all(reading => reading.is_exact(possible, memories, round))
+    invariant if is_in_play {
+      are_fruitless(readings, possible) and miss_nothing(readings, possible, memories)
+    }
+
+    prove if is_in_play { is_stuck(possible, memories, round) } by {
+      need_more_memories(readings, possible, memories, round)
+    }
 
     var longer = List<Reading>()
-    for reading in readings {
-      invariant longer.all(other => other.is_sound(possible, memories))
+    for done, reading in readings {
+      invariant longer.all(other => other.is_exact(possible, memories, round + 1))
+      invariant if is_in_play {
+        are_fruitless(longer, possible) and carry_on(longer, readings[..done], possible, memories)
+      }
 
       for at in reading.next..memories.size {
+        invariant longer.all(other => other.is_exact(possible, memories, round + 1))
+        invariant if is_in_play {
+          are_fruitless(longer, possible)
+            and carry_on(longer, readings[..done], possible, memories)
+            and reading.is_tried_up_to(at, longer, memories)
+        }
+
         if is_implied(reading.possible, memories[at]) { continue }
 
         more = reading.adding(memories[at], next: at + 1)
-        entries = certain_names(more.possible).filter(entry => not known.has(entry))
+        names = certain_names(more.possible)
+        entries = names.filter(entry => not known.has(entry))
         if not entries.is_empty() { return Deduction { memories: more.memories, entries } }
+
+        prove if is_in_play { more.is_fruitless(possible) } by {
+          prove any dance: Dance { more.possible.includes(dance) }
+          prove not reading.memories.has(memories[at])
+          prove every entry in names { known.has(entry) }
+          prove every entry: Entry {
+            if is_certain(more.possible, entry) { known.has(entry) }
+          }
+        }
+
         longer.push(more)
+      }
+
+      prove if is_in_play { carry_on(longer, [reading], possible, memories) } by {
+        hands_on_every_choice(reading, longer, possible, memories)
       }
     }
 
     readings = longer
   }
 
+  prove if is_in_play { is_stuck(possible, memories, most) } by {
+    need_more_memories(readings, possible, memories, max(most, 0))
+  }
+
   none
 }
 
 fn Reading.adding(self, memory: Memory, next: Int) -> Reading {
-  claim result.memories == @memories + [memory]
+  claim result.memories == @memories + [memory] and result.next == next
+  claim result.possible.has_no_dead_ends()
   claim every dance: Dance {
-    if @possible.includes(dance) and memory.is_true_of(dance) { result.possible.includes(dance) }
+    result.possible.includes(dance) == (@possible.includes(dance) and memory.is_true_of(dance))
   }
 
   Reading {

@@ -4,6 +4,7 @@ import ./deduction { given_names, next_deduction }
 import ./memory { Memory }
 import ./place { Entry, Place }
 import ./puzzle { Puzzle }
+import ./review { agrees, follows }
 
 pub type Hint = mistake(Entry) | deduction(memories: List<Memory>, entry: Entry)
 
@@ -17,6 +18,17 @@ pub fn Hint.points_to(self, memory: Memory) -> Bool {
   self is :deduction(memories, _) and memories.has(memory)
 }
 
+// Whether it takes these memories to settle this name, which the written ones alone leave open.
+spec fn newly_settle(puzzle: Puzzle, written: [Entry], memories: [Memory], entry: Entry) -> Bool {
+  memories.all(memory => puzzle.memories.has(memory))
+    and not follows(puzzle, written, entry)
+    and every dance: Dance {
+      if agrees(puzzle, written, dance) and memories.all(memory => memory.is_true_of(dance)) {
+        entry.is_true_of(dance)
+      }
+    }
+}
+
 // Points out the earliest wrong name, or else a place that at most `most` memories settle.
 pub fn next_hint(puzzle: Puzzle, written: [Entry], most: Int) -> Hint? {
   claim (result is some(:mistake(_))) == written.any(entry => not entry.is_true_of(puzzle.answer))
@@ -26,14 +38,21 @@ pub fn next_hint(puzzle: Puzzle, written: [Entry], most: Int) -> Hint? {
 
   claim if result is some(:deduction(_, entry)) { entry.is_true_of(puzzle.answer) }
 
-  // The memories that it points to really are enough, with the names that have been written.
+  // The memories that it points to really are enough, and no fewer would settle any name.
   claim if result is some(:deduction(memories, entry)) {
-    every dance: Dance {
-      if dance.size == puzzle.size()
-          and written.all(name => name.is_true_of(dance))
-          and memories.all(memory => memory.is_true_of(dance)) {
-        entry.is_true_of(dance)
+    newly_settle(puzzle, written, memories, entry)
+      and 1 <= memories.size <= most
+      and every fewer: List<Memory> {
+        every other: Entry {
+          if fewer.size < memories.size { not newly_settle(puzzle, written, fewer, other) }
+        }
       }
+  }
+
+  // Its place is on the board, and has no name in it yet, whether written or pencilled.
+  claim if result is some(:deduction(_, entry)) {
+    entry.place.is_open(puzzle.size()) and every name: Entry {
+      if written.has(name) or follows(puzzle, written, name) { name.place != entry.place }
     }
   }
 
