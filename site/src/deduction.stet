@@ -214,14 +214,44 @@ fn Reading.adding(self, memory: Memory, next: Int) -> Reading {
   }
 }
 
+// Whoever gets stuck on these memories, by whatever path, has got at least as far as `known`.
+pub spec fn is_within_reach(known: Possibilities, memories: [Memory], most: Int) -> Bool {
+  every stuck: Possibilities {
+    if stuck.size == known.size and is_stuck(stuck, memories, most) {
+      every dance: Dance {
+        if stuck.includes(dance) { known.includes(dance) }
+      }
+    }
+  }
+}
+
+// Whatever a player knows, `most` of these memories settle another name, until one dance is left.
+pub spec fn never_sticks(size: Int, memories: [Memory], most: Int) -> Bool {
+  every stuck: Possibilities {
+    if stuck.size == size and is_stuck(stuck, memories, most) {
+      every dance: Dance {
+        if stuck.includes(dance) { stuck.leaves_only(dance) }
+      }
+    }
+  }
+}
+
 // Writes in every name that can be reached by deductions of at most `most` memories each.
 pub fn after_deductions(
   take possible: Possibilities,
   memories: [Memory],
   most: Int,
 ) -> Possibilities {
+  claim result.size == possible.size
+  claim if is_within_reach(possible, memories, most) { is_within_reach(result, memories, most) }
+
   var left = possible
   while next_deduction(left, memories, most) is some(deduction) {
+    invariant left.size == (old possible).size
+    invariant if is_within_reach(old possible, memories, most) {
+      is_within_reach(left, memories, most)
+    }
+
     left = given_names(left, deduction.entries)
   }
 

@@ -1,10 +1,11 @@
 // Help for a player who's stuck.
 import ./dance { Dance }
-import ./deduction { given_names, next_deduction }
+import ./deduction { given_names, never_sticks, next_deduction }
 import ./memory { Memory }
 import ./place { Entry, Place }
 import ./puzzle { Puzzle }
-import ./review { agrees, follows }
+import ./review { agrees, follows, review, solves }
+import ./setter { Level, compose }
 
 pub type Hint = mistake(Entry) | deduction(memories: List<Memory>, entry: Entry)
 
@@ -31,6 +32,10 @@ spec fn newly_settle(puzzle: Puzzle, written: [Entry], memories: [Memory], entry
 
 // Points out the earliest wrong name, or else a place that at most `most` memories settle.
 pub fn next_hint(puzzle: Puzzle, written: [Entry], most: Int) -> Hint? {
+  claim if never_sticks(puzzle.size(), puzzle.memories, most) {
+    (result is none) == solves(puzzle, written)
+  }
+
   claim (result is some(:mistake(_))) == written.any(entry => not entry.is_true_of(puzzle.answer))
   claim if result is some(:mistake(entry)) {
     written.has(entry) and not entry.is_true_of(puzzle.answer)
@@ -62,4 +67,13 @@ pub fn next_hint(puzzle: Puzzle, written: [Entry], most: Int) -> Hint? {
 
   deduction = try next_deduction(given_names(puzzle.dances, written), puzzle.memories, most)
   :deduction(deduction.memories, deduction.entries[0])
+}
+
+// Nobody is left with an unsolved puzzle and no hint, whatever they wrote and in whatever order.
+pub proof fn hint_is_always_there(level: Level, number: Int, written: [Entry]) {
+  claim if compose(level, number) returns puzzle {
+    if next_hint(puzzle, written, level.at_once) returns hint {
+      if review(puzzle, written) returns found { (hint is none) == found.is_solved }
+    }
+  }
 }

@@ -1,7 +1,8 @@
+import random
 import test_tabs { css, open_tab }
+import ./plain
 import ./playing { ring, status, write_in }
-import ./review { review }
-import ./setter { Level, compose }
+import ./progress { Number }
 
 test "hints alone solve any puzzle, one new name at a time" {
   set_time_limit(2m)
@@ -15,6 +16,45 @@ test "hints alone solve any puzzle, one new name at a time" {
 
     expect review(puzzle, written).is_solved
   }
+}
+
+fn expect_hints_finish(level: Level, number: Int, seed: Int) {
+  puzzle = compose(level, number)
+  answer = plain.names_in(plain.rings_of(puzzle.answer))
+  var rng = random.new(seed)
+  for count in 1..=level.size {
+    var written = rng.sample(answer, count)
+    while next_hint(puzzle, written, level.at_once) is some(:deduction(_, entry)) {
+      expect answer.has(entry) and not review(puzzle, written).names.has(entry)
+      written.push(entry)
+    }
+
+    expect review(puzzle, written).is_solved
+  }
+}
+
+test "hints finish an easy puzzle from any right names" (number: Number, seed: Int) {
+  for level in [Level.rehearsal, :sunday] { expect_hints_finish(level, number, seed) }
+}
+
+test "hints finish a hard puzzle from scattered right names" {
+  set_time_limit(2m)
+  for number in 1..=8 { expect_hints_finish(:market, number, number) }
+  for number in 1..=3 { expect_hints_finish(:festa, number, number) }
+}
+
+test "the page's hints go up to three memories, and finish the largest puzzle" with test_tabs {
+  set_time_limit(2m)
+  tab = open_tab("/?puzzle=festa-3")
+  var most = 0
+  while tab.is_visible("Hint") {
+    tab.click("Hint")
+    expect tab.attribute(css("[data-mark].hinted"), "data-mark") == "blank"
+    most = max(most, tab.count(css(".memory.hinted")))
+    tab.click("Tell me who")
+  }
+
+  expect most == 3 and status(tab) == "That’s just how it went!"
 }
 
 test "a hint points to a memory and a place before it gives the name" with test_tabs {

@@ -3,7 +3,7 @@ import json { Json }
 import random { Rng }
 import ./dance { Dance }
 import ./dancer { CastSize, anchor, cast, opening_size }
-import ./deduction { after_deductions, given_memories, is_implied }
+import ./deduction { after_deductions, given_memories, is_implied, is_within_reach, never_sticks }
 import ./memory { Memory, Recollection, possible_memories }
 import ./puzzle { Puzzle }
 import ./ring { Ring }
@@ -21,6 +21,9 @@ pub Level is Json
 
 // The same level and number always give the same puzzle.
 pub fn compose(level: Level, number: Int) -> Puzzle {
+  claim result.size() == level.size
+  claim never_sticks(level.size, result.memories, level.at_once)
+
   var rng = random.stream(number, level.size)
   dances = Possibilities.all(level.size)
   pool = shuffled_memories(random_dance(level.size, edit rng), edit rng)
@@ -78,8 +81,13 @@ fn staples_in(pool: [Memory]) -> List<Memory> {
 
 // Adds memories from the pool until the whole dance can be deduced.
 fn gather(dances: Possibilities, staples: [Memory], pool: [Memory], at_once: Int) -> List<Memory> {
+  proved require dances.is_complete()
+  claim never_sticks(dances.size, result, at_once)
+
   var memories: List<Memory> = staples, known = after_deductions(dances, staples, at_once)
   for memory in pool {
+    invariant known.size == dances.size and is_within_reach(known, memories, at_once)
+
     if known.only() is not none { break }
     if memories.has(memory) or is_implied(known, memory) { continue }
 
@@ -87,6 +95,7 @@ fn gather(dances: Possibilities, staples: [Memory], pool: [Memory], at_once: Int
     known = after_deductions(known, memories, at_once)
   }
 
+  if known.only() is none { panic("all the true memories together spell out the dance") }
   memories
 }
 
@@ -97,6 +106,9 @@ fn without_spares(
   staples: [Memory],
   at_once: Int,
 ) -> List<Memory> {
+  proved require dances.is_complete() and never_sticks(dances.size, memories, at_once)
+  claim never_sticks(dances.size, result, at_once)
+
   var kept: List<Memory> = memories
   for spare in reverse memories {
     fewer = kept.filter(memory => memory != spare)
@@ -107,6 +119,9 @@ fn without_spares(
 }
 
 fn is_deducible(dances: Possibilities, memories: [Memory], at_once: Int) -> Bool {
+  proved require dances.is_complete()
+  claim if result { never_sticks(dances.size, memories, at_once) }
+
   // The first test only saves time, since it's far quicker than the second.
   given_memories(dances, memories).only() is not none
     and after_deductions(dances, memories, at_once).only() is not none
