@@ -32,6 +32,8 @@ spec fn newly_settle(puzzle: Puzzle, written: [Entry], memories: [Memory], entry
 
 // Points out the earliest wrong name, or else a place that at most `most` memories settle.
 pub fn next_hint(puzzle: Puzzle, written: [Entry], most: Int) -> Hint? {
+  claim never panics
+  claim terminates
   claim if never_sticks(puzzle.size(), puzzle.memories, most) {
     (result is none) == solves(puzzle, written)
   }

@@ -61,6 +61,8 @@ spec fn verdict_on(puzzle: Puzzle, written: [Entry], memory: Memory) -> Verdict 
 }
 
 pub fn review(puzzle: Puzzle, written: [Entry]) -> Review {
+  claim never panics
+  claim terminates
   claim result.is_solved == solves(puzzle, written)
   claim every entry: Entry {
     result.names.has(entry) == (can_stand(puzzle, written) and follows(puzzle, written, entry))

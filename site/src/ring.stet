@@ -9,7 +9,7 @@ pub type Hand = left | right
 // The dancers are listed clockwise, as seen from above. A position in that list is called a seat.
 pub type Ring { pub readonly dancers: List<Dancer>, pub readonly rank: Int }
   claim is_ring(@dancers)
-  claim @rank == rank_by_digits(@dancers)
+  claim @rank == rank_by_digits(@dancers) and 0 <= @rank < rank_limit
 
 // A ring begins with the anchor, and has nobody in it twice.
 pub fn is_ring(dancers: [Dancer]) -> Bool {
@@ -28,6 +28,7 @@ pub fn is_ring(dancers: [Dancer]) -> Bool {
 pub fn Ring.new(take dancers: List<Dancer>) -> Ring {
   require is_ring(dancers)
 
+  proof rank_fits(dancers)
   Ring { rank: rank_of(dancers), dancers }
 }
 

@@ -22,6 +22,24 @@ spec fn unseated_below(seated: [Dancer], number: Int) -> Int {
   number - seated.count(dancer => Int(dancer) < number)
 }
 
+// How many rings there are of this size.
+spec fn ring_count(size: Int) -> Int {
+  if size <= 1 { 1 } else { ring_count(size - 1) * (Dancer.all.size - size + 1) }
+}
+
+proof fn rank_fits(dancers: [Dancer]) {
+  require is_ring(dancers)
+  claim 0 <= rank_by_digits(dancers) < ring_count(dancers.size) <= rank_limit
+
+  if dancers.size > 1 {
+    seat = dancers.size - 1
+    rank_fits(dancers[..seat])
+    digit_fits(dancers[..seat], dancers[seat])
+    prove dancers.size <= 8
+    prove ring_count(dancers.size) <= rank_limit by { cases dancers.size }
+  }
+}
+
 proof fn same_digits(one: [Dancer], other: [Dancer]) {
   require is_ring(one) and is_ring(other) and one.size == other.size
   require rank_by_digits(one) == rank_by_digits(other)
