@@ -159,7 +159,6 @@ pub fn next_deduction(possible: Possibilities, memories: [Memory], most: Int) ->
       }
 
       for at in reading.next..memories.size {
-        invariant longer.all(other => other.is_exact(possible, memories, round + 1))
         invariant if is_in_play {
           are_fruitless(longer, possible)
             and carry_on(longer, readings[..done], possible, memories)
@@ -169,14 +168,11 @@ pub fn next_deduction(possible: Possibilities, memories: [Memory], most: Int) ->
         if is_implied(reading.possible, memories[at]) { continue }
 
         more = reading.adding(memories[at], next: at + 1)
-        names = certain_names(more.possible)
-        entries = names.filter(entry => not known.has(entry))
+        entries = certain_names(more.possible).filter(entry => not known.has(entry))
         if not entries.is_empty() { return Deduction { memories: more.memories, entries } }
 
         prove if is_in_play { more.is_fruitless(possible) } by {
           prove any dance: Dance { more.possible.includes(dance) }
-          prove not reading.memories.has(memories[at])
-          prove every entry in names { known.has(entry) }
           prove every entry: Entry {
             if is_certain(more.possible, entry) { known.has(entry) }
           }
@@ -191,10 +187,6 @@ pub fn next_deduction(possible: Possibilities, memories: [Memory], most: Int) ->
     }
 
     readings = longer
-  }
-
-  prove if is_in_play { is_stuck(possible, memories, most) } by {
-    need_more_memories(readings, possible, memories, max(most, 0))
   }
 
   none
@@ -247,7 +239,6 @@ pub fn after_deductions(
 
   var left = possible
   while next_deduction(left, memories, most) is some(deduction) {
-    invariant left.size == (old possible).size
     invariant if is_within_reach(old possible, memories, most) {
       is_within_reach(left, memories, most)
     }

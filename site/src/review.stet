@@ -168,6 +168,7 @@ fn smallest_clash(puzzle: Puzzle, written: [Entry]) -> List<Entry> {
 
   var clash: List<Entry> = written
   for at, entry in written {
+    // What's left still clashes, and a name that was needed stays needed as others go.
     invariant clash.all(other => written.has(other)) and not can_stand(puzzle, clash)
     invariant every tried in written[..at] {
       if clash.has(tried) { can_stand_without(puzzle, clash, tried) }

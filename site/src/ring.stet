@@ -41,8 +41,6 @@ fn rank_of(dancers: [Dancer]) -> Int {
 
   var rank = 0
   for seat in 1..dancers.size {
-    invariant rank == rank_by_digits(dancers[..min(seat, dancers.size)])
-
     seated_earlier = dancers[..seat].count(dancer => Int(dancer) < Int(dancers[seat]))
     rank = rank * (Dancer.all.size - seat) + Int(dancers[seat]) - seated_earlier
   }

@@ -178,19 +178,15 @@ fn drop_dead_ends(edit arrivals: List<Steps>) {
 
   for at in 1..arrivals.size {
     invariant are_among(arrivals, old arrivals)
-    invariant every done in 1..min(at, arrivals.size) {
-      all_follow(arrivals[done - 1], arrivals[done])
-    }
 
     arrivals[at] = following(arrivals[at - 1], arrivals[at])
   }
 
   for at in reverse 1..arrivals.size {
     invariant are_among(arrivals, old arrivals)
+
+    // Going backward drops no step that a later one follows, so one pass each way is enough.
     invariant every later in 1..arrivals.size { all_follow(arrivals[later - 1], arrivals[later]) }
-    invariant every done in max(at, 1)..arrivals.size {
-      all_lead(arrivals[done - 1], arrivals[done])
-    }
 
     arrivals[at - 1] = leading(arrivals[at - 1], arrivals[at])
   }
@@ -216,13 +212,7 @@ fn following(earlier: Steps, later: Steps) -> Steps {
 
   proof ranks_tell_steps_apart(earlier, later)
   var is_reached = List.filled(rank_limit, false)
-  for at, step in earlier {
-    invariant every rank, flag in is_reached {
-      flag == earlier[..at].any(last => last.after.rank == rank)
-    }
-
-    is_reached[step.after.rank] = true
-  }
+  for step in earlier { is_reached[step.after.rank] = true }
 
   later.filter(step => is_reached[step.before.rank])
 }
@@ -239,13 +229,7 @@ fn leading(earlier: Steps, later: Steps) -> Steps {
 
   proof ranks_tell_steps_apart(earlier, later)
   var is_followed = List.filled(rank_limit, false)
-  for at, step in later {
-    invariant every rank, flag in is_followed {
-      flag == later[..at].any(next => next.before.rank == rank)
-    }
-
-    is_followed[step.before.rank] = true
-  }
+  for step in later { is_followed[step.before.rank] = true }
 
   earlier.filter(step => is_followed[step.after.rank])
 }

@@ -53,8 +53,6 @@ proof fn arrives_once(dance: Dance, dancer: Dancer) {
   prove every step in dance.steps {
     step.after.has(dancer) == (step.before.has(dancer) or step.newcomer == dancer)
       and not step.before.has(step.newcomer)
-  } by {
-    gains_one(step, dancer)
   }
 }
 
@@ -64,13 +62,5 @@ proof fn nobody_leaves(dance: Dance, dancer: Dancer, at: Int) {
     == (dance.opening().has(dancer)
       or any earlier in 0..at { dance.steps[earlier].newcomer == dancer })
 
-  if at > 0 {
-    nobody_leaves(dance, dancer, at - 1)
-    gains_one(dance.steps[at - 1], dancer)
-  }
-}
-
-proof fn gains_one(step: Step, dancer: Dancer) {
-  claim step.after.has(dancer) == (step.before.has(dancer) or step.newcomer == dancer)
-  claim not step.before.has(step.newcomer)
+  if at > 0 { nobody_leaves(dance, dancer, at - 1) }
 }

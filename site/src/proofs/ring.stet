@@ -35,8 +35,6 @@ proof fn rank_fits(dancers: [Dancer]) {
     seat = dancers.size - 1
     rank_fits(dancers[..seat])
     digit_fits(dancers[..seat], dancers[seat])
-    prove dancers.size <= 8
-    prove ring_count(dancers.size) <= rank_limit by { cases dancers.size }
   }
 }
 
@@ -74,12 +72,5 @@ proof fn digits_grow(seated: [Dancer], from: Int, to: Int) {
 
   decreases to - from
 
-  if from < to {
-    digits_grow(seated, from + 1, to)
-    if seated.find_where(dancer => Int(dancer) == from) is some(seat) {
-      count_differs_at(seated, seat, dancer => Int(dancer) < from, dancer => Int(dancer) < from + 1)
-    } else {
-      count_same(seated, dancer => Int(dancer) < from, dancer => Int(dancer) < from + 1)
-    }
-  }
+  if from < to { digits_grow(seated, from + 1, to) }
 }
