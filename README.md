@@ -35,28 +35,49 @@ These are proved.
   order. Nobody is in a ring twice (`ring.stet`, `dance.stet`).
 - The mayor is first in every ring, so a rotation is never a different answer (`ring.stet`).
 - A puzzle's memories are all true of its answer, one of them is about left or right, and no other
-  dance fits them all, so the mirror image doesn't (`puzzle.stet`). This is checked for every puzzle
-  as it's composed, by a solver that's proved never to lose a dance that fits (`solver.stet`).
-- A pencilled name, a tick and a cross each hold for every dance that has the names you wrote. A
-  clash is reported only if no dance has all of your names. So a player who has made no mistake is
-  never told of one, and a sheet counts as solved only if it fits no dance but the answer
+  dance fits them all, so the mirror image doesn't. They speak only of people and rings that the
+  puzzle has (`puzzle.stet`).
+- The code for each such memory agrees with its meaning, which `meaning.stet` states apart from it.
+  A seat's name comes from the ring of that size, and an arrival is whoever is in that ring and
+  wasn't in the one before (`proofs/memory.stet`, `place.stet`).
+- The right answer is always accepted, and nothing else is. A sheet is solved exactly when it has no
+  wrong name and every place is filled, in ink or in pencil (`review.stet`).
+- A clash is reported exactly when no dance has all of your names. The names that are marked are
+  ones that you wrote, they clash by themselves, and without any one of them the others wouldn't.
+  If there are several clashes, just one is marked (`review.stet`).
+- Unless there's a clash, a name is pencilled, or a memory ticked or crossed, exactly when every
+  dance that has your names agrees on it. A player who has made no mistake is never told of one
   (`review.stet`).
-- A hint points out a mistake exactly when there is one. A name that it gives is right, and follows
-  from your names and the memories that it points to (`hint.stet`).
+- Until a puzzle is solved there's a hint, whatever you wrote and in whatever order. It points out a
+  mistake exactly when there is one. Otherwise it gives the right name for a place that's still
+  empty, which follows from your names and the memories that it points to. No fewer memories would
+  settle any place, and it never takes more than one, two or three, depending on the level
+  (`hint.stet`, `setter.stet`).
+- Working out a review or a hint always ends, and never panics.
+- The sheet that's in play has only its puzzle's cast, in its puzzle's places. A stray name in an
+  altered save is dropped and the rest are kept. A right name is never taken for a stray one
+  (`play.stet`, `place.stet`).
+- Recording a puzzle keeps its sheet and any star that it has earned, and leaves every other sheet
+  and star as it was. A puzzle's name in a link reads back as its level and number
+  (`progress.stet`).
 
-These are only tested.
+These are checked for every puzzle as it's composed: that it has one answer and a memory of left or
+right, and that it can be deduced a few memories at a time. The proofs above show that those checks
+are enough. That the setter always gets past them is only tested. If it didn't, the page would
+report an error and wouldn't show an unfair puzzle.
 
-- That the code for each memory means what its sentence says, and that a place is looked up in the
-  right ring. The proofs take both as given. The memories are compared with a plain model that
-  shares none of their code (`plain.tests`). For 40 puzzles of five or six people, that model also
-  tries every dance, and finds just the answer.
-- That the setter always gets a puzzle past the check. If it didn't, the page would report an error
-  and wouldn't show an unfair puzzle.
-- That a puzzle can be solved by putting together no more than one, two or three memories at a
-  time, depending on its level, and that a hint is always there and uses the fewest.
-- That pencilled names, ticks, crosses and clashes do appear when they should, that the right names
-  are marked in a clash, and that the right answer is accepted.
-- All that's drawn, including the replay, and the controls, undo, links and saving.
+The proofs stop at the rules' functions. These are only tested.
+
+- That the English of each memory says what `meaning.stet` does. The sentences are read back, and
+  the memories are compared with a plain model that shares none of their code (`plain.tests`). So
+  are reviews. For 40 puzzles of five or six people, that model tries every dance, and finds just
+  the answer.
+- That a number goes on giving the same puzzle. The memories and rings of 294 are pinned: the first
+  200, 60, 20 and 10 of the four levels, and the last of each (`numbered.tests`).
+- That the page gives the rules the right puzzle, sheet and level, and shows and saves what they
+  return (`game.stet`). A save that can't be read at all is a fresh start.
+- All that's drawn, including the replay, and the controls, undo, the address and the browser's
+  storage.
 
 The music is tested only for not breaking the page. Nobody has listened to it.
 
@@ -66,14 +87,15 @@ It's all in site/src.
 
 | Part | Files |
 |-|-|
-| The rules | `dancer`, `ring`, `dance`, `memory`, `place`, `sheet` |
+| The rules | `dancer`, `ring`, `dance`, `memory`, `meaning`, `place`, `sheet` |
 | Solving and setting | `solver`, `deduction`, `puzzle`, `setter`, `review`, `hint` |
-| The state | `game`, `progress`, `keys` |
+| The longer proofs | `proofs/ring`, `proofs/memory`, `proofs/solver`, `proofs/deduction` |
+| The state | `game`, `play`, `progress`, `keys` |
 | The puzzle's views | `app`, `board`, `layout`, `tray`, `memories`, `wording`, `coach`, `shelf`, `toolbar`, `guide` |
 | The replay | `finale`, `choreography`, `scene`, `square`, `portrait`, `bags`, `music` |
 
 Links and saved sheets name a puzzle by its level and number. So a change to the setter's choices
-gives them different puzzles, and a test in `setter.tests` watches for that.
+gives them different puzzles, and `numbered.tests` watches for that.
 
 The page uses Stet's look, icons, tabs, shortcuts, extra/undo and the dragging from extra/sortable.
 It leaves out the sortable list itself, since the order of arrival has blanks and is filled in like
