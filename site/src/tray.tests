@@ -45,3 +45,13 @@ test "a name can't be dragged into a puzzle that it's not in" {
   tab.pointer_up()
   expect ring(tab, 4) == "M..." and tab.is_disabled("Undo")
 }
+
+test "a click on a name fills the chosen place, even if the mouse slips" {
+  tab = open_tab("/")
+  tab.click(css("#seat-4-2"))
+  tab.point_at("Núria the nurse", 20.0, 20.0)
+  tab.pointer_down()
+  tab.point_at("Núria the nurse", 27.0, 20.0)
+  tab.pointer_up()
+  expect ring(tab, 4) == "M.N."
+}
