@@ -1,4 +1,4 @@
-import test_tabs { css, open_tab, wait }
+import test_tabs { BrowserTab, css, open_blank_tab, open_tab, wait }
 import ./playing { arrivals, ring, status }
 
 with test_tabs
@@ -54,4 +54,45 @@ test "a click on a name fills the chosen place, even if the mouse slips" {
   tab.point_at("Núria the nurse", 27.0, 20.0)
   tab.pointer_up()
   expect ring(tab, 4) == "M.N."
+}
+
+// Presses and lets go of Núria's name, after sliding a little way across it.
+fn press_name(tab: BrowserTab, is_finger: Bool, across: F64, down: F64) {
+  name = "Núria the nurse"
+  if is_finger {
+    tab.finger_down(name, 25.0, 25.0)
+    tab.finger_move(name, 25.0 + across, 25.0 + down)
+    tab.finger_up()
+  } else {
+    tab.point_at(name, 25.0, 25.0)
+    tab.pointer_down()
+    tab.point_at(name, 25.0 + across, 25.0 + down)
+    tab.pointer_up()
+  }
+}
+
+test "a press that stays on a name is a click, whatever was chosen before" {
+  set_time_limit(3m)
+  is_finger = each(false, true)
+  tab = open_blank_tab()
+  if is_finger { tab.add_touch_screen() }
+  tab.visit("/")
+  if is_finger { tab.resize(390, 800) }
+
+  for (across, down) in [(0.0, 0.0), (6.0, 0.0), (-7.0, 7.0), (0.0, -12.0)] {
+    for (earlier, written, held) in [
+      (css("h1"), "M... ..", "Núria"),
+      (css("#seat-4-2"), "M.N. ..", ""),
+      (css("#arrival-5"), "M... .N", ""),
+      ("Pau the painter", "M... ..", "Núria"),
+      ("Núria the nurse", "M... ..", ""),
+    ] {
+      tab.click(earlier)
+      press_name(tab, is_finger, across, down)
+      expect "{ring(tab, 4)} {arrivals(tab)}" == written and tab.count(css(".dragged")) == 0
+      expect tab.texts(css(".name[aria-pressed=true] b")).join("") == held
+      tab.press("escape")
+      tab.press("ctrl+z")
+    }
+  }
 }
