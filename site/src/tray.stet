@@ -10,6 +10,10 @@ import ./wording { place_label }
 
 pub view Tray() {
   var dragged: Dancer? = none
+
+  // A press that slips but stays on its name is still a click, which needs whatever was picked.
+  var has_left_name = false
+
   live drag = dragging.drag<Dancer>(
     on.lift: lift(value),
     on.follow: aim(),
@@ -25,10 +29,13 @@ pub view Tray() {
     let_go()
   }
 
-  fn lift(dancer: Dancer) { @dragged = dancer }
+  fn lift(dancer: Dancer) { (@dragged, @has_left_name) = (dancer, false) }
 
   // The place under the pointer is picked, so that it lights up as it would for a click.
   fn aim() {
+    if name_under(@drag.pointer) != @dragged { @has_left_name = true }
+    if not @has_left_name { return }
+
     if place_under(@drag.pointer) is some(place) { game.aim_at(place) } else { game.drop_pick() }
   }
 
@@ -42,7 +49,7 @@ pub view Tray() {
 
   fn let_go() {
     @dragged = none
-    game.drop_pick()
+    if @has_left_name { game.drop_pick() }
   }
 
   <div class="tray" role="group" aria-label="The dancers">
@@ -59,6 +66,11 @@ pub view Tray() {
       <Portrait dancer={dancer}/>
     </div>
   }
+}
+
+fn name_under(pointer: dragging.Point) -> Dancer? {
+  element = try (try document.element_from_point(pointer.x, pointer.y)).closest(".name")
+  Dancer.from_name(try element.get_attribute("data-dancer"))
 }
 
 fn place_under(pointer: dragging.Point) -> Place? {
