@@ -85,6 +85,15 @@ test "two tabs share a sheet, and neither undoes or loses the other's work" {
   expect ring(elsewhere, 6) == "ML...."
 }
 
+test "a tab that missed another's save doesn't write over it" {
+  (tab, other) = (open_tab("/"), open_tab("/", browser: "other"))
+  write_in(other, "seat-5-1", "f")
+  tab.store(:local, "sardana", other.stored(:local, "sardana"), is_heard: false)
+  write_in(tab, "seat-5-2", "n")
+  tab.reload()
+  expect ring(tab, 5) == "MFN.."
+}
+
 test "play goes on when nothing can be saved" {
   tab = open_tab("/")
   tab.set_storage_full(true)
