@@ -1,4 +1,4 @@
-import test_tabs { css, open_tab, wait }
+import test_tabs { BrowserTab, css, open_tab, wait }
 import ./playing { arrivals, choose_level, ring, solve_first_puzzle, status, turn_to, write_in }
 
 with test_tabs
@@ -92,6 +92,40 @@ test "a tab that missed another's save doesn't write over it" {
   write_in(tab, "seat-5-2", "n")
   tab.reload()
   expect ring(tab, 5) == "MFN.."
+}
+
+type Move = write | type_initial | rub_out | start_over | undo | redo | take_hint
+
+fn make(tab: BrowserTab, move: Move) {
+  match move {
+    :write => tab.click("Berta the baker")
+    :type_initial => tab.press("b")
+    :rub_out => tab.press("backspace")
+    :start_over => tab.click("Start over")
+    :undo => tab.press("ctrl+z")
+    :redo => tab.press("ctrl+shift+z")
+    :take_hint => tab.click(css(".coach button"))
+  }
+}
+
+test "after any move, a name from a save that was missed is still there, or one Undo away" {
+  set_time_limit(3m)
+  (tab, other) = (open_tab("/"), open_tab("/", browser: "other"))
+  write_in(other, "seat-5-1", "f")
+
+  // This leaves something to undo and to redo, a hint to take, and a chosen place with a name in
+  // it.
+  write_in(tab, "seat-5-4", "p")
+  write_in(tab, "seat-5-3", "n")
+  tab.click("Undo")
+  tab.click("Hint")
+  tab.store(:local, "sardana", other.stored(:local, "sardana"), is_heard: false)
+
+  move = each(Move.all)
+  make(tab, move)
+  if move == :start_over { tab.click("Undo") }
+  tab.reload()
+  expect ring(tab, 5) == if move is :write | :type_initial { "MF..B" } else { "MF..." }
 }
 
 test "play goes on when nothing can be saved" {
