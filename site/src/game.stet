@@ -75,6 +75,7 @@ pub fn aim_at(place: Place) { @pick = :place(place) }
 pub fn drop_pick() { @pick = :nothing }
 
 pub fn write(entry: Entry) {
+  before_change()
   if @findings.is_solved { return }
 
   @history.change(edit @play, it => it.write(entry))
@@ -82,6 +83,7 @@ pub fn write(entry: Entry) {
 }
 
 pub fn rub_out() {
+  before_change()
   :place(place) = @pick else return
   if @findings.is_solved { return }
 
@@ -90,16 +92,19 @@ pub fn rub_out() {
 }
 
 pub fn start_over() {
+  before_change()
   @history.change(edit @play, it => it = Play(it.id, Sheet()))
   drop_pick()
   after_change()
 }
 
 pub fn undo_change() {
+  before_change()
   if @history.undo(edit @play) { after_change() }
 }
 
 pub fn redo_change() {
+  before_change()
   if @history.redo(edit @play) { after_change() }
 }
 
@@ -109,6 +114,7 @@ pub fn ask_for_hint() {
 }
 
 pub fn take_hint() {
+  before_change()
   given = @hint else return
   match given {
     :mistake(entry) => @history.change(edit @play, it => it.rub_out(entry.place))
@@ -118,6 +124,10 @@ pub fn take_hint() {
   drop_pick()
   after_change()
 }
+
+// The whole sheet is saved, so a change has to start from the newest one. A tab that was frozen or
+// cached may not have heard of it, and this runs `follow_other_tab` if so.
+fn before_change() { @saved.read_again() }
 
 fn after_change() {
   @hint = none

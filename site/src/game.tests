@@ -134,6 +134,14 @@ test "play goes on when nothing can be saved" {
   write_in(tab, "seat-5-1", "f")
   write_in(tab, "arrival-5", "b")
   expect ring(tab, 5) == "MF..." and arrivals(tab) == ".B"
+
+  // The sheet outlasts a look at another puzzle, and is saved once there's room.
+  turn_to(tab, "Next")
+  tab.set_storage_full(false)
+  write_in(tab, "seat-5-2", "n")
+  tab.reload()
+  turn_to(tab, "Previous")
+  expect ring(tab, 5) == "MF..." and arrivals(tab) == ".B"
 }
 
 test "a damaged save is a fresh start" {
