@@ -29,7 +29,10 @@ pub view Tray() {
     let_go()
   }
 
-  fn lift(dancer: Dancer) { (@dragged, @has_left_name) = (dancer, false) }
+  fn lift(dancer: Dancer) {
+    (@dragged, @has_left_name) = (dancer, false)
+    aim()
+  }
 
   // The place under the pointer is picked, so that it lights up as it would for a click.
   fn aim() {

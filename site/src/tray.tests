@@ -13,6 +13,16 @@ test "a name can be dragged to a seat, or to the order of arrival" {
   expect tab.count(css(".table [aria-pressed=true]")) == 0 and tab.count(css(".dragged")) == 0
 }
 
+test "a drag that reaches its place in one move leaves nothing chosen" {
+  tab = open_tab("/")
+  tab.click(css("#seat-3-1"))
+  tab.point_at("Pau the painter", 20.0, 20.0)
+  tab.pointer_down()
+  tab.point_at(css("#arrival-4"), 20.0, 10.0)
+  tab.pointer_up()
+  expect arrivals(tab) == "P." and tab.count(css(".table [aria-pressed=true]")) == 0
+}
+
 test "a name that's dropped on the mayor, or let go with Escape, isn't written" {
   tab = open_tab("/")
   tab.resize(1280, 800)
