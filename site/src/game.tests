@@ -182,6 +182,20 @@ test "a saved name that isn't for this puzzle is dropped, and the rest of the sa
   }
 }
 
+test "one saved name that can't be read costs no other name or star" {
+  set_time_limit(2m)
+  tab = open_tab("/")
+  solve_first_puzzle(tab)
+  turn_to(tab, "Next")
+  write_in(tab, "seat-5-1", "f")
+  write_in(tab, "seat-3-1", "p")
+  text = tab.stored(:local, "sardana") else panic("nothing was saved")
+  tab.store(:local, "sardana", text.replace(`[3,1]},"dancer":"painter"`, `[3,1]},"dancer":"poet"`))
+  tab.reload()
+  expect tab.texts(css(".solved-count")) == ["★1"]
+  expect ring(tab, 5) == "MF..." and ring(tab, 3) == "M.."
+}
+
 test "clicking about at random breaks nothing" {
   set_time_limit(3m)
   tab = open_tab("/?puzzle=sunday-2")
