@@ -34,6 +34,8 @@ pub Progress is Json
 
 pub fn Progress.new() -> Progress { Progress { attempts: [], bookmarks: [] } }
 
+pub fn Progress.from_text(text: Str) -> Progress? { json.try_decode<Progress>(text) }
+
 pub fn Progress.latest(self) -> PuzzleId { @bookmarks.last() else PuzzleId { level: :rehearsal } }
 
 pub fn Progress.bookmark(self, level: Level) -> PuzzleId {

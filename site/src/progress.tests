@@ -1,0 +1,75 @@
+import ./helpers { arriving, seated }
+import ./place { Entry }
+
+fn solved_attempt(level: Level, entries: [Entry]) -> Attempt {
+  var sheet = Sheet()
+  for entry in entries { sheet.write(entry) }
+  Attempt { id: PuzzleId { level, number: 11 }, sheet, was_solved: true }
+}
+
+// No two of its parts are alike, so that each can be found in its text.
+fn sample() -> Progress {
+  Progress {
+    attempts: [
+      solved_attempt(:rehearsal, [seated(3, 1, :baker)]),
+      solved_attempt(:sunday, [
+        seated(4, 1, :baker), seated(4, 2, :nurse), seated(5, 1, :painter), arriving(5, :nurse),
+      ]),
+      solved_attempt(:festa, [arriving(8, :gardener)]),
+    ],
+    bookmarks: [PuzzleId { level: :market, number: 22 }, PuzzleId { level: :festa, number: 33 }],
+  }
+}
+
+const word_bytes = ascii_set_where(byte => byte is 'a'..='z' | '0'..='9' | '_')
+
+// What's read from the sample, for each way to alter one word of this part and still have JSON.
+fn readings_with_altered<T: Json>(part: T) -> List<Progress> {
+  (save, text) = (json.encode(sample()), json.encode(part))
+  var readings = List<Progress>()
+  for from in 1..text.size {
+    if not word_bytes.has(text[from]) or word_bytes.has(text[from - 1]) { continue }
+    to = text.bytes.skip(from, word_bytes)
+    for word in ["poet", "baker", "0", "1", "-1", "1.5", "10000", "null", "[]"] {
+      altered = save.replace(text, text[..from] + word + text[to..])
+      _ = json.parse(altered) catch _ { continue }
+      readings.push(Progress.from_text(altered) else Progress())
+    }
+  }
+
+  expect readings.any(reading => reading != sample())
+  readings
+}
+
+test "an altered name costs no star, and no other name but one that it collides with" {
+  attempt = sample().attempts[1]
+  for entry in attempt.sheet.entries {
+    for reading in readings_with_altered(entry) {
+      kept = reading.sheet(attempt.id).entries
+      expect reading.was_solved(attempt.id)
+      expect attempt.sheet.entries.count(other => other != entry and not kept.has(other)) <= 1
+    }
+  }
+}
+
+test "an altered puzzle costs no other puzzle or bookmark" {
+  for attempt in sample().attempts {
+    for reading in readings_with_altered(attempt) {
+      expect sample().attempts.all(other => other == attempt or reading.attempts.has(other))
+      expect reading.bookmarks == sample().bookmarks
+    }
+  }
+}
+
+test "an altered bookmark costs no puzzle or other bookmark" {
+  for id in sample().bookmarks {
+    for reading in readings_with_altered(id) {
+      expect sample().bookmarks.all(other => other == id or reading.bookmarks.has(other))
+      expect reading.attempts == sample().attempts
+    }
+  }
+}
+
+test "a save that's whole is read back just as it was" (progress: Progress) {
+  expect Progress.from_text(json.encode(progress)) == progress
+}
