@@ -14,7 +14,12 @@ import ./sheet { Sheet }
 // A name is written by picking it and its place, in either order. This is whichever came first.
 pub type Pick = nothing | place(Place) | name(Dancer)
 
-live saved = storage.slot("sardana", Progress(), from_text: Progress.from_text, on.outside_change: follow_other_tab())
+live saved = storage.slot(
+  "sardana",
+  Progress(),
+  from_text: Progress.from_text,
+  on.outside_change: follow_other_tab(),
+)
 
 pub var pick = Pick.nothing
 pub var hint: Hint? = none

@@ -1,5 +1,6 @@
 // What's remembered between visits: each puzzle's sheet, and where the player was on each level.
 import json { Json }
+import ./place { Entry }
 import ./setter { Level }
 import ./sheet { Sheet }
 
@@ -34,7 +35,38 @@ pub Progress is Json
 
 pub fn Progress.new() -> Progress { Progress { attempts: [], bookmarks: [] } }
 
-pub fn Progress.from_text(text: Str) -> Progress? { json.try_decode<Progress>(text) }
+pub fn Progress.from_text(text: Str) -> Progress? {
+  json.decode_saved<Progress>(text) catch _ { return salvaged(text) }
+}
+
+// A save may have been altered, by hand or by another version of the page. This drops each part
+// that can't be read, and keeps the rest.
+fn salvaged(text: Str) -> Progress? {
+  save = json.parse(text) catch _ { return none }
+  var progress = Progress {
+    attempts: [],
+    bookmarks: readable_items<PuzzleId>(save.at("bookmarks")),
+  }
+
+  for item in try save.at("attempts").as_list() {
+    id = item.at("id").decode<PuzzleId>() catch _ { continue }
+    var sheet = Sheet()
+    for entry in readable_items<Entry>(item.at("sheet").at("entries")) { sheet.write(entry) }
+    was_solved = item.at("was_solved").as_bool() else false
+    progress.attempts.push(Attempt { id, sheet, was_solved })
+  }
+
+  progress
+}
+
+fn readable_items<T: Json + Owned>(list: json.Node) -> List<T> {
+  var items = List<T>()
+  for item in list.as_list() else json.no_items {
+    items.push(item.decode<T>() catch _ { continue })
+  }
+
+  items
+}
 
 pub fn Progress.latest(self) -> PuzzleId { @bookmarks.last() else PuzzleId { level: :rehearsal } }
 

@@ -1,5 +1,4 @@
 import ./helpers { arriving, seated }
-import ./place { Entry }
 
 fn solved_attempt(level: Level, entries: [Entry]) -> Attempt {
   var sheet = Sheet()
