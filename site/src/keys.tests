@@ -61,3 +61,12 @@ test "a name that's been picked up waits for Enter, or is dropped by Escape" {
   tab.click(css("#seat-4-1"))
   expect ring(tab, 4) == "M.N."
 }
+
+test "Backspace rubs out a name that Enter has just written" {
+  tab = open_tab("/")
+  tab.press("n")
+  tab.press_in(css("#seat-4-1"), "enter")
+  expect ring(tab, 4) == "MN.."
+  tab.press("backspace")
+  expect ring(tab, 4) == "M..."
+}
