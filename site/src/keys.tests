@@ -70,3 +70,19 @@ test "Backspace rubs out a name that Enter has just written" {
   tab.press("backspace")
   expect ring(tab, 4) == "M..."
 }
+
+test "the place that has the focus is rubbed out, whichever keys came before" {
+  set_time_limit(3m)
+  tab = open_tab("/")
+  before: List<Text> = ["enter", "escape", "b", "shift"]
+  for id in ["seat-4-1", "arrival-5"] {
+    tab.focus(css("#{id}"))
+    for first in before {
+      for second in before {
+        for key in ["enter", "n", first, second, "backspace"] { tab.press(key) }
+        expect tab.attribute(css("#{id}"), "data-mark") == "blank"
+        tab.press("escape")
+      }
+    }
+  }
+}
