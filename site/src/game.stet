@@ -4,7 +4,7 @@ import storage
 import extra/undo
 import ./dancer { Dancer }
 import ./hint { Hint, next_hint }
-import ./place { Entry, Mark, Place, name_at }
+import ./place { Entry, Mark, Place, name_at, open_places }
 import ./play { Play }
 import ./progress { Progress, PuzzleId }
 import ./review { review }
@@ -45,6 +45,10 @@ pub fn mark_of(place: Place) -> Mark {
   if name_at(@findings.clash, place) is not none { return :clashing }
   if name_at(@sheet.entries, place) is not none { return :written }
   if name_at(@findings.names, place) is not none { :pencilled } else { :blank }
+}
+
+pub fn place_with_id(id: Str) -> Place? {
+  open_places(@current.level.size).first_where(place => "{place.id()}" == id)
 }
 
 pub fn pick_place(place: Place) {

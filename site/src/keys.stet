@@ -1,4 +1,5 @@
 // The keyboard's shortcuts, and its way round the rings.
+import browser
 import widgets/shortcuts { Command }
 import ./dancer { Dancer, anchor, cast, opening_size }
 import ./game
@@ -25,12 +26,20 @@ pub fn press(event: KeyEvent) {
   shortcut = @listener.press(event, @commands) else return
   match shortcut {
     :name(dancer) => game.type_name(dancer)
-    :rub_out => game.rub_out()
+    :rub_out => rub_out()
     :cancel => game.drop_pick()
     :undo => game.undo_change()
     :redo => game.redo_change()
   }
 }
+
+// A place keeps the focus after its pick has been dropped, and is then still the one that's meant.
+fn rub_out() {
+  if game.pick is not :place(_) and focused_place() is some(place) { game.aim_at(place) }
+  game.rub_out()
+}
+
+fn focused_place() -> Place? { game.place_with_id((try document.active_element).id) }
 
 // Handles a key that's pressed while a seat has the focus.
 pub fn press_on_seat(event: KeyEvent, size: Int, seat: Int) {

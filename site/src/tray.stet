@@ -4,7 +4,7 @@ import icons { Icon }
 import extra/sortable/dragging
 import ./dancer { Dancer, anchor, cast, opening_size }
 import ./game
-import ./place { Entry, Place, open_places }
+import ./place { Entry, Place }
 import ./portrait { Portrait }
 import ./wording { place_label }
 
@@ -78,7 +78,7 @@ fn name_under(pointer: dragging.Point) -> Dancer? {
 
 fn place_under(pointer: dragging.Point) -> Place? {
   element = try (try document.element_from_point(pointer.x, pointer.y)).closest("[data-mark]")
-  open_places(game.puzzle.size()).first_where(place => "{place.id()}" == element.id)
+  game.place_with_id(element.id)
 }
 
 view Name(dancer: Dancer, ...button) {
