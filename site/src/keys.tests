@@ -86,3 +86,9 @@ test "the place that has the focus is rubbed out, whichever keys came before" {
     }
   }
 }
+
+test "a capital initial writes a name too" {
+  tab = open_tab("/")
+  tab.press_in(css("#seat-5-1"), "shift+b")
+  expect ring(tab, 5) == "MB..."
+}
