@@ -92,3 +92,15 @@ test "a capital initial writes a name too" {
   tab.press_in(css("#seat-5-1"), "shift+b")
   expect ring(tab, 5) == "MB..."
 }
+
+test "every newcomer's initial writes their name, in either case" {
+  set_time_limit(2m)
+  tab = open_tab("/?puzzle=festa-2")
+  tab.focus(css("#seat-8-1"))
+  for modifier in ["", "shift+"] {
+    for initial in ["b", "n", "p", "f", "l", "t", "g"] {
+      tab.press(modifier + initial)
+      expect ring(tab, 8) == "M{initial.upper_ascii()}......"
+    }
+  }
+}
