@@ -9,11 +9,9 @@ type Shortcut = name(Dancer) | rub_out | cancel | undo | redo
 
 var listener = shortcuts.Listener()
 
-live commands = cast(game.puzzle.size()).filter(dancer => dancer != anchor).map(dancer => Command {
-  id: Shortcut.name(dancer),
-  label: dancer.full_name(),
-  keys: dancer.initial(),
-})
+live commands = cast(game.puzzle.size())
+    .filter(dancer => dancer != anchor)
+    .flat_map(initial_commands)
   + [
     Command { id: Shortcut.rub_out, label: "Rub out", keys: "backspace" },
     Command { id: Shortcut.rub_out, label: "Rub out", keys: "delete" },
@@ -21,6 +19,14 @@ live commands = cast(game.puzzle.size()).filter(dancer => dancer != anchor).map(
     Command { id: Shortcut.undo, label: "Undo", keys: "mod+z" },
     Command { id: Shortcut.redo, label: "Redo", keys: "mod+shift+z" },
   ]
+
+fn initial_commands(dancer: Dancer) -> List<Command<Shortcut>> {
+  ["", "shift+"].map(modifier => Command {
+    id: Shortcut.name(dancer),
+    label: dancer.full_name(),
+    keys: modifier + dancer.initial(),
+  })
+}
 
 pub fn press(event: KeyEvent) {
   shortcut = @listener.press(event, @commands) else return
