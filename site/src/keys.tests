@@ -104,3 +104,9 @@ test "every newcomer's initial writes their name, in either case" {
     }
   }
 }
+
+test "Alt and Left, which is the browser's Back, isn't taken for a move round the ring" {
+  tab = open_tab("/")
+  tab.press_in(css("#seat-5-2"), "alt+left")
+  expect tab.is_focused(css("#seat-5-2"))
+}
