@@ -110,3 +110,15 @@ test "Alt and Left, which is the browser's Back, isn't taken for a move round th
   tab.press_in(css("#seat-5-2"), "alt+left")
   expect tab.is_focused(css("#seat-5-2"))
 }
+
+test "a seat leaves every chord of its keys to the browser" {
+  tab = open_tab("/")
+  tab.press("n")
+  tab.focus(css("#seat-4-2"))
+  for modifier in ["alt", "ctrl", "meta"] {
+    for key in ["left", "right", "up", "down", "enter", "space"] {
+      tab.press("{modifier}+{key}")
+      expect tab.is_focused(css("#seat-4-2")) and ring(tab, 4) == "M..."
+    }
+  }
+}
