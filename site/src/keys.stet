@@ -49,6 +49,9 @@ fn focused_place() -> Place? { game.place_with_id((try document.active_element).
 
 // Handles a key that's pressed while a seat has the focus.
 pub fn press_on_seat(event: KeyEvent, size: Int, seat: Int) {
+  // These chords are the browser's, as Alt+Left is for Back.
+  if event.alt or event.ctrl or event.meta { return }
+
   if event.key == "Enter" or event.key == " " {
     game.pick_place(:seat(size, seat))
   } else {
