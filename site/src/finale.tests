@@ -103,3 +103,11 @@ test "the music is off until it's asked for, and the dance goes on with it" {
   wait(3s)
   expect tab.attribute("Music", "aria-pressed") == "true" and tab.count(css(".person")) == 4
 }
+
+test "an initial that's typed during the dance isn't written after Undo" {
+  tab = solved_tab()
+  tab.press("b")
+  tab.click("Undo")
+  tab.click(css("#seat-5-1"))
+  expect ring(tab, 5).starts_with("MF")
+}
