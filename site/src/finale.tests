@@ -111,3 +111,16 @@ test "an initial that's typed during the dance isn't written after Undo" {
   tab.click(css("#seat-5-1"))
   expect ring(tab, 5).starts_with("MF")
 }
+
+test "no key picks up a name while the puzzle is solved, in the dance or on the rings" {
+  set_time_limit(2m)
+  tab = solved_tab()
+  pause = each(0s, 2s)
+  for key in ["b", "n", "p", "f", "shift+f"] {
+    wait(pause)
+    tab.press(key)
+    tab.click("Undo")
+    expect tab.count(css(".name")) == 5 and tab.count(css(".name[aria-pressed=true]")) == 0
+    tab.click("Redo")
+  }
+}
