@@ -61,6 +61,8 @@ pub fn pick_place(place: Place) {
 }
 
 pub fn pick_name(dancer: Dancer) {
+  if @findings.is_solved { return }
+
   if @pick is :place(place) {
     write(Entry { place, dancer })
     drop_pick()
