@@ -58,6 +58,15 @@ test "the address names the puzzle, and without one the last puzzle comes back" 
   expect open_tab("/?puzzle=nonsense").texts(css(".memory")) == memories
 }
 
+test "the address still names the puzzle after Back over a fragment" {
+  tab = open_tab("/?puzzle=rehearsal-1")
+  tab.visit("/?puzzle=rehearsal-1#rules")
+  turn_to(tab, "Next")
+  tab.back()
+  wait(1s)
+  expect tab.address() == "/?puzzle=rehearsal-1" and tab.is_visible("No. 1")
+}
+
 test "a solved puzzle is counted once, even if it's solved again" {
   tab = open_tab("/")
   expect tab.count(css(".solved-count")) == 0
