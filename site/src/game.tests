@@ -67,6 +67,22 @@ test "the address still names the puzzle after Back over a fragment" {
   expect tab.address() == "/?puzzle=rehearsal-1" and tab.is_visible("No. 1")
 }
 
+test "the address and the page agree, however the history is walked" {
+  set_time_limit(2m)
+  tab = open_tab("/")
+  for _ in 0..2 {
+    tab.visit("{tab.address()}#rules")
+    turn_to(tab, "Next")
+  }
+
+  for is_back in [true, true, false, true, false, false] {
+    if is_back { tab.back() } else { tab.forward() }
+    wait(1s)
+    number = tab.texts(css(".puzzle-number")).join("").replace("No. ", "")
+    expect tab.address().cut('#').0 == "/?puzzle=rehearsal-{number}"
+  }
+}
+
 test "a solved puzzle is counted once, even if it's solved again" {
   tab = open_tab("/")
   expect tab.count(css(".solved-count")) == 0
