@@ -21,11 +21,13 @@ live saved = storage.slot(
   on.outside_change: follow_other_tab(),
 )
 
+live linked = PuzzleId.parse(router.query("puzzle") else "")
+
 pub var pick = Pick.nothing
 pub var hint: Hint? = none
 
 // The sheet has a var of its own, so that play goes on in a browser that won't save it.
-var play = resume(PuzzleId.parse(router.query("puzzle") else "") else @saved.value.latest())
+var play = resume(@linked else @saved.value.latest())
 var history = undo.History<Play>.new()
 
 live sheet = @play.sheet
@@ -179,4 +181,11 @@ task show_address {
   restart on @current
 
   router.replace("?puzzle={@current.text()}")
+}
+
+// Back and Forward can change the address without loading the page again.
+task follow_address {
+  restart on @linked
+
+  if @linked is some(id) and id != @current { open(id) }
 }
