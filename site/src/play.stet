@@ -1,4 +1,5 @@
 // A puzzle, together with the sheet that's being filled in for it.
+import ./dance { Dance }
 import ./place { Entry, Place }
 import ./progress { PuzzleId }
 import ./sheet { Sheet }
@@ -20,6 +21,19 @@ pub fn Play.new(id: PuzzleId, saved: Sheet) -> Play {
 pub fn Play.write(edit self, entry: Entry) {
   claim @id == old @id
   claim if entry.suits(@id.level.size) { @sheet.entries.has(entry) } else { @sheet == old @sheet }
+
+  // No other name appears, and none is lost unless it was in this place or is this dancer's.
+  claim @sheet.entries.all(other => other == entry or (old @sheet).entries.has(other))
+  claim every other in (old @sheet).entries {
+    other.place == entry.place or other.dancer == entry.dancer or @sheet.entries.has(other)
+  }
+
+  // Writing a right name never costs another, so the whole answer can be written down.
+  claim every dance: Dance {
+    every other in (old @sheet).entries {
+      if entry.is_true_of(dance) and other.is_true_of(dance) { @sheet.entries.has(other) }
+    }
+  }
 
   if entry.suits(@id.level.size) { @sheet.write(entry) }
 }

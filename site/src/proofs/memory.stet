@@ -30,7 +30,7 @@ proof fn parts_both_neighbors(step: Step, one: Dancer, other: Dancer) {
 }
 
 // Each of the cast either opens the dance, or else is the newcomer of just one step.
-proof fn arrives_once(dance: Dance, dancer: Dancer) {
+pub proof fn arrives_once(dance: Dance, dancer: Dancer) {
   require dancer.is_in_cast(dance.size)
   claim dance.opening().has(dancer) != dance.steps.any(step => step.newcomer == dancer)
   claim every later in 0..dance.steps.size {
