@@ -7,7 +7,8 @@ import sys
 # Stet counts the same work on any machine. The usual Festa major takes about a seventh of this.
 MOST_WORK = 4_000_000_000
 
-NUMBERS = [287]
+# The first are those with the longest searches, and the rest are spread over the level.
+NUMBERS = [287, 640, 645, 5036, 5245] + list(range(26, 10000, 500))
 
 line = f"compose(:festa, each({NUMBERS})).size()"
 command = ["stet", "eval", "site/src/setter.stet", "--cost", "--json", "--for", "9m", line]
