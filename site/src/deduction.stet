@@ -227,24 +227,3 @@ pub spec fn never_sticks(size: Int, memories: [Memory], most: Int) -> Bool {
     }
   }
 }
-
-// Writes in every name that can be reached by deductions of at most `most` memories each.
-pub fn after_deductions(
-  take possible: Possibilities,
-  memories: [Memory],
-  most: Int,
-) -> Possibilities {
-  claim result.size == possible.size
-  claim if is_within_reach(possible, memories, most) { is_within_reach(result, memories, most) }
-
-  var left = possible
-  while next_deduction(left, memories, most) is some(deduction) {
-    invariant if is_within_reach(old possible, memories, most) {
-      is_within_reach(left, memories, most)
-    }
-
-    left = given_names(left, deduction.entries)
-  }
-
-  left
-}

@@ -1,4 +1,4 @@
-import ./helpers { arriving, dance, seated }
+import ./helpers { after_deductions, arriving, dance, seated }
 
 fn follows_from(entries: [Entry]) -> List<Entry> {
   certain_names(given_names(Possibilities.all(5), entries)).filter(entry => not entries.has(entry))

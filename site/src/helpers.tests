@@ -2,6 +2,7 @@
 import random
 import ./dance { Dance }
 import ./dancer { Dancer }
+import ./deduction { given_names, next_deduction }
 import ./place { Entry }
 import ./memory { Memory }
 import ./puzzle { Puzzle }
@@ -42,4 +43,19 @@ pub fn small_puzzle() -> Puzzle {
     Memory { speaker: :fisherman, recalls: :arrived_by(:left, :baker) },
   ]
   Puzzle.of(Possibilities.all(5), memories) else panic("that isn't a puzzle")
+}
+
+// Writes in every name that hints would reach. It tries every choice of memories, where the setter
+// skips most, so keep the two apart.
+pub fn after_deductions(
+  take possible: Possibilities,
+  memories: [Memory],
+  most: Int,
+) -> Possibilities {
+  var left = possible
+  while next_deduction(left, memories, most) is some(deduction) {
+    left = given_names(left, deduction.entries)
+  }
+
+  left
 }

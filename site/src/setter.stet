@@ -3,10 +3,11 @@ import json { Json }
 import random { Rng }
 import ./dance { Dance }
 import ./dancer { CastSize, anchor, cast, opening_size }
-import ./deduction { after_deductions, given_memories, is_implied, is_within_reach, never_sticks }
+import ./deduction { given_memories, is_implied, is_within_reach, never_sticks }
 import ./memory { Memory, Recollection, possible_memories }
 import ./puzzle { Puzzle }
 import ./ring { Ring }
+import ./rivals { Rivals }
 import ./solver { Possibilities }
 
 // `at_once` is the most memories that a player ever has to put together to find another name.
@@ -26,11 +27,13 @@ pub fn compose(level: Level, number: Int) -> Puzzle {
 
   var rng = random.stream(number, level.size)
   dances = Possibilities.all(level.size)
-  pool = shuffled_memories(random_dance(level.size, edit rng), edit rng)
+  answer = random_dance(level.size, edit rng)
+  pool = shuffled_memories(answer, edit rng)
 
   staples = staples_in(pool)
-  gathered = gather(dances, staples, pool, level.at_once)
-  var memories = without_spares(dances, gathered, staples, level.at_once)
+  var rivals = Rivals(answer)
+  gathered = gather(dances, staples, pool, level.at_once, edit rivals)
+  var memories = without_spares(dances, gathered, staples, level.at_once, edit rivals)
   rng.shuffle(edit memories)
   Puzzle.of(dances, memories) else panic("the memories don't make a fair puzzle")
 }
@@ -80,11 +83,17 @@ fn staples_in(pool: [Memory]) -> List<Memory> {
 }
 
 // Adds memories from the pool until the whole dance can be deduced.
-fn gather(dances: Possibilities, staples: [Memory], pool: [Memory], at_once: Int) -> List<Memory> {
+fn gather(
+  dances: Possibilities,
+  staples: [Memory],
+  pool: [Memory],
+  at_once: Int,
+  edit rivals: Rivals,
+) -> List<Memory> {
   proved require dances.is_complete()
   claim never_sticks(dances.size, result, at_once)
 
-  var memories: List<Memory> = staples, known = after_deductions(dances, staples, at_once)
+  var memories: List<Memory> = staples, known = rivals.deduce(dances, staples, at_once)
   for memory in pool {
     invariant known.size == dances.size and is_within_reach(known, memories, at_once)
 
@@ -92,7 +101,7 @@ fn gather(dances: Possibilities, staples: [Memory], pool: [Memory], at_once: Int
     if memories.has(memory) or is_implied(known, memory) { continue }
 
     memories.push(memory)
-    known = after_deductions(known, memories, at_once)
+    known = rivals.deduce(known, memories, at_once)
   }
 
   if known.only() is none { panic("all the true memories together spell out the dance") }
@@ -105,6 +114,7 @@ fn without_spares(
   memories: [Memory],
   staples: [Memory],
   at_once: Int,
+  edit rivals: Rivals,
 ) -> List<Memory> {
   proved require dances.is_complete() and never_sticks(dances.size, memories, at_once)
   claim never_sticks(dances.size, result, at_once)
@@ -112,17 +122,22 @@ fn without_spares(
   var kept: List<Memory> = memories
   for spare in reverse memories {
     fewer = kept.filter(memory => memory != spare)
-    if not staples.has(spare) and is_deducible(dances, fewer, at_once) { kept = fewer }
+    if not staples.has(spare) and is_deducible(dances, fewer, at_once, edit rivals) { kept = fewer }
   }
 
   kept
 }
 
-fn is_deducible(dances: Possibilities, memories: [Memory], at_once: Int) -> Bool {
+fn is_deducible(
+  dances: Possibilities,
+  memories: [Memory],
+  at_once: Int,
+  edit rivals: Rivals,
+) -> Bool {
   proved require dances.is_complete()
   claim if result { never_sticks(dances.size, memories, at_once) }
 
   // The first test only saves time, since it's far quicker than the second.
   given_memories(dances, memories).only() is not none
-    and after_deductions(dances, memories, at_once).only() is not none
+    and rivals.deduce(dances, memories, at_once).only() is not none
 }

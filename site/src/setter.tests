@@ -1,4 +1,4 @@
-import ./helpers { spell }
+import ./helpers { after_deductions, spell }
 import ./plain
 
 fn expect_fair(level: Level, number: Int) {
