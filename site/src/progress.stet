@@ -1,5 +1,5 @@
 // What's remembered between visits: each puzzle's sheet, and where the player was on each level.
-import json { Json }
+import json { Json, RawJson }
 import ./place { Entry }
 import ./setter { Level }
 import ./sheet { Sheet }
@@ -36,36 +36,29 @@ pub Progress is Json
 pub fn Progress.new() -> Progress { Progress { attempts: [], bookmarks: [] } }
 
 pub fn Progress.from_text(text: Str) -> Progress? {
-  json.decode_saved<Progress>(text) catch _ { return salvaged(text) }
+  json.try_decode<Progress>(text) else try salvaged(text)
 }
 
-// A save may have been altered, by hand or by another version of the page. This drops each part
-// that can't be read, and keeps the rest.
+// A save's outline, with each item of its lists left to be read by itself.
+data LooseProgress is Json { attempts: List<RawJson>, bookmarks: List<RawJson> = [] }
+data LooseAttempt is Json { id: PuzzleId, sheet: LooseSheet, was_solved: Bool }
+data LooseSheet is Json { entries: List<RawJson> }
+
+// A save may have been altered, by hand or by another version of the page. This drops each name,
+// puzzle or bookmark that can't be read, and keeps the rest.
 fn salvaged(text: Str) -> Progress? {
-  save = json.parse(text) catch _ { return none }
-  var progress = Progress {
-    attempts: [],
-    bookmarks: readable_items<PuzzleId>(save.at("bookmarks")),
-  }
-
-  for item in try save.at("attempts").as_list() {
-    id = item.at("id").decode<PuzzleId>() catch _ { continue }
+  loose = try json.try_decode<LooseProgress>(text)
+  attempts = readable<LooseAttempt>(loose.attempts).map(attempt => {
     var sheet = Sheet()
-    for entry in readable_items<Entry>(item.at("sheet").at("entries")) { sheet.write(entry) }
-    was_solved = item.at("was_solved").as_bool() else false
-    progress.attempts.push(Attempt { id, sheet, was_solved })
-  }
+    for entry in readable<Entry>(attempt.sheet.entries) { sheet.write(entry) }
+    Attempt { id: attempt.id, sheet, was_solved: attempt.was_solved }
+  })
 
-  progress
+  Progress { attempts, bookmarks: readable<PuzzleId>(loose.bookmarks) }
 }
 
-fn readable_items<T: Json + Owned>(list: json.Node) -> List<T> {
-  var items = List<T>()
-  for item in list.as_list() else json.no_items {
-    items.push(item.decode<T>() catch _ { continue })
-  }
-
-  items
+fn readable<T: Json + Owned>(items: [RawJson]) -> List<T> {
+  items.filter_map(item => json.try_decode<T>(item.text()))
 }
 
 pub fn Progress.latest(self) -> PuzzleId { @bookmarks.last() else PuzzleId { level: :rehearsal } }
