@@ -9,8 +9,22 @@ It's a web page written in Stet. Stet's pages are experimental, and this one has
 Chromium.
 
     stet run --watch                    # serves it at http://127.0.0.1:8080
-    stet prove && stet test             # checks it, and some tests need Chromium
+    stet prove && stet test --scripts   # checks it, and needs Chromium and Python
     stet release                        # writes the site to site/dist
+
+## Questions for the owner
+
+The spec leaves these open.
+
+- **Should a level have a least difficulty?** It has only a most. Of 3,285 Festa major puzzles, 56%
+  never need three memories at once, and 8% never need two. Nor do 23% of Market day's and 33% of
+  Sunday's. A floor would give those numbers other puzzles, and spoil their links and saved sheets.
+- **Should Start over ask first?** It doesn't, since it can be undone. But Undo is forgotten at a
+  reload, at a turn to another puzzle, or when another tab changes the sheet. The star is kept.
+- **Should a friend's link move your place in a level?** It does once you write a name there, and
+  not before. The way back from No. 5000 to No. 12 is then to edit the address.
+- **Should the page say when a save was damaged?** It keeps what it can, and says nothing. The
+  browser keeps the old text under `sardana.replaced`, or `sardana.unread` if none could be read.
 
 ## How to play
 
@@ -22,10 +36,12 @@ Chromium.
 - A hint points out a wrong name, or else a place and the fewest memories that settle it. It gives
   the name only if you ask again.
 - There are four levels, of five to eight dancers, with 9,999 numbered puzzles in each. The address
-  names the puzzle, so you can send it to a friend. Your sheets are kept in the browser.
+  names the puzzle, so you can send it to a friend. Your sheets are kept in the browser. If
+  one can't be saved, the page says so and play goes on. It's saved once there's room, unless
+  another tab has saved meanwhile.
 
 A puzzle is composed when it's opened. For eight dancers, that held the page for between a third of
-a second and two seconds on the machine that it was written on.
+a second and two seconds on the machine that it was written on, even for the hardest to set.
 
 ## The rules, and how they're kept
 
@@ -54,17 +70,21 @@ These are proved.
   settle any place, and it never takes more than one, two or three, depending on the level
   (`hint.stet`, `setter.stet`).
 - Working out a review or a hint always ends, and never panics.
-- The sheet that's in play has only its puzzle's cast, in its puzzle's places. A stray name in an
-  altered save is dropped and the rest are kept. A right name is never taken for a stray one
+- The sheet that's in play has only names that suit its puzzle. Once a save has been read, a stray
+  name in it is dropped and the rest are kept. A right name is never taken for a stray one
   (`play.stet`, `place.stet`).
+- Writing a name adds no other, and removes none unless it was in that place or is the same
+  dancer's. Writing a right name never removes another right one, so the whole answer can be
+  written down (`play.stet`, `sheet.stet`).
 - Recording a puzzle keeps its sheet and any star that it has earned, and leaves every other sheet
   and star as it was. A puzzle's name in a link reads back as its level and number
   (`progress.stet`).
 
 These are checked for every puzzle as it's composed: that it has one answer and a memory of left or
 right, and that it can be deduced a few memories at a time. The proofs above show that those checks
-are enough. That the setter always gets past them is only tested. If it didn't, the page would
-report an error and wouldn't show an unfair puzzle.
+are enough. That the setter always gets past them is only tested: on a sample by the tests, and on
+all 39,996 by hand, as native code. If it didn't, the page would report an error and wouldn't show
+an unfair puzzle.
 
 The proofs stop at the rules' functions. These are only tested.
 
@@ -73,9 +93,15 @@ The proofs stop at the rules' functions. These are only tested.
   are reviews. For 40 puzzles of five or six people, that model tries every dance, and finds just
   the answer.
 - That a number goes on giving the same puzzle. The memories and rings of 294 are pinned: the first
-  200, 60, 20 and 10 of the four levels, and the last of each (`numbered.tests`).
+  200, 60, 20 and 10 of the four levels, and the last of each (`numbered.tests`). The setter's
+  shortcut is compared with a search that tries every choice of memories (`rivals.tests`), and its
+  work is bounded for 25 of the largest puzzles (`test/composing-work`).
+- That the names which suit a puzzle are just its own cast in its own places (`place.tests`).
+- That a save is read back as it was, and that a name, a puzzle or a bookmark that can't be read
+  doesn't cost the others (`progress.tests`). A save that isn't JSON, or has no list of puzzles, is
+  a fresh start.
 - That the page gives the rules the right puzzle, sheet and level, and shows and saves what they
-  return (`game.stet`). A save that can't be read at all is a fresh start.
+  return, without writing over another tab's names (`game.stet`).
 - All that's drawn, including the replay, and the controls, undo, the address and the browser's
   storage.
 
@@ -83,12 +109,12 @@ The music is tested only for not breaking the page. Nobody has listened to it.
 
 ## The code
 
-It's all in site/src.
+It's all in site/src, apart from one script in test.
 
 | Part | Files |
 |-|-|
 | The rules | `dancer`, `ring`, `dance`, `memory`, `meaning`, `place`, `sheet` |
-| Solving and setting | `solver`, `deduction`, `puzzle`, `setter`, `review`, `hint` |
+| Solving and setting | `solver`, `deduction`, `puzzle`, `setter`, `rivals`, `review`, `hint` |
 | The longer proofs | `proofs/ring`, `proofs/memory`, `proofs/solver`, `proofs/deduction` |
 | The state | `game`, `play`, `progress`, `keys` |
 | The puzzle's views | `app`, `board`, `layout`, `tray`, `memories`, `wording`, `coach`, `shelf`, `toolbar`, `guide` |
