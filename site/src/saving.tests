@@ -1,5 +1,10 @@
-import test_tabs { open_tab }
-import ./playing { ring, write_in }
+import random
+import test_tabs { BrowserTab, css, open_tab }
+import ./dancer { Dancer }
+import ./helpers { seated }
+import ./playing { ring, turn_to, write_in }
+import ./progress { Progress, PuzzleId }
+import ./setter { Level }
 
 with test_tabs
 
@@ -14,4 +19,51 @@ test "names that met full storage are saved once there's room, though another ta
   tab.reload()
   other.reload()
   expect ring(tab, 5) == "MFN.." and ring(other, 6) == "ML...."
+}
+
+// A tab, and the name that it last wrote in one seat of each puzzle.
+type Player { tab: BrowserTab, id: PuzzleId, names: Map<PuzzleId, Dancer> = Map() }
+
+fn Player.write(edit self, dancer: Dancer) {
+  @tab.press_in(css("#seat-5-1"), dancer.initial())
+  @names[@id] = dancer
+}
+
+// Goes back and forth between the first two puzzles of the level.
+fn Player.turn(edit self) {
+  turn_to(@tab, if @id.number == 1 { "Next" } else { "Previous" })
+  @id.number = if @id.number == 1 { 2 } else { 1 }
+}
+
+fn saved_in(tab: BrowserTab) -> Progress {
+  text = tab.stored(:local, "sardana") else return Progress()
+  Progress.from_text(text) else panic("the page saved something unreadable")
+}
+
+test "a change that has room saves all of its tab's work, and keeps all that the other has saved" {
+  set_time_limit(5m)
+  var rng = random.new(each(0..4))
+  var players = [PuzzleId { level: :rehearsal }, PuzzleId { level: :sunday }].map(id => Player {
+    tab: open_tab("/?puzzle={id.text()}"),
+    id,
+  })
+
+  var is_full = false, names = Map<PuzzleId, Dancer>(), places = Map<Level, PuzzleId>()
+  for _ in 0..30 {
+    if rng.below(3) == 0 {
+      is_full = not is_full
+      players[0].tab.set_storage_full(is_full)
+    }
+
+    edit player = players[rng.below(2)]
+    if rng.below(3) == 0 { player.turn() } else { player.write(Dancer.all[1 + rng.below(4)]) }
+    if not is_full {
+      for id, dancer in player.names { names[id] = dancer }
+      places[player.id.level] = player.id
+    }
+
+    saved = saved_in(player.tab)
+    for id, dancer in names { expect saved.sheet(id).entries == [seated(5, 1, dancer)] }
+    for level, id in places { expect saved.bookmark(level) == id }
+  }
 }
