@@ -36,9 +36,11 @@ The spec leaves these open.
 - A hint points out a wrong name, or else a place and the fewest memories that settle it. It gives
   the name only if you ask again.
 - There are four levels, of five to eight dancers, with 9,999 numbered puzzles in each. The address
-  names the puzzle, so you can send it to a friend. Your sheets are kept in the browser. If
-  one can't be saved, the page says so and play goes on. It's saved once there's room, unless
-  another tab has saved meanwhile.
+  names the puzzle, so you can send it to a friend.
+- Your sheets are kept in the browser. If one can't be saved, the page says so and play goes on.
+  What's unsaved waits in its tab, even after you turn away, and your next change that has room
+  saves it all, beside whatever other tabs have saved. If another tab saves a change to the same
+  sheet first, or moves your place in the same level, that tab wins. A star is kept either way.
 
 A puzzle is composed when it's opened. For eight dancers, that held the page for between a third of
 a second and two seconds on the machine that it was written on, even for the hardest to set.
@@ -116,7 +118,7 @@ It's all in site/src, apart from one script in test.
 | The rules | `dancer`, `ring`, `dance`, `memory`, `meaning`, `place`, `sheet` |
 | Solving and setting | `solver`, `deduction`, `puzzle`, `setter`, `rivals`, `review`, `hint` |
 | The longer proofs | `proofs/ring`, `proofs/memory`, `proofs/solver`, `proofs/deduction` |
-| The state | `game`, `play`, `progress`, `keys` |
+| The state | `game`, `play`, `progress`, `working_copy`, `saving`, `keys` |
 | The puzzle's views | `app`, `board`, `layout`, `tray`, `memories`, `wording`, `coach`, `shelf`, `toolbar`, `guide` |
 | The replay | `finale`, `choreography`, `scene`, `square`, `portrait`, `bags`, `music` |
 

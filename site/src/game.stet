@@ -6,20 +6,16 @@ import ./dancer { Dancer }
 import ./hint { Hint, next_hint }
 import ./place { Entry, Mark, Place, name_at, open_places }
 import ./play { Play }
-import ./progress { Progress, PuzzleId }
+import ./progress { PuzzleId }
 import ./review { review }
+import ./saving
 import ./setter { compose }
 import ./sheet { Sheet }
 
 // A name is written by picking it and its place, in either order. This is whichever came first.
 pub type Pick = nothing | place(Place) | name(Dancer)
 
-live saved = storage.slot(
-  "sardana",
-  Progress(),
-  from_text: Progress.from_text,
-  on.outside_change: follow_other_tab(),
-)
+live other_tabs = storage.watch(saving.key, on.outside_change: follow_other_tabs())
 
 live linked = PuzzleId.parse(router.query("puzzle") else "")
 
@@ -27,13 +23,13 @@ pub var pick = Pick.nothing
 pub var hint: Hint? = none
 
 // The sheet has a var of its own, so that play goes on in a browser that won't save it.
-var play = resume(@linked else @saved.value.latest())
+var play = resume(@linked else saving.current.latest())
 var history = undo.History<Play>.new()
 
 live sheet = @play.sheet
 
 pub live current = @play.id
-pub live progress = @saved.value
+pub live progress = saving.current
 pub live puzzle = Frozen.of(compose(@current.level, @current.number))
 pub live is_blank = @sheet.entries.is_empty()
 pub live can_undo = @history.can_undo()
@@ -139,23 +135,20 @@ pub fn take_hint() {
 }
 
 // The whole sheet is saved, so a change has to start from the newest one. A tab that was frozen or
-// cached may not have heard of it, and this runs `follow_other_tab` if so.
-fn before_change() { @saved.read_again() }
+// cached may not have heard of it.
+fn before_change() { follow_other_tabs() }
 
 fn after_change() {
   @hint = none
   if @findings.is_solved { drop_pick() }
 
-  (id, written, is_solved) = (@current, @sheet, @findings.is_solved)
-  @saved.change(it => {
-    it.record(id, written, is_solved)
-    it.visit(id)
-  })
+  saving.record(@current, @sheet, @findings.is_solved)
 }
 
-fn resume(id: PuzzleId) -> Play { Play(id, @saved.value.sheet(id)) }
+fn resume(id: PuzzleId) -> Play { Play(id, saving.current.sheet(id)) }
 
-fn follow_other_tab() {
+fn follow_other_tabs() {
+  saving.catch_up()
   theirs = resume(@current)
   if theirs != @play { load(theirs) }
 }
@@ -172,8 +165,8 @@ pub action open(id: PuzzleId) {
 
   // A large puzzle takes a moment to compose, so the page is given time to say so.
   await sleep(50ms)
+  saving.visit(id)
   load(resume(id))
-  @saved.change(it => it.visit(id))
 }
 
 // The address always names the puzzle, so that it can be sent to a friend.

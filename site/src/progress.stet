@@ -30,7 +30,7 @@ data Attempt { id: PuzzleId, sheet: Sheet, was_solved: Bool }
 Attempt is Json
 
 // The bookmarks are one for each level that's been tried, with the latest last.
-pub type Progress { attempts: List<Attempt>, bookmarks: List<PuzzleId> }
+pub type Progress { attempts: List<Attempt>, pub readonly bookmarks: List<PuzzleId> }
 pub Progress is Json
 
 pub fn Progress.new() -> Progress { Progress { attempts: [], bookmarks: [] } }
@@ -63,10 +63,10 @@ fn readable<T: Json + Owned>(items: [RawJson]) -> List<T> {
 
 pub fn Progress.latest(self) -> PuzzleId { @bookmarks.last() else PuzzleId { level: :rehearsal } }
 
-pub fn Progress.bookmark(self, level: Level) -> PuzzleId {
-  claim result.level == level
+pub fn Progress.bookmark(self, level: Level) -> PuzzleId? {
+  claim if result is some(id) { id.level == level }
 
-  @bookmarks.first_where(id => id.level == level) else PuzzleId { level }
+  @bookmarks.first_where(id => id.level == level)
 }
 
 pub fn Progress.visit(edit self, id: PuzzleId) {
@@ -87,6 +87,11 @@ pub fn Progress.sheet(self, id: PuzzleId) -> Sheet {
 
 pub fn Progress.was_solved(self, id: PuzzleId) -> Bool {
   @attempts.any(attempt => attempt.id == id and attempt.was_solved)
+}
+
+// Whether the two have the same sheet and star for this puzzle.
+pub spec fn Progress.agrees_on(self, id: PuzzleId, other: Progress) -> Bool {
+  @sheet(id) == other.sheet(id) and @was_solved(id) == other.was_solved(id)
 }
 
 // It's a set, so that a puzzle has one star even in a save that's been altered to list it twice.

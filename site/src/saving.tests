@@ -1,8 +1,8 @@
 import random
-import test_tabs { BrowserTab, css, open_tab }
+import test_tabs { BrowserTab, css, open_tab, role, wait }
 import ./dancer { Dancer }
 import ./helpers { seated }
-import ./playing { ring, turn_to, write_in }
+import ./playing { ring, solve_first_puzzle, turn_to, write_in }
 import ./progress { Progress, PuzzleId }
 import ./setter { Level }
 
@@ -19,6 +19,25 @@ test "names that met full storage are saved once there's room, though another ta
   tab.reload()
   other.reload()
   expect ring(tab, 5) == "MFN.." and ring(other, 6) == "ML...."
+}
+
+test "a sheet that another tab saves first wins, whether or not it's open here, and a star is kept" {
+  set_time_limit(2m)
+  has_turned_away = each(false, true)
+  tab = open_tab("/")
+  tab.set_storage_full(true)
+  solve_first_puzzle(tab)
+  if has_turned_away { turn_to(tab, "Next") }
+  expect tab.count(role(:alert)) == 1
+
+  tab.set_storage_full(false)
+  write_in(open_tab("/?puzzle=rehearsal-1"), "seat-5-4", "p")
+  wait(1s)
+  write_in(tab, "seat-5-2", "n")
+  expect tab.count(role(:alert)) == 0
+  tab.visit("/?puzzle=rehearsal-1")
+  expect ring(tab, 5) == if has_turned_away { "M...P" } else { "M.N.P" }
+  expect tab.texts(css(".solved-count")) == ["★1"]
 }
 
 // A tab, and the name that it last wrote in one seat of each puzzle.

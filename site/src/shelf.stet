@@ -1,6 +1,7 @@
 // The controls for choosing a puzzle.
 import icons { Icon }
 import ./game
+import ./progress { PuzzleId }
 import ./setter { Level }
 
 pub view Shelf() {
@@ -27,7 +28,11 @@ view LevelButton(level: Level) {
   <button
     class="plain level"
     aria-pressed={game.current.level == level}
-    on.click={if game.current.level != level { game.open(game.progress.bookmark(level)) }}
+    on.click={
+      if game.current.level != level {
+        game.open(game.progress.bookmark(level) else PuzzleId { level })
+      }
+    }
   >
     <b>{level.title}</b>
     <small>

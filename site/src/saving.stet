@@ -1,0 +1,46 @@
+// Keeps the player's progress in the browser's storage, which other tabs share.
+import storage
+import ./progress { Progress, PuzzleId }
+import ./sheet { Sheet }
+import ./working_copy { WorkingCopy }
+
+pub const key = "sardana"
+
+// This is only written to. Once a save has failed, a slot stops taking in other tabs' saves, and
+// its `change` refuses to go past one.
+live slot = storage.slot(key, Progress(), from_text: Progress.from_text)
+
+var seen_text = Storage.get(:local, key)
+var working = WorkingCopy(read(@seen_text))
+
+pub live current = @working.progress
+
+fn read(text: Str?) -> Progress {
+  saved = text else return Progress()
+  Progress.from_text(saved) else Progress()
+}
+
+// Takes in whatever another tab has saved.
+pub fn catch_up() {
+  text = Storage.get(:local, key)
+  if text == @seen_text { return }
+
+  @working.take_in(read(text))
+  @seen_text = text
+}
+
+pub fn record(id: PuzzleId, sheet: Sheet, is_solved: Bool) {
+  save(it => it.record(id, sheet, is_solved))
+}
+
+pub fn visit(id: PuzzleId) { save(it => it.visit(id)) }
+
+fn save(change: fn(edit WorkingCopy)) {
+  catch_up()
+  change(edit @working)
+  @slot.set(@working.progress)
+  if @slot.has_failed { return }
+
+  @working = WorkingCopy(@working.progress)
+  @seen_text = Storage.get(:local, key)
+}
