@@ -12,31 +12,20 @@ Chromium.
     stet prove && stet test --scripts   # checks it, and needs Chromium and Python
     stet release                        # writes the site to site/dist
 
-## Questions for the owner
-
-The spec leaves these open.
-
-- **Should a level have a least difficulty?** It has only a most. Of 3,285 Festa major puzzles, 56%
-  never need three memories at once, and 8% never need two. Nor do 23% of Market day's and 33% of
-  Sunday's. A floor would give those numbers other puzzles, and spoil their links and saved sheets.
-- **Should Start over ask first?** It doesn't, since it can be undone. But Undo is forgotten at a
-  reload, at a turn to another puzzle, or when another tab changes the sheet. The star is kept.
-- **Should a friend's link move your place in a level?** It does once you write a name there, and
-  not before. The way back from No. 5000 to No. 12 is then to edit the address.
-- **Should the page say when a save was damaged?** It keeps what it can, and says nothing. The
-  browser keeps the old text under `sardana.replaced`, or `sardana.unread` if none could be read.
-
 ## How to play
 
 - Choose a place and a name, in either order, or drag the name there. With a keyboard, the arrow
   keys move round the rings, an initial writes a name and Backspace rubs it out.
 - Everyone faces the middle, so a dancer's left hand is clockwise.
 - Names that follow from yours, just by the way that a ring grows, are pencilled in, and count
-  toward the answer. A memory gets a tick or a cross as soon as your names decide it.
+  toward the answer. A memory gets a tick or a cross as soon as your names decide it. One
+  clash is marked at a time.
+- Start over doesn't ask first, since it can be undone. Undo is forgotten at a reload, at a turn to
+  another puzzle, or when another tab changes the sheet. The star is kept.
 - A hint points out a wrong name, or else a place and the fewest memories that settle it. It gives
   the name only if you ask again.
-- There are four levels, of five to eight dancers, with 9,999 numbered puzzles in each. The address
-  names the puzzle, so you can send it to a friend.
+- There are four levels, of five to eight dancers, with 9,999 numbered puzzles in each. A level has
+  a most difficulty, and no least. The address names the puzzle, so you can send it to a friend.
 - Your sheets are kept in the browser. If one can't be saved, the page says so and play goes on.
   What's unsaved waits in its tab, even after you turn away, and your next change that has room
   saves it all, beside whatever other tabs have saved. If another tab saves a change to the same
