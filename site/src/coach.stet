@@ -2,6 +2,7 @@
 import icons { Icon }
 import ./game
 import ./hint { Hint }
+import ./shelf { WayBack }
 import ./wording { in_words }
 
 live objector = game.findings.verdicts.find(:broken).map(at => game.puzzle.memories[at].speaker)
@@ -43,8 +44,10 @@ pub view Coach() {
   <div class="coach" class.problem={@problem is not none} class.hinting={game.hint is not none}>
     <p role="status">{@message}</p>
     if game.findings.is_solved {
-      if game.current.plus(1) is some(next) {
-        <button class="primary" on.click={game.open(next)}>"Another dance"</button>
+      if game.way_back is some(id) {
+        <WayBack id={id} class="primary"/>
+      } else if game.current.plus(1) is some(next) {
+        <button class="primary" on.click={game.open(next, :turn)}>"Another dance"</button>
       }
     } else {
       <button on.click={if game.hint is none { game.ask_for_hint() } else { game.take_hint() }}>

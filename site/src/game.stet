@@ -9,11 +9,14 @@ import ./play { Play }
 import ./progress { PuzzleId }
 import ./review { review }
 import ./saving
-import ./setter { compose }
+import ./setter { Level, compose }
 import ./sheet { Sheet }
 
 // A name is written by picking it and its place, in either order. This is whichever came first.
 pub type Pick = nothing | place(Place) | name(Dancer)
+
+// How the player came to a puzzle. Only a turn moves their place in its level.
+pub type Way = turn | revisit_place | link
 
 live other_tabs = storage.watch(saving.key, on.outside_change: follow_other_tabs())
 
@@ -36,6 +39,14 @@ pub live can_undo = @history.can_undo()
 pub live can_redo = @history.can_redo()
 pub live findings = review(@puzzle, @sheet.entries)
 pub live can_rub_out = @pick is :place(place) and name_at(@sheet.entries, place) is not none
+
+// The player's place in this level, while some other puzzle is open.
+pub live way_back: PuzzleId? = if @progress.bookmark(@current.level) is some(id)
+    and id != @current {
+  id
+} else {
+  none
+}
 
 pub fn name_in(place: Place) -> Dancer? { name_at(@sheet.entries + @findings.names, place) }
 
@@ -160,12 +171,22 @@ fn load(take play: Play) {
   drop_pick()
 }
 
-pub action open(id: PuzzleId) {
+// The player's place in a level starts at its first puzzle.
+pub fn go_to_place_in(level: Level) {
+  open(@progress.bookmark(level) else PuzzleId { level }, :revisit_place)
+}
+
+pub action open(id: PuzzleId, way: Way) {
   restart if running
 
   // A large puzzle takes a moment to compose, so the page is given time to say so.
   await sleep(50ms)
-  saving.visit(id)
+  match way {
+    :turn => saving.visit(id)
+    :revisit_place => saving.stay_at(id)
+    :link => saving.catch_up()
+  }
+
   load(resume(id))
 }
 
@@ -180,5 +201,5 @@ task show_address {
 task follow_address {
   restart on @linked
 
-  if @linked is some(id) and id != @current { open(id) }
+  if @linked is some(id) and id != @current { open(id, :link) }
 }

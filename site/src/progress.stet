@@ -29,7 +29,7 @@ pub fn PuzzleId.plus(self, steps: Int) -> PuzzleId? {
 data Attempt { id: PuzzleId, sheet: Sheet, was_solved: Bool }
 Attempt is Json
 
-// The bookmarks are one for each level that's been tried, with the latest last.
+// A bookmark is the player's place in a level. There's at most one for each, with the latest last.
 pub type Progress { attempts: List<Attempt>, pub readonly bookmarks: List<PuzzleId> }
 pub Progress is Json
 
@@ -79,6 +79,21 @@ pub fn Progress.visit(edit self, id: PuzzleId) {
 
   @bookmarks.retain(other => other.level != id.level)
   @bookmarks.push(id)
+}
+
+// Notes that the player is at this puzzle, but didn't turn to it.
+pub fn Progress.stay_at(edit self, id: PuzzleId) {
+  claim @keeps_places_of(old self, id)
+  claim @attempts == old @attempts
+
+  if (@bookmark(id.level) else id) == id { @visit(id) }
+}
+
+// No place has moved, and `id` has become one if its level had none. It's the latest if it is one.
+pub spec fn Progress.keeps_places_of(self, before: Progress, id: PuzzleId) -> Bool {
+  @bookmark(id.level) == (before.bookmark(id.level) else id)
+    and @latest() == (if @bookmark(id.level) == id { id } else { before.latest() })
+    and every level: Level { level == id.level or @bookmark(level) == before.bookmark(level) }
 }
 
 pub fn Progress.sheet(self, id: PuzzleId) -> Sheet {

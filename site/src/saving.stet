@@ -35,6 +35,8 @@ pub fn record(id: PuzzleId, sheet: Sheet, is_solved: Bool) {
 
 pub fn visit(id: PuzzleId) { save(it => it.visit(id)) }
 
+pub fn stay_at(id: PuzzleId) { save(it => it.stay_at(id)) }
+
 fn save(change: fn(edit WorkingCopy)) {
   catch_up()
   change(edit @working)

@@ -11,7 +11,7 @@
 .star { color: #b97d00 }
 
 @media (max-width: 30rem) {
-  .shelf { flex: 1; gap: 0; justify-content: center }
+  .shelf { flex: 1; gap: 0 0.4rem; justify-content: center }
   .levels { flex-basis: 100% }
   .level { padding-inline: 0.2rem }
   .level b { font-size: 0.9rem }

@@ -19,7 +19,15 @@ pub view Shelf() {
       </span>
       <Turn steps={1} label="Next puzzle"><Icon name={icons.chevron_right}/></Turn>
     </div>
+    // Once the puzzle is solved, the coach offers this.
+    if game.way_back is some(id) and not game.findings.is_solved {
+      <WayBack id={id} class="small"/>
+    }
   </nav>
+}
+
+pub view WayBack(id: PuzzleId, ...button) {
+  <button on.click={game.go_to_place_in(id.level)} ...>"Back to No. {id.number}"</button>
 }
 
 view LevelButton(level: Level) {
@@ -28,11 +36,7 @@ view LevelButton(level: Level) {
   <button
     class="plain level"
     aria-pressed={game.current.level == level}
-    on.click={
-      if game.current.level != level {
-        game.open(game.progress.bookmark(level) else PuzzleId { level })
-      }
-    }
+    on.click={if game.current.level != level { game.go_to_place_in(level) }}
   >
     <b>{level.title}</b>
     <small>
@@ -51,7 +55,7 @@ view Turn(steps: Int, label: Str, children: view()) {
     class="ghost icon"
     aria-label={label}
     disabled={@target is none}
-    on.click={if @target is some(id) { game.open(id) }}
+    on.click={if @target is some(id) { game.open(id, :turn) }}
   >
     children()
   </button>

@@ -18,9 +18,10 @@ pub fn WorkingCopy.record(edit self, id: PuzzleId, sheet: Sheet, is_solved: Bool
   claim @progress.sheet(id) == sheet
   claim @progress.was_solved(id) == (is_solved or (old @progress).was_solved(id))
   claim every other: PuzzleId { other == id or @progress.agrees_on(other, old @progress) }
+  claim @progress.keeps_places_of(old @progress, id)
 
   @progress.record(id, sheet, is_solved)
-  @progress.visit(id)
+  @progress.stay_at(id)
   if not @touched.has(id) { @touched.push(id) }
 }
 
@@ -29,6 +30,14 @@ pub fn WorkingCopy.visit(edit self, id: PuzzleId) {
   claim every other: PuzzleId { @progress.agrees_on(other, old @progress) }
 
   @progress.visit(id)
+}
+
+pub fn WorkingCopy.stay_at(edit self, id: PuzzleId) {
+  claim @base == old @base
+  claim every other: PuzzleId { @progress.agrees_on(other, old @progress) }
+  claim @progress.keeps_places_of(old @progress, id)
+
+  @progress.stay_at(id)
 }
 
 // Takes in another tab's save. Where both have changed a sheet or a place, the saved one wins.

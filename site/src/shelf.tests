@@ -1,0 +1,97 @@
+import test_tabs { BrowserTab, css, open_tab, wait }
+import ./playing { choose_level, ring, solve_first_puzzle, turn_to, write_in }
+
+with test_tabs
+
+// The buttons that offer a way back to the player's place.
+fn ways_back(tab: BrowserTab) -> List<Text> {
+  tab.texts(css("button")).filter(text => text.starts_with("Back to"))
+}
+
+// What an address with no puzzle opens.
+fn home() -> Text {
+  tab = open_tab("/")
+  address = tab.address()
+  tab.close()
+  address.replace("/?puzzle=", "")
+}
+
+test "solving a friend's puzzle earns its star, and leaves my place where it was" {
+  set_time_limit(2m)
+  tab = open_tab("/?puzzle=rehearsal-11")
+  turn_to(tab, "Next")
+  tab.visit("/?puzzle=rehearsal-5000")
+  expect ways_back(tab) == ["Back to No. 12"]
+  for seat, name in ["f", "n", "b", "p"] { write_in(tab, "seat-5-{seat + 1}", name) }
+  write_in(tab, "arrival-4", "p")
+  write_in(tab, "arrival-5", "n")
+  for _ in 0..2 {
+    expect tab.texts(css(".solved-count")) == ["★1"] and ways_back(tab) == ["Back to No. 12"]
+    expect tab.texts(css(".coach button")) == ["Back to No. 12"] and home() == "rehearsal-12"
+    tab.reload()
+  }
+
+  tab.click("Back to No. 12")
+  wait(1s)
+  expect tab.address() == "/?puzzle=rehearsal-12" and ways_back(tab).is_empty()
+}
+
+test "writing in a linked puzzle sets my place if I have none, and Next moves it" {
+  set_time_limit(2m)
+  tab = open_tab("/?puzzle=market-7")
+  expect ways_back(tab).is_empty() and home() == "rehearsal-1"
+  write_in(tab, "seat-7-1", "t")
+  choose_level(tab, "Sunday")
+  choose_level(tab, "Market day")
+  expect tab.address() == "/?puzzle=market-7" and ring(tab, 7) == "MT....."
+
+  tab.visit("/?puzzle=market-30")
+  expect ways_back(tab) == ["Back to No. 7"]
+  turn_to(tab, "Next")
+  expect tab.address() == "/?puzzle=market-31" and ways_back(tab).is_empty()
+  expect home() == "market-31"
+}
+
+test "an address with no puzzle opens the place that I last turned to or wrote in" {
+  set_time_limit(2m)
+  tab = open_tab("/")
+  solve_first_puzzle(tab)
+  tab.click("Another dance")
+  wait(1s)
+  expect home() == "rehearsal-2"
+  choose_level(tab, "Sunday")
+  expect home() == "sunday-1"
+
+  // A friend's puzzle isn't one of my places, but a link to my own place is.
+  for (link, expected) in [("rehearsal-9", "sunday-1"), ("rehearsal-2", "rehearsal-2")] {
+    tab.visit("/?puzzle={link}")
+    expect home() == "sunday-1"
+    write_in(tab, "seat-5-1", "f")
+    expect home() == expected
+  }
+}
+
+test "Back and Forward open a puzzle as a link does" {
+  tab = open_tab("/?puzzle=rehearsal-4")
+  tab.visit("/?puzzle=rehearsal-4#rules")
+  turn_to(tab, "Next")
+  tab.back()
+  wait(1s)
+  expect tab.address() == "/?puzzle=rehearsal-4" and ways_back(tab) == ["Back to No. 5"]
+}
+
+test "nothing that's done in a linked puzzle moves my place" {
+  set_time_limit(2m)
+  tab = open_tab("/")
+  turn_to(tab, "Next")
+  tab.visit("/?puzzle=rehearsal-9")
+  write_in(tab, "seat-5-1", "f")
+  for button in ["Hint", css(".coach button"), "Undo", "Start over", "Undo", "Redo"] {
+    tab.click(button)
+    expect ways_back(tab) == ["Back to No. 2"]
+  }
+
+  choose_level(tab, "Sunday")
+  choose_level(tab, "Rehearsal")
+  expect tab.address() == "/?puzzle=rehearsal-2"
+}
