@@ -26,11 +26,13 @@ Chromium.
   the name only if you ask again.
 - There are four levels, of five to eight dancers, with 9,999 numbered puzzles in each. A level has
   a most difficulty, and no least. The address names the puzzle, so you can send it to a friend.
-- You have a place in each level, which moves only when you turn by Previous, Next or Another dance.
-  Writing in a linked puzzle saves its sheet and star, and sets your place only if you have none in
-  that level. While another puzzle is open, a button such as "Back to No. 12" returns to your place,
-  and once that puzzle is solved it's offered instead of Another dance. The browser's Back and
-  Forward count as links.
+- You have a place in each level, which moves only when you turn by Previous, Next, Another dance
+  or a typed number. Writing in a linked puzzle saves its sheet and star, and sets your place only
+  if you have none in that level. While another puzzle is open, a button such as "Back to No. 12"
+  returns to your place, and once that puzzle is solved it's offered instead of Another dance. The
+  browser's Back and Forward count as links.
+- You can type over the puzzle's number. Enter opens a whole number from 1 to 9999, and refuses
+  anything else. Escape, or leaving the field, cancels. Keys pressed there never change the sheet.
 - Choosing a level goes to your place there, which is No. 1 if you had none. An address with no
   puzzle opens the place that you last turned to, went back to or wrote in.
 - Your sheets are kept in the browser. If one can't be saved, the page says so and play goes on.

@@ -1,6 +1,6 @@
 // The first puzzle's rings are mfp, mfnp and mfnpb.
 import test_tabs { BrowserTab, css, open_tab, wait }
-import ./playing { ring, solve_first_puzzle, status, write_in }
+import ./playing { heading, ring, solve_first_puzzle, status, write_in }
 
 with test_tabs
 
@@ -82,7 +82,7 @@ test "another dance starts on an empty sheet" {
   tab = solved_tab()
   tab.click("Another dance")
   wait(3s)
-  expect tab.is_visible("No. 2") and ring(tab, 5) == "M...." and tab.count(css(".scene")) == 0
+  expect heading(tab) == "No. 2" and ring(tab, 5) == "M...." and tab.count(css(".scene")) == 0
 }
 
 test "the mirror image isn't danced" {

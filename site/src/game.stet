@@ -16,7 +16,7 @@ import ./sheet { Sheet }
 pub type Pick = nothing | place(Place) | name(Dancer)
 
 // How the player came to a puzzle. Only a turn moves their place in its level.
-pub type Way = turn | revisit_place | link
+pub type Way = turn | back_to_place | link
 
 live other_tabs = storage.watch(saving.key, on.outside_change: follow_other_tabs())
 
@@ -173,7 +173,7 @@ fn load(take play: Play) {
 
 // The player's place in a level starts at its first puzzle.
 pub fn go_to_place_in(level: Level) {
-  open(@progress.bookmark(level) else PuzzleId { level }, :revisit_place)
+  open(@progress.bookmark(level) else PuzzleId { level }, :back_to_place)
 }
 
 pub action open(id: PuzzleId, way: Way) {
@@ -181,13 +181,14 @@ pub action open(id: PuzzleId, way: Way) {
 
   // A large puzzle takes a moment to compose, so the page is given time to say so.
   await sleep(50ms)
+  follow_other_tabs()
   match way {
     :turn => saving.visit(id)
-    :revisit_place => saving.stay_at(id)
-    :link => saving.catch_up()
+    :back_to_place => saving.stay_at(id)
+    :link => {}
   }
 
-  load(resume(id))
+  if id != @current { load(resume(id)) }
 }
 
 // The address always names the puzzle, so that it can be sent to a friend.

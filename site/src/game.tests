@@ -1,5 +1,7 @@
 import test_tabs { BrowserTab, css, open_tab, wait }
-import ./playing { arrivals, choose_level, ring, solve_first_puzzle, status, turn_to, write_in }
+import ./playing {
+  arrivals, choose_level, heading, ring, solve_first_puzzle, status, turn_to, write_in,
+}
 
 with test_tabs
 
@@ -31,9 +33,9 @@ test "each puzzle keeps its own sheet, and each level its place" {
   write_in(tab, "seat-5-2", "p")
 
   choose_level(tab, "Sunday")
-  expect ring(tab, 6) == "M....." and tab.is_visible("No. 1")
+  expect ring(tab, 6) == "M....." and heading(tab) == "No. 1"
   choose_level(tab, "Rehearsal")
-  expect ring(tab, 5) == "M.P.." and tab.is_visible("No. 2")
+  expect ring(tab, 5) == "M.P.." and heading(tab) == "No. 2"
   turn_to(tab, "Previous")
   expect ring(tab, 5) == "MF..."
 }
@@ -64,7 +66,7 @@ test "the address still names the puzzle after Back over a fragment" {
   turn_to(tab, "Next")
   tab.back()
   wait(1s)
-  expect tab.address() == "/?puzzle=rehearsal-1" and tab.is_visible("No. 1")
+  expect tab.address() == "/?puzzle=rehearsal-1" and heading(tab) == "No. 1"
 }
 
 test "the address and the page agree, however the history is walked" {
@@ -78,7 +80,7 @@ test "the address and the page agree, however the history is walked" {
   for is_back in [true, true, false, true, false, false] {
     if is_back { tab.back() } else { tab.forward() }
     wait(1s)
-    number = tab.texts(css(".puzzle-number")).join("").replace("No. ", "")
+    number = heading(tab).replace("No. ", "")
     expect tab.address().cut('#').0 == "/?puzzle=rehearsal-{number}"
   }
 }
@@ -92,9 +94,9 @@ test "a solved puzzle is counted once, even if it's solved again" {
     expect tab.texts(css(".level small")) == ["5 dancers ★1", "6 dancers", "7 dancers", "8 dancers"]
   }
 
-  expect tab.texts(css(".puzzle-number")) == ["No. 1 ★"]
+  expect heading(tab) == "No. 1 ★"
   turn_to(tab, "Next")
-  expect tab.texts(css(".puzzle-number")) == ["No. 2"]
+  expect heading(tab) == "No. 2"
 }
 
 test "two tabs share a sheet, and neither undoes or loses the other's work" {
@@ -201,7 +203,7 @@ test "a saved name that isn't for this puzzle is dropped, and the rest of the sa
       tab.click("Hint")
       expect status(tab).starts_with("Look again") and ring(tab, 5) == "M.N.."
       expect tab.count(css("[data-mark].hinted")) == 1
-      expect tab.texts(css(".puzzle-number")) == ["No. 1 ★"]
+      expect heading(tab) == "No. 1 ★"
       tab.reload()
     }
   }

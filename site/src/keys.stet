@@ -29,6 +29,8 @@ fn initial_commands(dancer: Dancer) -> List<Command<Shortcut>> {
 }
 
 pub fn press(event: KeyEvent) {
+  if event.in_text_field { return }
+
   shortcut = @listener.press(event, @commands) else return
   match shortcut {
     :name(dancer) => game.type_name(dancer)

@@ -45,3 +45,15 @@ pub fn turn_to(tab: BrowserTab, direction: Str) {
   tab.click("{direction} puzzle")
   wait(1s)
 }
+
+pub fn type_number(tab: BrowserTab, typed: Str) {
+  tab.type("Puzzle number", typed)
+  tab.press("enter")
+  wait(1s)
+}
+
+// The puzzle's number as it's shown, with a star if it has been solved.
+pub fn heading(tab: BrowserTab) -> Text {
+  number = tab.value("Puzzle number")
+  if tab.is_visible(css(".puzzle-number .star")) { "No. {number} ★" } else { "No. {number}" }
+}

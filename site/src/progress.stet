@@ -26,6 +26,11 @@ pub fn PuzzleId.plus(self, steps: Int) -> PuzzleId? {
   PuzzleId { level: @level, number: try Number.of(@number + steps) }
 }
 
+// The puzzle on the same level whose number the player has typed, if there is one.
+pub fn PuzzleId.with_typed_number(self, typed: Str) -> PuzzleId? {
+  PuzzleId { level: @level, number: try Number.of(try typed.trim().parse_digits(10)) }
+}
+
 data Attempt { id: PuzzleId, sheet: Sheet, was_solved: Bool }
 Attempt is Json
 
@@ -93,7 +98,9 @@ pub fn Progress.stay_at(edit self, id: PuzzleId) {
 pub spec fn Progress.keeps_places_of(self, before: Progress, id: PuzzleId) -> Bool {
   @bookmark(id.level) == (before.bookmark(id.level) else id)
     and @latest() == (if @bookmark(id.level) == id { id } else { before.latest() })
-    and every level: Level { level == id.level or @bookmark(level) == before.bookmark(level) }
+    and every level: Level {
+      level == id.level or @bookmark(level) == before.bookmark(level)
+    }
 }
 
 pub fn Progress.sheet(self, id: PuzzleId) -> Sheet {
@@ -146,6 +153,19 @@ test "a link leads back to its puzzle" (id: PuzzleId) { expect PuzzleId.parse(id
 test "a garbled link names no puzzle" {
   for text in ["", "sunday", "sunday-", "sunday-0", "sunday--1", "sunday-10000", "monday-1"] {
     expect PuzzleId.parse(text) is none
+  }
+}
+
+test "just a whole number from 1 to 9999 can be typed" {
+  from = PuzzleId { level: :market, number: 3 }
+  for number in 1..=9999 {
+    expect from.with_typed_number("{number}") == PuzzleId { level: :market, number }
+  }
+
+  expect from.with_typed_number(" 012 ")?.number == 12
+  expect from.with_typed_number("9".repeat(30)) is none
+  for typed in ["", " ", "0", "10000", "-1", "+1", "2.5", "1e3", "0x1", "1 2", "2b"] {
+    expect from.with_typed_number(typed) is none
   }
 }
 

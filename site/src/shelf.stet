@@ -1,7 +1,8 @@
 // The controls for choosing a puzzle.
+import browser
 import icons { Icon }
 import ./game
-import ./progress { PuzzleId }
+import ./progress { PuzzleId, last_number }
 import ./setter { Level }
 
 pub view Shelf() {
@@ -12,9 +13,9 @@ pub view Shelf() {
     <div class="pager">
       <Turn steps={-1} label="Previous puzzle"><Icon name={icons.chevron_left}/></Turn>
       <span class="puzzle-number">
-        "No. {game.current.number}"
+        <NumberField key={game.current} id={game.current}/>
         if game.progress.was_solved(game.current) {
-          <span class="star" role="img" aria-label="solved">" ★"</span>
+          <span class="star" role="img" aria-label="solved">"★"</span>
         }
       </span>
       <Turn steps={1} label="Next puzzle"><Icon name={icons.chevron_right}/></Turn>
@@ -28,6 +29,42 @@ pub view Shelf() {
 
 pub view WayBack(id: PuzzleId, ...button) {
   <button on.click={game.go_to_place_in(id.level)} ...>"Back to No. {id.number}"</button>
+}
+
+// It asks for no numeric keypad, since an iPhone's has no Enter.
+view NumberField(id: PuzzleId) {
+  var typed = "{id.number}"
+  var is_refused = false
+
+  fn enter() {
+    target = id.with_typed_number(@typed)
+    @is_refused = target is none
+    if target is some(chosen) { game.open(chosen, :turn) } else { select_number() }
+  }
+
+  fn cancel() { (@typed, @is_refused) = ("{id.number}", false) }
+
+  <label for="number">"No. "</label>
+  <input
+    id="number"
+    aria-label="Puzzle number"
+    aria-invalid={@is_refused}
+    autocomplete="off"
+    enterkeyhint="go"
+    value={edit @typed}
+    on.focus={select_number()}
+    on.keydown.enter={enter()}
+    on.keydown.escape={cancel()}
+    on.blur={cancel()}
+  />
+  if @is_refused {
+    <span class="refusal" role="alert">"Choose a number from 1 to {last_number}."</span>
+  }
+}
+
+// This lets the number be typed over.
+fn select_number() {
+  document.get_element_by_id("number")?.as<HTMLInputElement>()?.select()
 }
 
 view LevelButton(level: Level) {

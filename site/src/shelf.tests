@@ -1,5 +1,5 @@
-import test_tabs { BrowserTab, css, open_tab, wait }
-import ./playing { choose_level, ring, solve_first_puzzle, turn_to, write_in }
+import test_tabs { BrowserTab, css, open_tab, role, wait }
+import ./playing { choose_level, heading, ring, solve_first_puzzle, turn_to, type_number, write_in }
 
 with test_tabs
 
@@ -18,8 +18,8 @@ fn home() -> Text {
 
 test "solving a friend's puzzle earns its star, and leaves my place where it was" {
   set_time_limit(2m)
-  tab = open_tab("/?puzzle=rehearsal-11")
-  turn_to(tab, "Next")
+  tab = open_tab("/")
+  type_number(tab, "12")
   tab.visit("/?puzzle=rehearsal-5000")
   expect ways_back(tab) == ["Back to No. 12"]
   for seat, name in ["f", "n", "b", "p"] { write_in(tab, "seat-5-{seat + 1}", name) }
@@ -55,6 +55,7 @@ test "writing in a linked puzzle sets my place if I have none, and Next moves it
 test "an address with no puzzle opens the place that I last turned to or wrote in" {
   set_time_limit(2m)
   tab = open_tab("/")
+  tab.set_frame_rate(2)
   solve_first_puzzle(tab)
   tab.click("Another dance")
   wait(1s)
@@ -94,4 +95,56 @@ test "nothing that's done in a linked puzzle moves my place" {
   choose_level(tab, "Sunday")
   choose_level(tab, "Rehearsal")
   expect tab.address() == "/?puzzle=rehearsal-2"
+}
+
+test "only a whole number from 1 to 9999 opens a puzzle" {
+  set_time_limit(2m)
+  tab = open_tab("/")
+  write_in(tab, "seat-5-1", "f")
+  tab.click(css("#seat-5-1"))
+  tab.click("Puzzle number")
+  tab.press("b")
+  expect tab.value("Puzzle number") == "b"
+  tab.press("backspace")
+  for typed in ["0", "10000", "2.5", ""] {
+    type_number(tab, typed)
+    expect tab.texts(role(:alert)) == ["Choose a number from 1 to 9999."]
+    expect tab.address() == "/?puzzle=rehearsal-1" and ring(tab, 5) == "MF..."
+  }
+
+  type_number(tab, "9999")
+  expect tab.address() == "/?puzzle=rehearsal-9999" and heading(tab) == "No. 9999"
+  expect tab.count(role(:alert)) == 0 and home() == "rehearsal-9999"
+}
+
+test "Escape, or leaving the number, puts it back" {
+  tab = open_tab("/?puzzle=sunday-3")
+  for is_escape in [true, false] {
+    type_number(tab, "0")
+    tab.type("Puzzle number", "25")
+    if is_escape { tab.press("escape") } else { tab.focus(css("#seat-3-1")) }
+    wait(1s)
+    expect heading(tab) == "No. 3" and tab.count(role(:alert)) == 0
+    expect tab.address() == "/?puzzle=sunday-3"
+  }
+}
+
+test "typing a linked puzzle's own number makes it my place, and leaves its Undo" {
+  tab = open_tab("/")
+  turn_to(tab, "Next")
+  tab.visit("/?puzzle=rehearsal-9")
+  tab.press_in(css("#seat-5-1"), "f")
+  type_number(tab, "9")
+  expect ways_back(tab).is_empty() and home() == "rehearsal-9" and tab.is_enabled("Undo")
+}
+
+test "no key that's pressed in the number changes the sheet" {
+  set_time_limit(2m)
+  tab = open_tab("/")
+  tab.focus(css("#seat-5-1"))
+  for key in ["f", "n", "ctrl+z"] { tab.press(key) }
+  for key in ["b", "shift+b", "backspace", "delete", "ctrl+z", "ctrl+shift+z", "escape", "enter"] {
+    tab.press_in("Puzzle number", key)
+    expect ring(tab, 5) == "MF..."
+  }
 }
