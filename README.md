@@ -39,6 +39,10 @@ Chromium.
   What's unsaved waits in its tab, even after you turn away, and your next change that has room
   saves it all, beside whatever other tabs have saved. If another tab saves a change to the same
   sheet first, or moves your place in the same level, that tab wins. A star is kept either way.
+- If all or part of a save can't be read, the page keeps what it can, and says so until that's
+  dismissed. A name that isn't for its puzzle counts as unreadable. The notice doesn't return once
+  the page has saved again. The browser keeps the old text under `sardana.replaced`, or
+  `sardana.unread` if none could be read, unless stray names were all that was wrong with it.
 
 A puzzle is composed when it's opened. For eight dancers, that held the page for between a third of
 a second and two seconds on the machine that it was written on, even for the hardest to set.

@@ -43,6 +43,19 @@ h2 { font-family: var(--font-heading) }
 .masthead h1 { margin: 0; color: var(--senyera-red); font-size: 1.9rem; line-height: 1.1 }
 .masthead p { margin: 0; color: var(--muted-foreground) }
 
+.damage {
+  display: flex;
+  gap: 0.5rem;
+  align-items: center;
+  justify-content: center;
+  margin-bottom: 0.6rem;
+  padding: 0.2rem 0.6rem;
+  background: #fbdfd8;
+}
+
+.damage p { margin: 0; color: #8c1d10; line-height: 1.3 }
+.damage button { flex: none }
+
 /* The names, the rings and the memories are side by side, and only the memories scroll. */
 .table {
   display: grid;

@@ -6,6 +6,7 @@ import ./game
 import ./guide { Guide }
 import ./keys
 import ./memories { Memories }
+import ./saving
 import ./shelf { Shelf }
 import ./toolbar { Toolbar }
 import ./tray { Arrivals, Tray }
@@ -19,6 +20,12 @@ view Page() {
       </hgroup>
       <Shelf/>
     </header>
+    if saving.has_damage_to_report {
+      <div class="damage">
+        <p role="alert">"Some of your saved progress couldn't be read."</p>
+        <button class="ghost" on.click={saving.dismiss_damage()}>"Dismiss"</button>
+      </div>
+    }
     <main class="table" class.tuning={game.open.running}>
       if game.findings.is_solved {
         <Finale key={game.current} dance={game.puzzle.answer}/>

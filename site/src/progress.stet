@@ -44,6 +44,27 @@ pub fn Progress.from_text(text: Str) -> Progress? {
   json.try_decode<Progress>(text) else try salvaged(text)
 }
 
+// What could be read of a save, and whether that's less than all of it.
+pub data Reading { progress: Progress, is_damaged: Bool }
+
+// `text` is none if nothing has been saved yet.
+pub fn Reading.of(text: Str?) -> Reading {
+  saved = text else return Reading { progress: Progress(), is_damaged: false }
+  var progress = Progress.from_text(saved) else Progress()
+  progress.drop_strays()
+
+  // That it decodes isn't enough, since a garbled "number" is skipped, and passes for No. 1.
+  kept = json.encode(progress)
+  Reading { progress, is_damaged: kept != saved and not json.equals(kept, saved) }
+}
+
+// A name that isn't for its puzzle is damage too, and mustn't be left for the next reading to find.
+fn Progress.drop_strays(edit self) {
+  for edit attempt in @attempts {
+    attempt.sheet = attempt.sheet.suited_to(attempt.id.level.size)
+  }
+}
+
 // A save's outline, with each item of its lists left to be read by itself.
 data LooseProgress is Json { attempts: List<RawJson>, bookmarks: List<RawJson> = [] }
 data LooseAttempt is Json { id: PuzzleId, sheet: LooseSheet, was_solved: Bool }

@@ -32,7 +32,13 @@ fn readings_with_altered<T: Json>(part: T) -> List<Progress> {
     for word in ["poet", "baker", "0", "1", "-1", "1.5", "10000", "null", "[]"] {
       altered = save.replace(text, text[..from] + word + text[to..])
       _ = json.parse(altered) catch _ { continue }
-      readings.push(Progress.from_text(altered) else Progress())
+      reading = Reading.of(altered)
+      readings.push(reading.progress)
+
+      // Damage is reported just when something was lost, and saving again mends it.
+      saved_again = json.encode(reading.progress)
+      expect reading.is_damaged == (saved_again != altered)
+      expect Reading.of(saved_again) == Reading { progress: reading.progress, is_damaged: false }
     }
   }
 
@@ -71,4 +77,15 @@ test "an altered bookmark costs no puzzle or other bookmark" {
 
 test "a save that's whole is read back just as it was" (progress: Progress) {
   expect Progress.from_text(json.encode(progress)) == progress
+}
+
+test "a save in the first version's words opens whole, however it's laid out" {
+  sheet = `{"entries":[{"place":{"seat":[6,1]},"dancer":"librarian"}]}`
+  id = `{"level":"sunday","number":12}`
+  attempt = `{"id":` + id + `,"sheet":` + sheet + `,"was_solved":true}`
+  reading = Reading.of(`{"bookmarks": [` + id + `], "attempts": [` + attempt + `]}`)
+  latest = reading.progress.latest()
+  expect latest.text() == "sunday-12" and reading.progress.was_solved(latest)
+  expect reading.progress.sheet(latest).entries == [seated(6, 1, :librarian)]
+  expect not reading.is_damaged
 }

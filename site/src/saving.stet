@@ -1,6 +1,6 @@
 // Keeps the player's progress in the browser's storage, which other tabs share.
 import storage
-import ./progress { Progress, PuzzleId }
+import ./progress { Progress, PuzzleId, Reading }
 import ./sheet { Sheet }
 import ./working_copy { WorkingCopy }
 
@@ -11,21 +11,23 @@ pub const key = "sardana"
 live slot = storage.slot(key, Progress(), from_text: Progress.from_text)
 
 var seen_text = Storage.get(:local, key)
-var working = WorkingCopy(read(@seen_text))
+var first_reading = Reading.of(@seen_text)
+var working = WorkingCopy(@first_reading.progress)
+
+pub var has_damage_to_report = @first_reading.is_damaged
 
 pub live current = @working.progress
 
-fn read(text: Str?) -> Progress {
-  saved = text else return Progress()
-  Progress.from_text(saved) else Progress()
-}
+pub fn dismiss_damage() { @has_damage_to_report = false }
 
 // Takes in whatever another tab has saved.
 pub fn catch_up() {
   text = Storage.get(:local, key)
   if text == @seen_text { return }
 
-  @working.take_in(read(text))
+  reading = Reading.of(text)
+  @working.take_in(reading.progress)
+  if reading.is_damaged { @has_damage_to_report = true }
   @seen_text = text
 }
 

@@ -86,3 +86,57 @@ test "a change that has room saves all of its tab's work, and keeps all that the
     for level, id in places { expect saved.bookmark(level) == id }
   }
 }
+
+const damage_notice = "Some of your saved progress couldn't be read."
+
+fn alter_save(tab: BrowserTab, was: Str, altered: Str, is_heard: Bool = false) {
+  text = tab.stored(:local, key) else panic("nothing was saved")
+  expect text.contains(was)
+  tab.store(:local, key, text.replace(was, altered), is_heard: is_heard)
+}
+
+test "a damaged save is mentioned until the page has saved again, and a sound one isn't" {
+  set_time_limit(2m)
+  tab = open_tab("/")
+  expect not tab.is_visible(damage_notice)
+  solve_first_puzzle(tab)
+  turn_to(tab, "Next")
+  write_in(tab, "seat-5-1", "f")
+  write_in(tab, "seat-3-1", "p")
+  tab.reload()
+  expect not tab.is_visible(damage_notice)
+
+  alter_save(tab, `[3,1]},"dancer":"painter"`, `[3,1]},"dancer":"poet"`)
+  tab.reload()
+  expect tab.is_visible(damage_notice) and tab.texts(css(".solved-count")) == ["★1"]
+  expect ring(tab, 5) == "MF..." and ring(tab, 3) == "M.."
+  write_in(tab, "seat-5-2", "n")
+  tab.reload()
+  expect not tab.is_visible(damage_notice) and ring(tab, 5) == "MFN.."
+  expect (tab.stored(:local, "sardana.replaced") else "").contains("poet")
+
+  tab.store(:local, key, "[oops", is_heard: false)
+  tab.reload()
+  expect tab.is_visible(damage_notice) and tab.count(css(".solved-count")) == 0
+  expect ring(tab, 5) == "M...."
+  write_in(tab, "seat-5-2", "n")
+  expect tab.stored(:local, "sardana.unread") == "[oops"
+}
+
+test "damage to a puzzle that isn't open is mentioned, and stays dismissed though saves fail" {
+  tab = open_tab("/")
+  tab.press_in(css("#seat-5-1"), "f")
+  turn_to(tab, "Next")
+  alter_save(tab, "fisherman", "gardener", is_heard: true)
+  wait(1s)
+  expect tab.is_visible(damage_notice)
+  tab.click("Dismiss")
+  for is_full in [true, false] {
+    tab.set_storage_full(is_full)
+    tab.press_in(css("#seat-5-1"), "p")
+    expect not tab.is_visible(damage_notice)
+  }
+
+  tab.reload()
+  expect not tab.is_visible(damage_notice) and ring(tab, 5) == "MP..."
+}
