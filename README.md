@@ -24,6 +24,9 @@ Chromium.
   another puzzle, or when another tab changes the sheet. The star is kept.
 - A hint points out a wrong name, or else a place and the fewest memories that settle it. It gives
   the name only if you ask again.
+- On a narrow screen, the ring that you're working on is drawn wider than the rest. A tap anywhere
+  on a ring widens it, and so does a hint or a name that's written there. At 390 by 800, its seats
+  are at least 40 pixels each way, and its names and the guides to left and right at least 12.
 - There are four levels, of five to eight dancers, with 9,999 numbered puzzles in each. A level has
   a most difficulty, and no least. The address names the puzzle, so you can send it to a friend.
 - You have a place in each level, which moves only when you turn by Previous, Next, Another dance

@@ -17,6 +17,16 @@
 .plate { stroke: var(--dancer, var(--sheet)); stroke-width: 34 }
 .given-name { fill: white; font: 600 19px var(--font-heading); pointer-events: none }
 
+/* On a compact board each ring has a width of its own, and no name goes under 12 pixels. */
+.compact { overflow: visible; touch-action: manipulation; -webkit-tap-highlight-color: transparent }
+.compact .glow { stroke-width: var(--width) }
+.compact :is([aria-pressed=true], .hinted) .glow { stroke-width: calc(var(--width) + 4px) }
+.compact .rim { stroke-width: calc(var(--width) * 0.88) }
+.compact .plate { stroke-width: calc(var(--width) * 0.88 - 2.5px) }
+.compact .given-name { font-size: max(13px, var(--width) * 0.35) }
+.compact .seat:focus-visible .rim { stroke-width: calc(var(--width) - 3px) }
+.compact .symbol { font-size: 14px }
+
 .seat:hover .glow { stroke: color-mix(in srgb, var(--senyera-gold) 45%, transparent) }
 .seat:focus-visible .rim { stroke: #2e2430; stroke-width: 40 }
 .seat[aria-pressed=true] .glow { stroke: var(--senyera-gold) }

@@ -3,7 +3,7 @@ import ./bags { Pile }
 import ./dancer { Dancer, anchor, cast, opening_size }
 import ./game
 import ./keys
-import ./layout
+import ./layout { Plan, Point, Track }
 import ./place { Place }
 import ./wording { place_label }
 
@@ -13,44 +13,71 @@ live tab_stop: Place = match game.pick {
   else => :seat(opening_size, 1)
 }
 
+// This is the width at which the style sheets go to one column.
+const narrow_screen = "(max-width: 60rem)"
+
+pub var is_narrow = Window.matches_media(narrow_screen)
+
+task follow_screen {
+  loop {
+    await Window.wait_for(["resize"])
+    @is_narrow = Window.matches_media(narrow_screen)
+  }
+}
+
 pub view Board() {
   live cast_size = game.puzzle.size()
-  live extent = layout.extent(@cast_size)
+  live plan = Plan {
+    cast_size: @cast_size,
+    widened: if @is_narrow { game.worked_ring } else { none },
+  }
+
+  live middle = @plan.reach_of(opening_size - 1) - 2.0
 
   <svg
     class="board"
-    viewBox="{-@extent} {-@extent} {2.0 * @extent} {2.0 * @extent}"
+    class.compact={@is_narrow}
+    viewBox={@plan.view_box()}
     role="group"
     aria-label="The rings"
   >
-    for size in reverse opening_size..=@cast_size { <Band size={size}/> }
-    <circle class="middle" r="60"/>
-    <g transform="translate(0 11) scale(1.1)"><Pile owners={cast(@cast_size)}/></g>
-    <HandGuide y={-layout.radius(@cast_size) - 32.0}/>
+    for size in reverse opening_size..=@cast_size { <Band track={@plan.track(size)}/> }
+    <circle class="middle" r={@middle}/>
+    <g transform="scale({@middle / 60.0}) translate(0 11) scale(1.1)">
+      <Pile owners={cast(@cast_size)}/>
+    </g>
+    <HandGuide y={-@plan.reach_of(@cast_size) - 6.0}/>
     for size in opening_size..=@cast_size {
-      <g class="ring" data-size={size}>
-        <AnchorSeat size={size}/>
-        for seat in 1..size { <Seat size={size} seat={seat}/> }
+      track = @plan.track(size)
+      <g class="ring" data-size={size} style.--width="{track.width}px">
+        <AnchorSeat track={track}/>
+        for seat in 1..size { <Seat track={track} seat={seat}/> }
       </g>
     }
-    if game.pick is :place(:seat(size, seat)) { <Hands size={size} seat={seat}/> }
+    if game.pick is :place(:seat(size, seat)) { <Hands track={@plan.track(size)} seat={seat}/> }
   </svg>
 }
 
 // The ground of one ring, with its arms, its joined hands and its number.
-view Band(size: Int) {
-  live radius = layout.radius(size)
+view Band(track: Track) {
+  live size = track.size
 
-  <g class="band" class.even={size % 2 == 0} aria-hidden="true">
-    <circle class="ground" r={@radius + 26.0}/>
-    <circle class="arms" r={@radius}/>
-    for seat in 0..size - 1 {
-      hands = layout.hands_after(size, seat)
-      <circle class="hands" cx={hands.x} cy={hands.y} r="3.5"/>
+  <g
+    class="band"
+    class.even={@size % 2 == 0}
+    role="presentation"
+    aria-hidden="true"
+    on.click={game.work_on_ring(@size)}
+  >
+    <circle class="ground" r={track.radius + track.width / 2.0}/>
+    <circle class="arms" r={track.radius}/>
+    for seat in 0..@size - 1 {
+      hands = track.hands_after(seat)
+      <circle class="hands" cx={hands.x} cy={hands.y} r={3.5 * track.mark_scale()}/>
     }
-    <g transform="translate({layout.hands_after(size, size - 1).text()})">
+    <g transform="translate({track.hands_after(@size - 1).text()}) scale({track.mark_scale()})">
       <circle class="size" r="13"/>
-      <text>"{size}"</text>
+      <text>"{@size}"</text>
     </g>
   </g>
 }
@@ -63,14 +90,21 @@ view HandGuide(y: F64) {
   </g>
 }
 
-view AnchorSeat(size: Int) {
-  <g class="seat anchor" data-dancer={anchor.name}>
-    <Plate size={size} seat={0} dancer={anchor}/>
+view AnchorSeat(track: Track) {
+  <g
+    class="seat anchor"
+    data-dancer={anchor.name}
+    role="presentation"
+    on.click={game.work_on_ring(track.size)}
+  >
+    <Plate track={track} seat={0} dancer={anchor}/>
   </g>
 }
 
-view Seat(size: Int, seat: Int) {
-  live place = Place.seat(size, seat)
+view Seat(track: Track, seat: Int) {
+  live place = Place.seat(track.size, seat)
+  live center = track.beside_seat(seat, 0.0)
+  live end = track.beside_seat(seat, track.plate_end())
   live dancer = game.name_in(@place)
   live mark = game.mark_of(@place)
   live is_picked = game.pick == :place(@place)
@@ -87,41 +121,45 @@ view Seat(size: Int, seat: Int) {
     aria-pressed={@is_picked}
     on.click={game.pick_place(@place)}
     on.focus={game.focus_on(@place)}
-    on.keydown={keys.press_on_seat(event, size, seat)}
+    on.keydown={keys.press_on_seat(event, track.size, seat)}
   >
-    <path class="glow" d={layout.seat_path(size, seat)}/>
-    <Plate size={size} seat={seat} dancer={@dancer}/>
+    // A browser leaves strokes out of an element's box, so this gives the seat its true thickness.
+    <circle cx={@center.x} cy={@center.y} r={track.width / 2.0} fill="transparent"/>
+    <path class="glow" d={track.seat_path(seat, track.seat_length)}/>
+    <Plate track={track} seat={seat} dancer={@dancer}/>
     if @mark == :clashing {
-      <Badge class="alarm" at={layout.beside_seat(size, seat, 47.0)} label="!"/>
-    } else if @dancer is not none and @dancer == game.name_in(:arrival(size)) {
-      <Badge class="newcomer" at={layout.beside_seat(size, seat, 47.0)} label="★"/>
+      <Badge class="alarm" at={@end} scale={track.mark_scale()} label="!"/>
+    } else if @dancer is not none and @dancer == game.name_in(:arrival(track.size)) {
+      <Badge class="newcomer" at={@end} scale={track.mark_scale()} label="★"/>
     }
   </g>
 }
 
 // Shows which hand is which for whoever stands in a seat, since they're facing the middle.
-view Hands(size: Int, seat: Int) {
-  <Badge class="hand" at={layout.beside_seat(size, seat, 68.0)} label="L"/>
-  <Badge class="hand" at={layout.beside_seat(size, seat, -68.0)} label="R"/>
+view Hands(track: Track, seat: Int) {
+  live offset = track.plate_end() + 21.0
+
+  <Badge class="hand" at={track.beside_seat(seat, @offset)} label="L"/>
+  <Badge class="hand" at={track.beside_seat(seat, -@offset)} label="R"/>
 }
 
-view Badge(at: layout.Point, label: Str, ...g) {
-  <g transform="translate({at.text()})" aria-hidden="true" ...>
+view Badge(at: Point, label: Str, scale: F64 = 1.0, ...g) {
+  <g transform="translate({at.text()}) scale({scale})" aria-hidden="true" ...>
     <circle class="disc" r="10"/>
     <text class="symbol">{label}</text>
   </g>
 }
 
 // A curved name plate.
-view Plate(size: Int, seat: Int, dancer: Dancer?) {
-  live path = layout.seat_path(size, seat)
+view Plate(track: Track, seat: Int, dancer: Dancer?) {
+  live path = track.seat_path(seat, track.seat_length)
 
   <path class="rim" d={@path}/>
   <path class="plate" d={@path}/>
   if dancer is some(named) {
-    <path id="line-{size}-{seat}" fill="none" d={layout.seat_path(size, seat, length: 110.0)}/>
+    <defs><path id="line-{track.size}-{seat}" d={track.seat_path(seat, 110.0)}/></defs>
     <text class="given-name">
-      <textPath href="#line-{size}-{seat}" startOffset="50%">{named.given_name}</textPath>
+      <textPath href="#line-{track.size}-{seat}" startOffset="50%">{named.given_name}</textPath>
     </text>
   }
 }

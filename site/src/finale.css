@@ -23,12 +23,14 @@
 .controls > :global([role=tablist]) { flex: 1 }
 .caption { min-height: 2.6em; margin: 0.5rem 0 0; font: italic 1.15rem/1.3 var(--font-heading); text-align: center }
 .finished { width: 93%; margin-inline: auto; pointer-events: none }
+.finished :global(.band) { pointer-events: auto }
 
 @media (max-width: 60rem) {
   .timeline { --portrait: 2.2rem; display: flex; gap: 0.3rem; justify-content: center }
   .timeline li { flex: 0 1 5rem; min-width: 0 }
   .moment { flex-direction: column; gap: 0.1rem; justify-content: space-between; height: 100%; padding: 0.3rem 0; border-radius: 0.6rem; text-align: center }
   .moment b { font-size: 0.82rem }
+  .finished { width: 100% }
   .controls button { padding-inline: 0.4rem }
 }
 

@@ -29,6 +29,9 @@ pub var hint: Hint? = none
 var play = resume(@linked else saving.current.latest())
 var history = undo.History<Play>.new()
 
+// The size of the ring that's being worked on, which a phone draws wider than the rest.
+pub var worked_ring: Int = @play.id.level.size
+
 live sheet = @play.sheet
 
 pub live current = @play.id
@@ -60,7 +63,14 @@ pub fn place_with_id(id: Str) -> Place? {
   open_places(@current.level.size).first_where(place => "{place.id()}" == id)
 }
 
+pub fn work_on_ring(size: Int) { @worked_ring = size }
+
+fn work_on(place: Place) {
+  if place is :seat(size, _) { work_on_ring(size) }
+}
+
 pub fn pick_place(place: Place) {
+  work_on(place)
   if @pick is :name(dancer) {
     write(Entry { place, dancer })
     drop_pick()
@@ -82,6 +92,7 @@ pub fn pick_name(dancer: Dancer) {
 
 // Moving the focus to a place picks it, unless a name is waiting for the right one.
 pub fn focus_on(place: Place) {
+  work_on(place)
   if @pick is not :name(_) { @pick = :place(place) }
 }
 
@@ -98,6 +109,7 @@ pub fn write(entry: Entry) {
   before_change()
   if @findings.is_solved { return }
 
+  work_on(entry.place)
   @history.change(edit @play, it => it.write(entry))
   after_change()
 }
@@ -130,7 +142,9 @@ pub fn redo_change() {
 
 pub fn ask_for_hint() {
   @hint = next_hint(@puzzle, @sheet.entries, @current.level.at_once)
-  if @hint is some(given) { @pick = :place(given.place()) }
+  given = @hint else return
+  work_on(given.place())
+  @pick = :place(given.place())
 }
 
 pub fn take_hint() {
@@ -165,6 +179,7 @@ fn follow_other_tabs() {
 }
 
 fn load(take play: Play) {
+  if play.id != @current { work_on_ring(play.id.level.size) }
   @play = play
   @history.clear()
   @hint = none

@@ -1,5 +1,6 @@
 // The rules, which are unfolded for the easiest level.
 import widgets/shortcuts { KeyCaps }
+import ./board
 import ./game
 
 pub view Guide() {
@@ -13,6 +14,7 @@ pub view Guide() {
       <li>"The rings are the same circle as it grew. Montse the mayor is always at the top."</li>
       <li>"Everyone faces the bags, so a dancer’s " <b>"left hand is clockwise"</b> "."</li>
       <li>"Pale names follow from the ones you wrote. A ★ marks a ring’s newcomer."</li>
+      if board.is_narrow { <li>"Tap a ring to widen it."</li> }
       <li>"Every memory is true, and exactly one dance fits them all."</li>
     </ul>
     <p class="keys">

@@ -1,5 +1,5 @@
 // Steps and readings that the page tests share.
-import test_tabs { BrowserTab, css, wait }
+import test_tabs { BrowserTab, css, open_blank_tab, wait }
 import ./helpers { dancers }
 
 pub fn write_in(tab: BrowserTab, place_id: Str, initial: Str) {
@@ -56,4 +56,18 @@ pub fn type_number(tab: BrowserTab, typed: Str) {
 pub fn heading(tab: BrowserTab) -> Text {
   number = tab.value("Puzzle number")
   if tab.is_visible(css(".puzzle-number .star")) { "No. {number} ★" } else { "No. {number}" }
+}
+
+pub fn open_on_phone(address: Str) -> BrowserTab {
+  tab = open_blank_tab()
+  tab.add_touch_screen()
+  tab.resize(390, 800)
+  tab.visit(address)
+  tab
+}
+
+// Whether all of an element is on a phone's screen.
+pub fn is_on_screen(tab: BrowserTab, target: Str) -> Bool {
+  box = tab.bounding_box(target)
+  box.x >= 0.0 and box.x + box.width <= 390.0 and box.y >= 0.0 and box.y + box.height <= 800.0
 }

@@ -80,6 +80,6 @@
   .name small { display: none }
   .arrivals { gap: 0.2rem }
   .arrivals h2 { flex-basis: 100%; font-size: 0.85rem; text-align: center }
-  .arrival { flex: 1 1 0; gap: 0.15rem; min-width: 0; max-width: 6rem; height: 2.1rem; padding: 0; font-size: 0.85rem }
+  .arrival { flex: 1 1 0; gap: 0.15rem; min-width: 0; max-width: 6rem; height: 2.6rem; padding: 0; font-size: 0.85rem }
   .arrival small { font-size: 0.62rem }
 }
