@@ -27,6 +27,8 @@ Chromium.
 - On a narrow screen, the ring that you're working on is drawn wider than the rest. A tap anywhere
   on a ring widens it, and so does a hint or a name that's written there. At 390 by 800, its seats
   are at least 40 pixels each way, and its names and the guides to left and right at least 12.
+  Undo stays beside the names. If the screen is at least 720 pixels high, the rings and the hint's
+  message stay in view too, and a hint scrolls to the first memory that it outlines.
 - There are four levels, of five to eight dancers, with 9,999 numbered puzzles in each. A level has
   a most difficulty, and no least. The address names the puzzle, so you can send it to a friend.
 - You have a place in each level, which moves only when you turn by Previous, Next, Another dance

@@ -76,28 +76,59 @@ h2 { font-family: var(--font-heading) }
 /* On a narrow screen they're in one column, and the names stay along the bottom. */
 @media (max-width: 60rem) {
   .masthead, .table { padding-inline: 0.6rem }
-  .masthead { padding-block: 0.5rem }
+  .masthead { row-gap: 0.3rem; padding-block: 0.3rem }
   .masthead h1 { font-size: 1.5rem }
-  .masthead p { font-size: 0.85rem }
+  .masthead p { font-size: 0.85rem; line-height: 1.2 }
   .table { display: flex; flex-direction: column; gap: 0.5rem; align-items: stretch; max-width: 44rem; padding-block-end: 0 }
   .cast { display: contents }
   .stage, .coach { position: static }
   .stage { order: -1; width: min(100%, max(22rem, 55dvh)) }
-  .notes { order: 1 }
+  .notes { gap: 0.4rem; order: 1 }
   .toolbar { display: flex; order: 2; justify-content: center; margin: 0 }
+
+  /* Undo goes along with the names. */
+  .cast:has(> .tray) {
+    position: sticky;
+    top: auto;
+    bottom: 0;
+    display: flex;
+    flex-direction: column-reverse;
+    order: 2;
+    margin-inline: -0.6rem;
+    border-top: 1px solid var(--edge);
+    background: var(--sheet);
+  }
+
+  .tray + .toolbar { order: 0 }
+  .toolbar button { min-height: 2.5rem }
 }
 
-/* If there's the height for it, the rings stay in view while the memories scroll under them. */
+/* If there's the height for it, the rings and the coach stay in view while the memories scroll under
+   them. coach.stet tests for this layout too. */
 @media (max-width: 60rem) and (min-height: 45rem) {
+  .table { --stage-height: calc(min(100vw - 1.2rem, 42.8rem, 48dvh) * 1.05 + 3.3rem) }
+
   .stage:has(> .board) {
     position: sticky;
     top: 0;
-    z-index: 1;
+    z-index: 2;
     width: 100%;
-    padding: 0 max(0px, 50% - 24dvh) 0.3rem;
-    border-bottom: 1px solid var(--edge);
+    height: var(--stage-height);
+    margin-bottom: -0.5rem;
+    padding: 2px max(0px, 50% - 24dvh) 0;
     background: var(--paper);
   }
+
+  .stage:has(> .board) + .notes .coach {
+    position: sticky;
+    top: var(--stage-height);
+    z-index: 1;
+    box-shadow: 0 -0.5rem 0 0.5rem var(--paper), 0 0 0 0.3rem var(--paper);
+  }
+
+  /* What a hint scrolls to has to clear the rings and the coach above, and the names below. */
+  .coach { scroll-margin-bottom: 7rem }
+  .memory { scroll-margin-block: calc(var(--stage-height) + 5.5rem) 7.2rem }
 }
 
 /* This shows while the first puzzle is being composed. */

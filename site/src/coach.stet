@@ -40,8 +40,26 @@ fn advice(hint: Hint) -> Text {
   }
 }
 
+// On a phone the rings and the coach keep their places, which leaves room for just a few memories.
+fn give_hint() {
+  game.ask_for_hint()
+  hint = game.hint else return
+  if not Window.matches_media("(max-width: 60rem) and (min-height: 45rem)") { return }
+
+  if game.puzzle.memories.find_where(memory => hint.points_to(memory)) is some(at) {
+    Window.scroll_into_view("memory-{at}")
+  } else {
+    Window.scroll_into_view("coach")
+  }
+}
+
 pub view Coach() {
-  <div class="coach" class.problem={@problem is not none} class.hinting={game.hint is not none}>
+  <div
+    id="coach"
+    class="coach"
+    class.problem={@problem is not none}
+    class.hinting={game.hint is not none}
+  >
     <p role="status">{@message}</p>
     if game.findings.is_solved {
       if game.way_back is some(id) {
@@ -50,7 +68,7 @@ pub view Coach() {
         <button class="primary" on.click={game.open(next, :turn)}>"Another dance"</button>
       }
     } else {
-      <button on.click={if game.hint is none { game.ask_for_hint() } else { game.take_hint() }}>
+      <button on.click={if game.hint is none { give_hint() } else { game.take_hint() }}>
         match game.hint {
           none => { <Icon name={icons.lightbulb}/>"Hint" }
           some(:mistake(_)) => "Remove it"

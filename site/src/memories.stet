@@ -11,17 +11,18 @@ pub view Memories() {
     <h2 id="memories-title">"What they remember"</h2>
     <ol>
       for at, memory in game.puzzle.memories key at {
-        <Card memory={memory} verdict={game.findings.verdicts[at]}/>
+        <Card id="memory-{at}" memory={memory} verdict={game.findings.verdicts[at]}/>
       }
     </ol>
   </section>
 }
 
-view Card(memory: Memory, verdict: Verdict) {
+view Card(memory: Memory, verdict: Verdict, ...li) {
   <li
     class="memory"
     data-verdict={verdict.name}
     class.hinted={game.hint?.points_to(memory) else false}
+    ...
   >
     <Portrait dancer={memory.speaker}/>
     <div>

@@ -60,26 +60,12 @@
 }
 
 @media (max-width: 60rem) {
-  .tray {
-    --portrait: 2.2rem;
-    position: sticky;
-    bottom: 0;
-    z-index: 2;
-    display: flex;
-    order: 3;
-    gap: 0.15rem;
-    justify-content: center;
-    margin-inline: -0.6rem;
-    padding: 0.35rem 0.3rem;
-    border-top: 1px solid var(--edge);
-    background: var(--sheet);
-  }
-
-  .name { flex: 0 1 5rem; flex-direction: column; gap: 0.1rem; min-width: 0; padding: 0.2rem 0; border-color: transparent; border-radius: 0.6rem; font-size: 0.72rem; text-align: center }
+  .tray { --portrait: 2.2rem; display: flex; gap: 0.15rem; justify-content: center; padding: 0 0.3rem 0.2rem }
+  .name { flex: 0 1 5rem; flex-direction: column; gap: 0.1rem; min-width: 0; padding: 0.2rem 0; border-color: transparent; border-radius: 0.6rem; font-size: 0.72rem; text-align: center; white-space: nowrap }
   .name b { font-size: 0.82rem }
   .name small { display: none }
-  .arrivals { gap: 0.2rem }
-  .arrivals h2 { flex-basis: 100%; font-size: 0.85rem; text-align: center }
+  .arrivals { position: relative; gap: 0.2rem; margin-top: 0.25rem }
+  .arrivals h2 { position: absolute; bottom: 100%; left: 0; font-size: 0.85rem; pointer-events: none }
   .arrival { flex: 1 1 0; gap: 0.15rem; min-width: 0; max-width: 6rem; height: 2.6rem; padding: 0; font-size: 0.85rem }
   .arrival small { font-size: 0.62rem }
 }
