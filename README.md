@@ -38,8 +38,8 @@ Chromium.
   browser's Back and Forward count as links.
 - You can type over the puzzle's number. Enter opens a whole number from 1 to 9999, and refuses
   anything else. Escape, or leaving the field, cancels. Keys pressed there never change the sheet.
-- Choosing a level goes to your place there, which is No. 1 if you had none. An address with no
-  puzzle opens the place that you last turned to, went back to or wrote in.
+- Choosing another level goes to your place there, which is No. 1 if you had none. An address with
+  no puzzle opens the place that you last turned to, went back to or wrote in.
 - Your sheets are kept in the browser. If one can't be saved, the page says so and play goes on.
   What's unsaved waits in its tab, even after you turn away, and your next change that has room
   saves it all, beside whatever other tabs have saved. If another tab saves a change to the same
@@ -88,6 +88,12 @@ These are proved.
 - Recording a puzzle keeps its sheet and any star that it has earned, and leaves every other sheet
   and star as it was. A puzzle's name in a link reads back as its level and number
   (`progress.stet`).
+- Recording a puzzle, or going back to a place, never moves a place that you have. It sets one in a
+  level that has none, and changes which is the latest only if that puzzle is your place. Turning
+  loses no sheet or star (`progress.stet`, `working_copy.stet`).
+- When a tab takes in another's save, each sheet and place that the other changed is the other's,
+  and the rest are its own, saved or not. No star in that save is lost, nor one that's waiting to be
+  saved, and none is made up (`working_copy.stet`).
 
 These are checked for every puzzle as it's composed: that it has one answer and a memory of left or
 right, and that it can be deduced a few memories at a time. The proofs above show that those checks
@@ -108,7 +114,12 @@ The proofs stop at the rules' functions. These are only tested.
 - That the names which suit a puzzle are just its own cast in its own places (`place.tests`).
 - That a save is read back as it was, and that a name, a puzzle or a bookmark that can't be read
   doesn't cost the others (`progress.tests`). A save that isn't JSON, or has no list of puzzles, is
-  a fresh start.
+  a fresh start. That damage is reported just when something was lost.
+- That a tab takes in the newest save before each change, and stores all its work once there's room
+  (`saving.tests`). That a link never counts as a turn, and which numbers can be typed
+  (`shelf.tests`, `progress.stet`).
+- The sizes on a phone, and what's in view there, in Chromium at 390 by 800 with an emulated touch
+  screen (`board.tests`, `coach.tests`). No real phone has been tried.
 - That the page gives the rules the right puzzle, sheet and level, and shows and saves what they
   return, without writing over another tab's names (`game.stet`).
 - All that's drawn, including the replay, and the controls, undo, the address and the browser's
@@ -134,5 +145,6 @@ gives them different puzzles, and `numbered.tests` watches for that.
 
 The page uses Stet's look, icons, tabs, shortcuts, extra/undo and the dragging from extra/sortable.
 It leaves out the sortable list itself, since the order of arrival has blanks and is filled in like
-any other place. It has no dialog or toast, because Start over can be undone and the rules and
-messages are better kept beside the rings. Its colors are always light.
+any other place. It has no dialog or toast, because Start over can be undone, and on a phone a toast
+would cover the names or the rings. It leaves out extra/zoomable, since zooming in on one ring would
+put the others out of sight. Its colors are always light.
