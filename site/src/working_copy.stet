@@ -72,7 +72,6 @@ pub fn WorkingCopy.take_in(edit self, theirs: Progress) {
 
   var merged = theirs
   for at, id in @touched {
-    invariant merged.bookmarks == theirs.bookmarks
     invariant every other: PuzzleId {
       if @touched[..at].has(other) {
         merged.sheet(other) == @sheet_to_keep(other, theirs)
@@ -85,9 +84,7 @@ pub fn WorkingCopy.take_in(edit self, theirs: Progress) {
     merged.record(id, @sheet_to_keep(id, theirs), @progress.was_solved(id))
   }
 
-  spec with_sheets = merged
   for at, id in @progress.bookmarks {
-    invariant every other: PuzzleId { merged.agrees_on(other, with_sheets) }
     invariant every level: Level {
       if @progress.bookmarks[..at].any(done => done.level == level and @keeps_move(done, theirs)) {
         merged.bookmark(level) == @progress.bookmark(level)
