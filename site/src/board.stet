@@ -117,6 +117,8 @@ view Seat(track: Track, seat: Int) {
     tabindex={if @place == @tab_stop { 0 } else { -1 }}
     data-dancer={@dancer?.name}
     data-mark={@mark.name}
+    // Widening a ring brings another seat under the finger, and a quick second tap is meant for it.
+    data-allow-double-press=""
     aria-label={place_label(@place, @dancer, @mark)}
     aria-pressed={@is_picked}
     on.click={game.pick_place(@place)}

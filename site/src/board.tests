@@ -23,6 +23,7 @@ test "on a phone, one tap gives every seat of a ring room for a finger, and larg
   tab = open_on_phone("/?puzzle={level.name}-3")
   for size in opening_size..=level.size {
     tab.tap(css("#seat-{size}-1"))
+    expect tab.attribute(css("#seat-{size}-1"), "aria-pressed") == "true"
     for seat in 1..size { expect_room_for_finger(tab, "#seat-{size}-{seat}") }
     expect tab.bounding_box(css(".ring[data-size='{size}'] .given-name")).width >= mayor_width
 
