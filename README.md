@@ -17,18 +17,38 @@ Chromium.
 - Choose a place and a name, in either order, or drag the name there. With a keyboard, the arrow
   keys move round the rings, an initial writes a name and Backspace rubs it out.
 - Everyone faces the middle, so a dancer's left hand is clockwise.
-- Names that follow from yours, just by the way that a ring grows, are pencilled in, and count
-  toward the answer. A memory gets a tick or a cross as soon as your names decide it. One
-  clash is marked at a time.
+- While the Cross out switch is on, each way of writing a name crosses it out in that place instead,
+  or lifts its crossing. X flips the switch, which is off whenever a puzzle opens. The place or name
+  that you chose first stays chosen, even through a drag, which itself chooses neither.
+- Writing a name lifts its own crossing in that place, and crossing out a written name rubs it out.
+  Rub out removes a place's written name or, if there's none, all its crossings.
+- Your *marks* are your written names and your crossings. Names that follow from them, just by the
+  way that a ring grows, are pencilled in, and count toward the answer. A memory gets a tick or a
+  cross as soon as your marks decide it.
+- One clash is marked at a time, with just the marks that it needs. It blames a written name rather
+  than a crossing, where either would do.
+- An empty place shows its crossed-out initials. A filled place has a small × instead, and so does
+  a seat in a phone's narrow ring that has no room for them.
+- A name is *open* in a place if some dance that fits your marks has it there, whatever the memories
+  say. When you choose a place, the names that you've crossed out there are struck through. If it
+  has no written name and there's no clash, the others that aren't open are dimmed. Both can still
+  be chosen.
 - Start over doesn't ask first, since it can be undone. Undo is forgotten at a reload, at a turn to
   another puzzle, or when another tab changes the sheet. The star is kept.
-- A hint points out a wrong name, or else a place and the fewest memories that settle it. It gives
-  the name only if you ask again.
+- A hint points out the earliest wrong name, or else the earliest wrong crossing, or else a place
+  and the fewest memories that settle it. It gives the name only if you ask again, and then writes
+  it whether the switch is on or off.
+- A hint of two or three memories also offers a smaller step, if any one memory rules an open name
+  out of a place. That's the memory and place that leave the fewest names open there. Ties go to the
+  memory that's listed first, then the smaller ring, then its arrival, then its seats clockwise.
+  "Cross them out" crosses out just the open names that it rules out there, as one change.
 - On a narrow screen, the ring that you're working on is drawn wider than the rest. A tap anywhere
   on a ring widens it, and so does a hint or a name that's written there. At 390 by 800, its seats
-  are at least 40 pixels each way, and its names and the guides to left and right at least 12.
-  Undo stays beside the names. If the screen is at least 720 pixels high, the rings and the hint's
-  message stay in view too, and a hint scrolls to the first memory that it outlines.
+  and the switch are at least 40 pixels each way, and its names, its initials and the guides to left
+  and right at least 12. Undo and the switch stay beside the names. If the screen is at least 720
+  pixels high, the rings and the hint's message stay in view too, and a hint or a smaller step
+  scrolls to the first memory that it outlines.
+- A ring's number moves to the mayor's other side while the "L" of a chosen seat would hide it.
 - There are four levels, of five to eight dancers, with 9,999 numbered puzzles in each. A level has
   a most difficulty, and no least. The address names the puzzle, so you can send it to a friend.
 - You have a place in each level, which moves only when you turn by Previous, Next, Another dance
@@ -40,14 +60,16 @@ Chromium.
   anything else. Escape, or leaving the field, cancels. Keys pressed there never change the sheet.
 - Choosing another level goes to your place there, which is No. 1 if you had none. An address with
   no puzzle opens the place that you last turned to, went back to or wrote in.
-- Your sheets are kept in the browser. If one can't be saved, the page says so and play goes on.
-  What's unsaved waits in its tab, even after you turn away, and your next change that has room
-  saves it all, beside whatever other tabs have saved. If another tab saves a change to the same
-  sheet first, or moves your place in the same level, that tab wins. A star is kept either way.
+- Your sheets are kept in the browser, with their crossings, and crossing out counts as writing in
+  a puzzle. If a sheet can't be saved, the page says so and play goes on. What's unsaved waits in
+  its tab, even after you turn away, and your next change that has room saves it all, beside
+  whatever other tabs have saved. If another tab saves a change to the same sheet first, or moves
+  your place in the same level, that tab wins. A star is kept either way.
 - If all or part of a save can't be read, the page keeps what it can, and says so until that's
-  dismissed. A name that isn't for its puzzle counts as unreadable. The notice doesn't return once
-  the page has saved again. The browser keeps the old text under `sardana.replaced`, or
-  `sardana.unread` if none could be read, unless stray names were all that was wrong with it.
+  dismissed. A name or a crossing that isn't for its puzzle counts as unreadable, and so does the
+  crossing of a name that's written in the same place. The notice doesn't return once the page has
+  saved again. The browser keeps the old text under `sardana.replaced`, or `sardana.unread` if none
+  could be read, unless stray marks were all that was wrong with it.
 
 A puzzle is composed when it's opened. For eight dancers, that held the page for between a third of
 a second and two seconds on the machine that it was written on, even for the hardest to set.
