@@ -7,12 +7,14 @@ import ./sheet { Sheet }
 pub type Play { pub readonly id: PuzzleId, pub readonly sheet: Sheet }
   // Every name is one of this puzzle's cast, in one of this puzzle's places.
   claim @sheet.entries.all(entry => entry.suits(@id.level.size))
+  claim @sheet.crossings.all(crossing => crossing.suits(@id.level.size))
 
 // A saved sheet may have been altered. Just its stray names are dropped, where a claim on the saved
 // type would throw away every sheet and star.
 pub fn Play.new(id: PuzzleId, saved: Sheet) -> Play {
   claim result.id == id
   claim result.sheet.entries == saved.entries.filter(entry => entry.suits(id.level.size))
+  claim result.sheet.crossings == saved.crossings.filter(entry => entry.suits(id.level.size))
 
   Play { id, sheet: saved.suited_to(id.level.size) }
 }
@@ -21,6 +23,11 @@ pub fn Play.new(id: PuzzleId, saved: Sheet) -> Play {
 pub fn Play.write(edit self, entry: Entry) {
   claim @id == old @id
   claim if entry.suits(@id.level.size) { @sheet.entries.has(entry) } else { @sheet == old @sheet }
+
+  // Its own crossing in this place is lifted, and the others are left.
+  claim every other: Entry {
+    @sheet.crossings.has(other) == (other != entry and (old @sheet).crossings.has(other))
+  }
 
   // No other name appears, and none is lost unless it was in this place or is this dancer's.
   claim @sheet.entries.all(other => other == entry or (old @sheet).entries.has(other))
@@ -38,9 +45,31 @@ pub fn Play.write(edit self, entry: Entry) {
   if entry.suits(@id.level.size) { @sheet.write(entry) }
 }
 
+// Crosses the name out, or lifts its crossing if it has one. It too ignores a stray name or place.
+pub fn Play.flip_crossing(edit self, entry: Entry) {
+  claim @id == old @id
+  claim @sheet.crossings.has(entry)
+    == (entry.suits(@id.level.size) and not (old @sheet).crossings.has(entry))
+
+  // The name is rubbed out if it was written there, and no other mark comes or goes.
+  claim not @sheet.entries.has(entry)
+  claim every other: Entry {
+    if other != entry {
+      @sheet.entries.has(other) == (old @sheet).entries.has(other)
+        and @sheet.crossings.has(other) == (old @sheet).crossings.has(other)
+    }
+  }
+
+  if @sheet.crossings.has(entry) {
+    @sheet.lift(entry)
+  } else if entry.suits(@id.level.size) {
+    @sheet.cross_out(entry)
+  }
+}
+
 pub fn Play.rub_out(edit self, place: Place) {
   claim @id == old @id
-  claim @sheet.entries == (old @sheet).entries.filter(entry => entry.place != place)
+  claim @sheet.is_rubbed_out_from(old @sheet, place)
 
   @sheet.rub_out(place)
 }

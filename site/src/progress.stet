@@ -68,19 +68,28 @@ fn Progress.drop_strays(edit self) {
 // A save's outline, with each item of its lists left to be read by itself.
 data LooseProgress is Json { attempts: List<RawJson>, bookmarks: List<RawJson> = [] }
 data LooseAttempt is Json { id: PuzzleId, sheet: LooseSheet, was_solved: Bool }
-data LooseSheet is Json { entries: List<RawJson> }
+data LooseSheet is Json { entries: List<RawJson>, crossings: RawJson? }
 
 // A save may have been altered, by hand or by another version of the page. This drops each name,
-// puzzle or bookmark that can't be read, and keeps the rest.
+// crossing, puzzle or bookmark that can't be read, and keeps the rest.
 fn salvaged(text: Str) -> Progress? {
   loose = try json.try_decode<LooseProgress>(text)
   attempts = readable<LooseAttempt>(loose.attempts).map(attempt => {
-    var sheet = Sheet()
-    for entry in readable<Entry>(attempt.sheet.entries) { sheet.write(entry) }
-    Attempt { id: attempt.id, sheet, was_solved: attempt.was_solved }
+    Attempt { id: attempt.id, sheet: attempt.sheet.salvaged(), was_solved: attempt.was_solved }
   })
 
   Progress { attempts, bookmarks: readable<PuzzleId>(loose.bookmarks) }
+}
+
+// The names go in last, so that one that's also crossed out is kept.
+fn LooseSheet.salvaged(self) -> Sheet {
+  var sheet = Sheet()
+  if @crossings is some(list) and json.try_decode<List<RawJson>>(list.text()) is some(items) {
+    for crossing in readable<Entry>(items) { sheet.cross_out(crossing) }
+  }
+
+  for entry in readable<Entry>(@entries) { sheet.write(entry) }
+  sheet
 }
 
 fn readable<T: Json + Owned>(items: [RawJson]) -> List<T> {

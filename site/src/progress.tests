@@ -1,7 +1,8 @@
 import ./helpers { arriving, seated }
 
-fn solved_attempt(level: Level, entries: [Entry]) -> Attempt {
+fn solved_attempt(level: Level, entries: [Entry], crossings: [Entry] = []) -> Attempt {
   var sheet = Sheet()
+  for crossing in crossings { sheet.cross_out(crossing) }
   for entry in entries { sheet.write(entry) }
   Attempt { id: PuzzleId { level, number: 11 }, sheet, was_solved: true }
 }
@@ -14,7 +15,9 @@ fn sample() -> Progress {
       solved_attempt(:sunday, [
         seated(4, 1, :baker), seated(4, 2, :nurse), seated(5, 1, :painter), arriving(5, :nurse),
       ]),
-      solved_attempt(:festa, [arriving(8, :gardener)]),
+      solved_attempt(:festa, [arriving(8, :gardener)], crossings: [
+        arriving(8, :tailor), seated(7, 1, :tailor), seated(7, 1, :baker),
+      ]),
     ],
     bookmarks: [PuzzleId { level: :market, number: 22 }, PuzzleId { level: :festa, number: 33 }],
   }
@@ -54,6 +57,36 @@ test "an altered name costs no star, and no other name but one that it collides 
       expect reading.was_solved(attempt.id)
       expect attempt.sheet.entries.count(other => other != entry and not kept.has(other)) <= 1
     }
+  }
+}
+
+test "an altered crossing costs no star, name or other crossing" {
+  attempt = sample().attempts[2]
+  for crossing in attempt.sheet.crossings {
+    for reading in readings_with_altered(crossing) {
+      kept = reading.sheet(attempt.id)
+      expect reading.was_solved(attempt.id) and kept.entries == attempt.sheet.entries
+      expect attempt.sheet.crossings.all(other => other == crossing or kept.crossings.has(other))
+    }
+  }
+}
+
+test "crossings that are stray, written over or not a list are damage, and cost nothing else" {
+  attempt = sample().attempts[2]
+  sound = seated(7, 1, :baker)
+  cases: List<(Text, List<Entry>)> = [
+    (json.encode([seated(9, 1, :baker), sound, seated(7, 1, :mayor)].list()), [sound]),
+    (json.encode([arriving(8, :gardener), sound].list()), [sound]),
+    (json.encode([sound, sound].list()), [sound]),
+    ("7", []),
+    ("null", []),
+  ]
+  for (altered, kept) in cases {
+    reading =
+      Reading.of(json.encode(sample()).replace(json.encode(attempt.sheet.crossings), altered))
+    expect reading.is_damaged and reading.progress.was_solved(attempt.id)
+    expect reading.progress.sheet(attempt.id).entries == attempt.sheet.entries
+    expect reading.progress.sheet(attempt.id).crossings == kept
   }
 }
 

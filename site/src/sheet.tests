@@ -24,3 +24,23 @@ test "a sheet is read back as it was saved, unless it has someone twice in a rin
   expect json.try_decode<Sheet>(saved) == sheet
   expect json.try_decode<Sheet>(saved.replace("nurse", "baker")) is none
 }
+
+test "writing a name lifts just its own crossing, and crossing it out rubs it out" {
+  (baker, nurse, elsewhere) = (seated(4, 1, :baker), seated(4, 1, :nurse), seated(4, 2, :baker))
+  var sheet = Sheet()
+  for entry in [baker, nurse, elsewhere, baker] { sheet.cross_out(entry) }
+  expect sheet.crossings == [baker, nurse, elsewhere]
+  sheet.write(baker)
+  expect sheet == Sheet { entries: [baker], crossings: [nurse, elsewhere] }
+  sheet.cross_out(baker)
+  expect sheet == Sheet { entries: [], crossings: [nurse, elsewhere, baker] }
+}
+
+test "rubbing out takes a place's name first, and then all its crossings" {
+  crossings: List<Entry> = [seated(4, 1, :nurse), arriving(4, :nurse), seated(4, 1, :painter)]
+  var sheet = Sheet { entries: [seated(4, 1, :baker)], crossings }
+  sheet.rub_out(:seat(4, 1))
+  expect sheet == Sheet { entries: [], crossings } and not sheet.is_blank_at(:seat(4, 1))
+  sheet.rub_out(:seat(4, 1))
+  expect sheet.crossings == [arriving(4, :nurse)] and sheet.is_blank_at(:seat(4, 1))
+}
