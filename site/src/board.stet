@@ -106,7 +106,7 @@ view Seat(track: Track, seat: Int) {
   live center = track.beside_seat(seat, 0.0)
   live end = track.beside_seat(seat, track.plate_end())
   live dancer = game.name_in(@place)
-  live mark = game.mark_of(@place)
+  live look = game.look_of(@place)
   live is_picked = game.pick == :place(@place)
 
   <g
@@ -116,10 +116,10 @@ view Seat(track: Track, seat: Int) {
     role="button"
     tabindex={if @place == @tab_stop { 0 } else { -1 }}
     data-dancer={@dancer?.name}
-    data-mark={@mark.name}
+    data-mark={@look.name}
     // Widening a ring brings another seat under the finger, and a quick second tap is meant for it.
     data-allow-double-press=""
-    aria-label={place_label(@place, @dancer, @mark)}
+    aria-label={place_label(@place, @dancer, @look)}
     aria-pressed={@is_picked}
     on.click={game.pick_place(@place)}
     on.focus={game.focus_on(@place)}
@@ -129,7 +129,7 @@ view Seat(track: Track, seat: Int) {
     <circle cx={@center.x} cy={@center.y} r={track.width / 2.0} fill="transparent"/>
     <path class="glow" d={track.seat_path(seat, track.seat_length)}/>
     <Plate track={track} seat={seat} dancer={@dancer}/>
-    if @mark == :clashing {
+    if @look == :clashing {
       <Badge class="alarm" at={@end} scale={track.mark_scale()} label="!"/>
     } else if @dancer is not none and @dancer == game.name_in(:arrival(track.size)) {
       <Badge class="newcomer" at={@end} scale={track.mark_scale()} label="★"/>

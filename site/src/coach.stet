@@ -33,8 +33,9 @@ live message: Text = if game.open.running {
 
 fn advice(hint: Hint) -> Text {
   match hint {
-    :mistake(entry) =>
+    :mistake(:name(entry)) =>
       "{entry.dancer.given_name} doesn’t belong in the place that’s outlined in blue."
+    :mistake(:crossing(_)) => "A crossing is wrong in the place that’s outlined in blue."
     :deduction([memory], _) => "Look again at {memory.speaker.given_name}’s memory. It settles the place that’s outlined in blue."
     :deduction(memories, _) => "Read the {in_words(memories.size)} outlined memories together. They settle the place that’s outlined in blue."
   }

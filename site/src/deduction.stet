@@ -1,6 +1,7 @@
 // Works out which names are certain, and which few memories would make another one so.
 import ./dance { Dance }
 import ./dancer { Dancer }
+import ./mark { Mark }
 import ./memory { Memory }
 import ./place { Entry, Place, open_places }
 import ./solver { Possibilities }
@@ -17,6 +18,19 @@ pub fn given_names(possible: Possibilities, entries: [Entry]) -> Possibilities {
   // No step would object to a place that the dance doesn't have.
   are_on_board = entries.all(entry => entry.place.is_open(possible.size))
   possible.narrowed(step => are_on_board and entries.all(entry => entry.allows(step)))
+}
+
+pub fn given_marks(possible: Possibilities, marks: [Mark]) -> Possibilities {
+  claim result.size == possible.size and result.has_no_dead_ends()
+  claim every dance: Dance {
+    result.includes(dance)
+      == (possible.includes(dance) and marks.all(mark => mark.is_true_of(dance)))
+  }
+
+  // In a place that the dance doesn't have, any name is wrong and any crossing is right.
+  can_hold = marks.all(mark => mark is :crossing(_) or mark.entry().place.is_open(possible.size))
+  on_board = marks.filter(mark => mark.entry().place.is_open(possible.size))
+  possible.narrowed(step => can_hold and on_board.all(mark => mark.allows(step)))
 }
 
 pub fn given_memories(possible: Possibilities, memories: [Memory]) -> Possibilities {

@@ -4,7 +4,7 @@ import storage
 import extra/undo
 import ./dancer { Dancer }
 import ./hint { Hint, next_hint }
-import ./place { Entry, Mark, Place, name_at, open_places }
+import ./place { Entry, Look, Place, name_at, open_places }
 import ./play { Play }
 import ./progress { PuzzleId }
 import ./review { review }
@@ -33,14 +33,15 @@ var history = undo.History<Play>.new()
 pub var worked_ring: Int = @play.id.level.size
 
 live sheet = @play.sheet
+live marks = @sheet.marks()
 
 pub live current = @play.id
 pub live progress = saving.current
 pub live puzzle = Frozen.of(compose(@current.level, @current.number))
-pub live is_blank = @sheet.entries.is_empty()
+pub live is_blank = @marks.is_empty()
 pub live can_undo = @history.can_undo()
 pub live can_redo = @history.can_redo()
-pub live findings = review(@puzzle, @sheet.entries)
+pub live findings = review(@puzzle, @marks)
 pub live can_rub_out = @pick is :place(place) and name_at(@sheet.entries, place) is not none
 
 // The player's place in this level, while some other puzzle is open.
@@ -53,8 +54,8 @@ pub live way_back: PuzzleId? = if @progress.bookmark(@current.level) is some(id)
 
 pub fn name_in(place: Place) -> Dancer? { name_at(@sheet.entries + @findings.names, place) }
 
-pub fn mark_of(place: Place) -> Mark {
-  if name_at(@findings.clash, place) is not none { return :clashing }
+pub fn look_of(place: Place) -> Look {
+  if @findings.clash.any(mark => mark.entry().place == place) { return :clashing }
   if name_at(@sheet.entries, place) is not none { return :written }
   if name_at(@findings.names, place) is not none { :pencilled } else { :blank }
 }
@@ -141,7 +142,7 @@ pub fn redo_change() {
 }
 
 pub fn ask_for_hint() {
-  @hint = next_hint(@puzzle, @sheet.entries, @current.level.at_once)
+  @hint = next_hint(@puzzle, @marks, @current.level.at_once)
   given = @hint else return
   work_on(given.place())
   @pick = :place(given.place())
@@ -151,7 +152,8 @@ pub fn take_hint() {
   before_change()
   given = @hint else return
   match given {
-    :mistake(entry) => @history.change(edit @play, it => it.rub_out(entry.place))
+    :mistake(:name(entry)) => @history.change(edit @play, it => it.rub_out(entry.place))
+    :mistake(:crossing(entry)) => @history.change(edit @play, it => it.flip_crossing(entry))
     :deduction(_, entry) => @history.change(edit @play, it => it.write(entry))
   }
 

@@ -1,17 +1,19 @@
 // Help for a player who's stuck.
 import ./dance { Dance }
-import ./deduction { given_names, never_sticks, next_deduction }
+import ./deduction { given_marks, never_sticks, next_deduction }
+import ./mark { Mark }
 import ./memory { Memory }
 import ./place { Entry, Place }
 import ./puzzle { Puzzle }
 import ./review { agrees, follows, review, solves }
 import ./setter { Level, compose }
 
-pub type Hint = mistake(Entry) | deduction(memories: List<Memory>, entry: Entry)
+pub type Hint = mistake(Mark) | deduction(memories: List<Memory>, entry: Entry)
 
 pub fn Hint.place(self) -> Place {
   match self {
-    :mistake(entry) | :deduction(_, entry) => entry.place
+    :mistake(mark) => mark.entry().place
+    :deduction(_, entry) => entry.place
   }
 }
 
@@ -19,39 +21,43 @@ pub fn Hint.points_to(self, memory: Memory) -> Bool {
   self is :deduction(memories, _) and memories.has(memory)
 }
 
-// Whether it takes these memories to settle this name, which the written ones alone leave open.
-spec fn newly_settle(puzzle: Puzzle, written: [Entry], memories: [Memory], entry: Entry) -> Bool {
+// Whether it takes these memories to settle this name, which the marks alone leave open.
+spec fn newly_settle(puzzle: Puzzle, marks: [Mark], memories: [Memory], entry: Entry) -> Bool {
   memories.all(memory => puzzle.memories.has(memory))
-    and not follows(puzzle, written, entry)
+    and not follows(puzzle, marks, entry)
     and every dance: Dance {
-      if agrees(puzzle, written, dance) and memories.all(memory => memory.is_true_of(dance)) {
+      if agrees(puzzle, marks, dance) and memories.all(memory => memory.is_true_of(dance)) {
         entry.is_true_of(dance)
       }
     }
 }
 
-// Points out the earliest wrong name, or else a place that at most `most` memories settle.
-pub fn next_hint(puzzle: Puzzle, written: [Entry], most: Int) -> Hint? {
+// Points out the first mark that's wrong, or else a place that at most `most` memories settle.
+pub fn next_hint(puzzle: Puzzle, marks: [Mark], most: Int) -> Hint? {
   claim never panics
   claim terminates
   claim if never_sticks(puzzle.size(), puzzle.memories, most) {
-    (result is none) == solves(puzzle, written)
+    (result is none) == solves(puzzle, marks)
   }
 
-  claim (result is some(:mistake(_))) == written.any(entry => not entry.is_true_of(puzzle.answer))
-  claim if result is some(:mistake(entry)) {
-    written.has(entry) and not entry.is_true_of(puzzle.answer)
+  claim (result is some(:mistake(_))) == marks.any(mark => not mark.is_true_of(puzzle.answer))
+  claim if result is some(:mistake(mark)) {
+    any at in 0..marks.size {
+      marks[at] == mark
+        and not mark.is_true_of(puzzle.answer)
+        and agrees(puzzle, marks[..at], puzzle.answer)
+    }
   }
 
   claim if result is some(:deduction(_, entry)) { entry.is_true_of(puzzle.answer) }
 
   // The memories that it points to really are enough, and no fewer would settle any name.
   claim if result is some(:deduction(memories, entry)) {
-    newly_settle(puzzle, written, memories, entry)
+    newly_settle(puzzle, marks, memories, entry)
       and 1 <= memories.size <= most
       and every fewer: List<Memory> {
         every other: Entry {
-          if fewer.size < memories.size { not newly_settle(puzzle, written, fewer, other) }
+          if fewer.size < memories.size { not newly_settle(puzzle, marks, fewer, other) }
         }
       }
   }
@@ -59,23 +65,23 @@ pub fn next_hint(puzzle: Puzzle, written: [Entry], most: Int) -> Hint? {
   // Its place is on the board, and has no name in it yet, whether written or pencilled.
   claim if result is some(:deduction(_, entry)) {
     entry.place.is_open(puzzle.size()) and every name: Entry {
-      if written.has(name) or follows(puzzle, written, name) { name.place != entry.place }
+      if marks.has(:name(name)) or follows(puzzle, marks, name) { name.place != entry.place }
     }
   }
 
-  if written.first_where(entry => not entry.is_true_of(puzzle.answer)) is some(wrong) {
+  if marks.first_where(mark => not mark.is_true_of(puzzle.answer)) is some(wrong) {
     return :mistake(wrong)
   }
 
-  deduction = try next_deduction(given_names(puzzle.dances, written), puzzle.memories, most)
+  deduction = try next_deduction(given_marks(puzzle.dances, marks), puzzle.memories, most)
   :deduction(deduction.memories, deduction.entries[0])
 }
 
-// Nobody is left with an unsolved puzzle and no hint, whatever they wrote and in whatever order.
-pub proof fn hint_is_always_there(level: Level, number: Int, written: [Entry]) {
+// Nobody is left with an unsolved puzzle and no hint, whatever their marks and in whatever order.
+pub proof fn hint_is_always_there(level: Level, number: Int, marks: [Mark]) {
   claim if compose(level, number) returns puzzle {
-    if next_hint(puzzle, written, level.at_once) returns hint {
-      if review(puzzle, written) returns found { (hint is none) == found.is_solved }
+    if next_hint(puzzle, marks, level.at_once) returns hint {
+      if review(puzzle, marks) returns found { (hint is none) == found.is_solved }
     }
   }
 }

@@ -1,35 +1,41 @@
 import random
 import test_tabs { css, open_tab }
+import ./helpers { arriving, seated, small_puzzle }
+import ./mark { as_crossings, as_names }
 import ./plain
 import ./playing { ring, status, write_in }
 import ./progress { Number }
+import ./sheet { Sheet }
 
 test "hints alone solve any puzzle, one new name at a time" {
   set_time_limit(2m)
   for level in Level.all {
     puzzle = compose(level, 3)
-    var written = List<Entry>()
-    while next_hint(puzzle, written, level.at_once) is some(:deduction(memories, entry)) {
-      expect 1 <= memories.size <= level.at_once and not review(puzzle, written).names.has(entry)
-      written.push(entry)
+    var marks = List<Mark>()
+    while next_hint(puzzle, marks, level.at_once) is some(:deduction(memories, entry)) {
+      expect 1 <= memories.size <= level.at_once and not review(puzzle, marks).names.has(entry)
+      marks.push(:name(entry))
     }
 
-    expect review(puzzle, written).is_solved
+    expect review(puzzle, marks).is_solved
   }
 }
 
-fn expect_hints_finish(level: Level, number: Int, seed: Int) {
+// Starts from some right names, with `per_name` right crossings for each.
+fn expect_hints_finish(level: Level, number: Int, seed: Int, per_name: Int = 0) {
   puzzle = compose(level, number)
   answer = plain.names_in(plain.rings_of(puzzle.answer))
+  absences = plain.absences_in(plain.rings_of(puzzle.answer))
   var rng = random.new(seed)
   for count in 1..=level.size {
-    var written = rng.sample(answer, count)
-    while next_hint(puzzle, written, level.at_once) is some(:deduction(_, entry)) {
-      expect answer.has(entry) and not review(puzzle, written).names.has(entry)
-      written.push(entry)
+    var marks =
+      as_names(rng.sample(answer, count)) + as_crossings(rng.sample(absences, count * per_name))
+    while next_hint(puzzle, marks, level.at_once) is some(:deduction(_, entry)) {
+      expect answer.has(entry) and not review(puzzle, marks).names.has(entry)
+      marks.push(:name(entry))
     }
 
-    expect review(puzzle, written).is_solved
+    expect review(puzzle, marks).is_solved
   }
 }
 
@@ -41,6 +47,23 @@ test "hints finish a hard puzzle from scattered right names" {
   set_time_limit(2m)
   for number in 1..=8 { expect_hints_finish(:market, number, number) }
   for number in 1..=3 { expect_hints_finish(:festa, number, number) }
+}
+
+test "hints finish a puzzle from any right names and crossings" (number: Number, seed: Int) {
+  for level in [Level.rehearsal, :sunday] { expect_hints_finish(level, number, seed, per_name: 4) }
+}
+
+test "a wrong name is pointed out before any crossing, and then the earliest wrong crossing" {
+  var sheet = Sheet()
+  for entry in [seated(3, 1, :nurse), arriving(5, :fisherman), seated(3, 1, :baker)] {
+    sheet.cross_out(entry)
+  }
+
+  sheet.write(seated(4, 1, :nurse))
+  expect next_hint(small_puzzle(), sheet.marks(), 1) == Hint.mistake(:name(seated(4, 1, :nurse)))
+  sheet.rub_out(:seat(4, 1))
+  expect next_hint(small_puzzle(), sheet.marks(), 1)
+    == Hint.mistake(:crossing(arriving(5, :fisherman)))
 }
 
 test "the page's hints go up to three memories, and finish the largest puzzle" with test_tabs {

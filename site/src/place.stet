@@ -12,7 +12,7 @@ pub data Entry { place: Place, dancer: Dancer }
 pub Entry is Json
 
 // How a place is shown. A pencilled name wasn't written, but follows from those that were.
-pub type Mark = blank | written | pencilled | clashing
+pub type Look = blank | written | pencilled | clashing
 
 // Whether a puzzle for this many dancers has this place to fill in. The anchor's seats are given.
 pub fn Place.is_open(self, cast_size: Int) -> Bool {

@@ -2,6 +2,7 @@
 // list of rings, and a memory is read as the sentence that it stands for.
 import ./dance { Dance }
 import ./dancer { Dancer }
+import ./mark { Mark }
 import ./memory { Memory }
 import ./place { Entry }
 import ./ring { Hand }
@@ -91,10 +92,21 @@ pub fn names_in(rings: Rings) -> List<Entry> {
   names
 }
 
-pub fn having(dances: [Rings], entries: [Entry]) -> List<Rings> {
+// Every name that could be rightly crossed out for this dance.
+pub fn absences_in(rings: Rings) -> List<Entry> {
+  names_in(rings).flat_map(name => {
+    others = rings[rings.size - 1][1..].filter(dancer => dancer != name.dancer)
+    others.map(dancer => Entry { place: name.place, dancer })
+  })
+}
+
+pub fn having(dances: [Rings], marks: [Mark]) -> List<Rings> {
   dances.filter(rings => {
     names = names_in(rings)
-    entries.all(entry => names.has(entry))
+    marks.all(mark => match mark {
+      :name(entry) => names.has(entry)
+      :crossing(entry) => not names.has(entry)
+    })
   })
 }
 

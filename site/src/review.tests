@@ -1,5 +1,6 @@
 import random
 import ./helpers { arriving, random_dance, seated, small_puzzle }
+import ./mark { as_crossings, as_names }
 import ./place { open_places }
 import ./plain
 import ./progress { Number }
@@ -11,13 +12,14 @@ test "an empty sheet has nothing to say" {
 }
 
 test "a memory is kept or broken as soon as the names decide it" {
-  expect review(small_puzzle(), [arriving(4, :painter)]).verdicts == [:open, :open, :kept, :open]
-  expect review(small_puzzle(), [seated(3, 1, :painter)]).verdicts
+  expect review(small_puzzle(), [:name(arriving(4, :painter))]).verdicts
+    == [:open, :open, :kept, :open]
+  expect review(small_puzzle(), [:name(seated(3, 1, :painter))]).verdicts
     == [:broken, :open, :broken, :open]
 }
 
 test "only the names that clash are marked" {
-  written = [seated(3, 1, :baker), arriving(5, :fisherman), seated(5, 4, :baker)]
+  written = as_names([seated(3, 1, :baker), arriving(5, :fisherman), seated(5, 4, :baker)])
   expect review(small_puzzle(), written).clash == [written[0], written[2]]
 }
 
@@ -25,13 +27,13 @@ test "the answer solves the puzzle, and its mirror image doesn't" {
   arrivals = [arriving(4, :painter), arriving(5, :fisherman)]
   right = review(
     small_puzzle(),
-    arrivals + [seated(5, 1, :fisherman), seated(5, 2, :baker), seated(5, 3, :painter)],
+    as_names(arrivals + [seated(5, 1, :fisherman), seated(5, 2, :baker), seated(5, 3, :painter)]),
   )
   expect right.is_solved and right.names.size == open_places(5).size
 
   mirrored = review(
     small_puzzle(),
-    arrivals + [seated(5, 4, :fisherman), seated(5, 3, :baker), seated(5, 2, :painter)],
+    as_names(arrivals + [seated(5, 4, :fisherman), seated(5, 3, :baker), seated(5, 2, :painter)]),
   )
   expect not mirrored.is_solved and mirrored.verdicts == [:kept, :kept, :kept, :broken]
 }
@@ -39,22 +41,36 @@ test "the answer solves the puzzle, and its mirror image doesn't" {
 test "a full sheet is accepted on every level" {
   for level in Level.all {
     puzzle = compose(level, 4)
-    expect review(puzzle, plain.names_in(plain.rings_of(puzzle.answer))).is_solved
+    expect review(puzzle, as_names(plain.names_in(plain.rings_of(puzzle.answer)))).is_solved
+    expect review(puzzle, as_crossings(plain.absences_in(plain.rings_of(puzzle.answer)))).is_solved
   }
 }
 
-test "a mix of right and wrong names is reviewed as the plain model would" (
+test "a mix of right and wrong marks is reviewed as the plain model would" (
   number: Number,
   seed: Int,
 ) {
   puzzle = compose(:rehearsal, number)
-  (everything, answer) = (plain.every_dance(5), plain.rings_of(puzzle.answer))
+  (answer, guess) = (plain.rings_of(puzzle.answer), plain.rings_of(random_dance(5, seed)))
   var rng = random.new(seed)
   (right, guessed) = (rng.below(9), rng.below(3))
-  written = rng.sample(plain.names_in(answer), right)
-    + rng.sample(plain.names_in(plain.rings_of(random_dance(5, seed))), guessed)
+  names = rng.sample(plain.names_in(answer), right) + rng.sample(plain.names_in(guess), guessed)
+  (rightly_crossed, guessed_crossed) = (rng.below(20), rng.below(8))
+  crossings = rng.sample(plain.absences_in(answer), rightly_crossed)
+    + rng.sample(plain.absences_in(guess), guessed_crossed)
 
-  (found, left) = (review(puzzle, written), plain.having(everything, written))
+  for marks in [
+    as_names(names),
+    as_crossings(crossings),
+    as_names(names) + as_crossings(crossings),
+  ] {
+    expect_plain_review(puzzle, marks)
+  }
+}
+
+fn expect_plain_review(puzzle: Puzzle, marks: [Mark]) {
+  (everything, answer) = (plain.every_dance(5), plain.rings_of(puzzle.answer))
+  (found, left) = (review(puzzle, marks), plain.having(everything, marks))
   expect found.is_solved == (left == [answer])
   expect Set.of(found.names) == Set.of(plain.shared_names(left))
   for at, memory in puzzle.memories {
@@ -65,7 +81,14 @@ test "a mix of right and wrong names is reviewed as the plain model would" (
 
   expect found.clash.is_empty() != left.is_empty()
   for culprit in found.clash {
-    expect written.has(culprit) and plain.having(everything, found.clash).is_empty()
-    expect not plain.having(everything, found.clash.filter(entry => entry != culprit)).is_empty()
+    expect marks.has(culprit) and plain.having(everything, found.clash).is_empty()
+    expect not plain.having(everything, found.clash.filter(mark => mark != culprit)).is_empty()
+
+    // A place that has a name doesn't show its crossings, so none of those may be blamed.
+    if culprit is :crossing(crossed) {
+      expect not marks.any(
+        mark => mark is :name(name) and name.place == crossed.place and name != crossed
+      )
+    }
   }
 }

@@ -1,6 +1,7 @@
 // The names that the player has written or crossed out, which may well be wrong.
 import json { Json }
 import ./dance { Dance }
+import ./mark { Mark, as_crossings, as_names }
 import ./memory { arrives_once }
 import ./place { Entry, Place }
 
@@ -38,6 +39,16 @@ proof fn right_names_stand_together(one: Entry) {
 }
 
 pub fn Sheet.new() -> Sheet { Sheet { entries: [] } }
+
+// The names come first, since a hint points out the first mark that's wrong.
+pub fn Sheet.marks(self) -> List<Mark> {
+  claim every entry: Entry {
+    result.has(:name(entry)) == @entries.has(entry)
+      and result.has(:crossing(entry)) == @crossings.has(entry)
+  }
+
+  as_names(@entries) + as_crossings(@crossings)
+}
 
 pub fn Sheet.is_blank_at(self, place: Place) -> Bool {
   not (@entries + @crossings).any(entry => entry.place == place)

@@ -104,15 +104,15 @@ pub view Arrivals() {
 
 view Arrival(place: Place) {
   live dancer = game.name_in(place)
-  live mark = game.mark_of(place)
+  live look = game.look_of(place)
 
   <button
     class="plain arrival"
     class.hinted={game.hint?.place() == place}
     id={place.id()}
     data-dancer={@dancer?.name}
-    data-mark={@mark.name}
-    aria-label={place_label(place, @dancer, @mark)}
+    data-mark={@look.name}
+    aria-label={place_label(place, @dancer, @look)}
     aria-pressed={game.pick == :place(place)}
     on.click={game.pick_place(place)}
     on.focus={game.focus_on(place)}

@@ -2,7 +2,7 @@
 import ./dance { Dance }
 import ./dancer { Dancer, opening_size }
 import ./memory { Recollection }
-import ./place { Mark, Place }
+import ./place { Look, Place }
 
 // A sentence comes in pieces, so that the page can stress some and color others.
 pub type Piece = words(Text) | stressed(Text) | person(Dancer)
@@ -51,11 +51,11 @@ fn place_name(place: Place) -> Text {
 }
 
 // What a screen reader says of a place.
-pub fn place_label(place: Place, dancer: Dancer?, mark: Mark) -> Text {
+pub fn place_label(place: Place, dancer: Dancer?, look: Look) -> Text {
   name = dancer?.given_name else "empty"
-  match mark {
+  match look {
     :blank | :written => "{place_name(place)}: {name}"
-    :pencilled | :clashing => "{place_name(place)}: {name}, {mark.name}"
+    :pencilled | :clashing => "{place_name(place)}: {name}, {look.name}"
   }
 }
 
