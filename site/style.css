@@ -86,20 +86,23 @@ h2 { font-family: var(--font-heading) }
   .notes { gap: 0.4rem; order: 1 }
   .toolbar { display: flex; order: 2; justify-content: center; margin: 0 }
 
-  /* Undo goes along with the names. */
+  /* The switch and Undo go along with the names, in a row above them. */
   .cast:has(> .tray) {
     position: sticky;
     top: auto;
     bottom: 0;
     display: flex;
-    flex-direction: column-reverse;
+    flex-wrap: wrap-reverse;
+    align-items: center;
+    justify-content: space-evenly;
     order: 2;
     margin-inline: -0.6rem;
     border-top: 1px solid var(--edge);
     background: var(--sheet);
   }
 
-  .tray + .toolbar { order: 0 }
+  .cast > .tray { width: 100% }
+  .cross-out + .toolbar button { gap: 0.25rem; padding-inline: 0.3rem; font-size: 0.85rem }
   .toolbar button { min-height: 2.5rem }
 }
 

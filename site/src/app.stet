@@ -9,7 +9,7 @@ import ./memories { Memories }
 import ./saving
 import ./shelf { Shelf }
 import ./toolbar { Toolbar }
-import ./tray { Arrivals, Tray }
+import ./tray { Arrivals, CrossOutSwitch, Tray }
 
 view Page() {
   <div class="page light" on.keydown={keys.press(event)}>
@@ -30,7 +30,7 @@ view Page() {
       if game.findings.is_solved {
         <Finale key={game.current} dance={game.puzzle.answer}/>
       } else {
-        <div class="cast"><Tray/><Toolbar/></div>
+        <div class="cast"><Tray/><CrossOutSwitch/><Toolbar/></div>
         <div class="stage"><Board/><Arrivals/></div>
       }
       <div class="notes"><Coach/><Memories/><Guide/></div>

@@ -107,6 +107,7 @@ view Seat(track: Track, seat: Int) {
   live end = track.beside_seat(seat, track.plate_end())
   live dancer = game.name_in(@place)
   live look = game.look_of(@place)
+  live crossings = game.crossings_in(@place)
   live is_picked = game.pick == :place(@place)
 
   <g
@@ -119,7 +120,7 @@ view Seat(track: Track, seat: Int) {
     data-mark={@look.name}
     // Widening a ring brings another seat under the finger, and a quick second tap is meant for it.
     data-allow-double-press=""
-    aria-label={place_label(@place, @dancer, @look)}
+    aria-label={place_label(@place, @dancer, @look, @crossings)}
     aria-pressed={@is_picked}
     on.click={game.pick_place(@place)}
     on.focus={game.focus_on(@place)}

@@ -7,8 +7,16 @@ import ./wording { in_words }
 
 live objector = game.findings.verdicts.find(:broken).map(at => game.puzzle.memories[at].speaker)
 
+live culprits: Text = if game.findings.clash.all(mark => mark is :name(_)) {
+  "names"
+} else if game.findings.clash.all(mark => mark is :crossing(_)) {
+  "crossings"
+} else {
+  "names and crossings"
+}
+
 live problem: Text? = if not game.findings.clash.is_empty() {
-  "No ring can grow like that. The names marked “!” can’t all be right."
+  "No ring can grow like that. The {@culprits} marked “!” can’t all be right."
 } else if @objector is some(dancer) {
   "That isn’t how {dancer.full_name()} remembers it."
 } else {
@@ -16,6 +24,11 @@ live problem: Text? = if not game.findings.clash.is_empty() {
 }
 
 live prompt = match game.pick {
+  :nothing if game.is_crossing => "Choose a place, then each name that can’t be there."
+  :name(dancer) if game.is_crossing => "Now choose each place where {dancer.given_name} can’t be."
+  :place(:seat(size, _)) if game.is_crossing =>
+    "Who didn’t stand here when {in_words(size)} were dancing?"
+  :place(:arrival(size)) if game.is_crossing => "Who didn’t step in to make it {in_words(size)}?"
   :nothing =>
     "Each ring is the one inside it, with one newcomer slipped in. Choose a place, then a name."
   :name(dancer) => "Now choose a place for {dancer.given_name}."

@@ -65,15 +65,18 @@ test "every hint is in view on a phone, wherever the page was scrolled to" {
   expect tab.is_visible("Another dance")
 }
 
-test "on a phone, Undo is beside the names, and undoes a name with no scrolling" {
+test "on a phone, Undo and the switch are beside the names, and Undo undoes a name with no scrolling" {
   set_time_limit(2m)
   tab = open_on_phone("/?puzzle=festa-3")
   for down in [0.0, 250.0, 2000.0] {
     scroll(tab, down)
     heading = tab.bounding_box(css("h1"))
     expect is_on_screen(tab, "Undo") and is_on_screen(tab, css(".tray"))
-    seat = tab.bounding_box(css("#seat-8-4"))
-    expect seat.width >= 40.0 and seat.height >= 40.0
+    expect is_on_screen(tab, "Cross out")
+    for box in [tab.bounding_box(css("#seat-8-4")), tab.bounding_box("Cross out")] {
+      expect box.width >= 40.0 and box.height >= 40.0
+    }
+
     tab.tap(css("#seat-8-4"))
     tab.tap("Toni the tailor")
     expect ring(tab, 8) == "M...T..."

@@ -4,7 +4,7 @@ import storage
 import extra/undo
 import ./dancer { Dancer }
 import ./hint { Hint, next_hint }
-import ./place { Entry, Look, Place, name_at, open_places }
+import ./place { Crossing, Entry, Look, Place, name_at, open_places }
 import ./play { Play }
 import ./progress { PuzzleId }
 import ./review { review }
@@ -25,6 +25,9 @@ live linked = PuzzleId.parse(router.query("puzzle") else "")
 pub var pick = Pick.nothing
 pub var hint: Hint? = none
 
+// While this is on, whatever would write a name crosses it out instead.
+pub var is_crossing = false
+
 // The sheet has a var of its own, so that play goes on in a browser that won't save it.
 var play = resume(@linked else saving.current.latest())
 var history = undo.History<Play>.new()
@@ -42,7 +45,7 @@ pub live is_blank = @marks.is_empty()
 pub live can_undo = @history.can_undo()
 pub live can_redo = @history.can_redo()
 pub live findings = review(@puzzle, @marks)
-pub live can_rub_out = @pick is :place(place) and name_at(@sheet.entries, place) is not none
+pub live can_rub_out = @pick is :place(place) and not @sheet.is_blank_at(place)
 
 // The player's place in this level, while some other puzzle is open.
 pub live way_back: PuzzleId? = if @progress.bookmark(@current.level) is some(id)
@@ -60,6 +63,15 @@ pub fn look_of(place: Place) -> Look {
   if name_at(@findings.names, place) is not none { :pencilled } else { :blank }
 }
 
+// They're in the order of the cast, so that an initial is easy to find.
+pub fn crossings_in(place: Place) -> List<Crossing> {
+  here = @sheet.crossings.filter(entry => entry.place == place).sorted_by(entry => Int(entry.dancer))
+  here.map(entry => Crossing {
+    dancer: entry.dancer,
+    is_clashing: @findings.clash.has(:crossing(entry)),
+  })
+}
+
 pub fn place_with_id(id: Str) -> Place? {
   open_places(@current.level.size).first_where(place => "{place.id()}" == id)
 }
@@ -73,8 +85,8 @@ fn work_on(place: Place) {
 pub fn pick_place(place: Place) {
   work_on(place)
   if @pick is :name(dancer) {
-    write(Entry { place, dancer })
-    drop_pick()
+    mark(Entry { place, dancer })
+    if not @is_crossing { drop_pick() }
   } else {
     @pick = :place(place)
   }
@@ -84,8 +96,8 @@ pub fn pick_name(dancer: Dancer) {
   if @findings.is_solved { return }
 
   if @pick is :place(place) {
-    write(Entry { place, dancer })
-    drop_pick()
+    mark(Entry { place, dancer })
+    if not @is_crossing { drop_pick() }
   } else {
     @pick = if @pick == :name(dancer) { :nothing } else { :name(dancer) }
   }
@@ -99,19 +111,29 @@ pub fn focus_on(place: Place) {
 
 // Typing leaves the place picked, so that a slip can be typed over.
 pub fn type_name(dancer: Dancer) {
-  if @pick is :place(place) { write(Entry { place, dancer }) } else { pick_name(dancer) }
+  if @pick is :place(place) { mark(Entry { place, dancer }) } else { pick_name(dancer) }
 }
 
 pub fn aim_at(place: Place) { @pick = :place(place) }
 
 pub fn drop_pick() { @pick = :nothing }
 
-pub fn write(entry: Entry) {
+// A drag picks each place that it passes. Crossing out leaves chosen whatever was `before` that.
+pub fn end_drag(before: Pick) {
+  @pick = if @is_crossing and not @findings.is_solved { before } else { :nothing }
+}
+
+// The switch is out of sight once the puzzle is solved.
+pub fn flip_switch() {
+  if not @findings.is_solved { @is_crossing = not @is_crossing }
+}
+
+pub fn mark(entry: Entry) {
   before_change()
   if @findings.is_solved { return }
 
   work_on(entry.place)
-  @history.change(edit @play, it => it.write(entry))
+  @history.change(edit @play, it => if @is_crossing { it.flip_crossing(entry) } else { it.write(entry) })
   after_change()
 }
 
@@ -181,7 +203,11 @@ fn follow_other_tabs() {
 }
 
 fn load(take play: Play) {
-  if play.id != @current { work_on_ring(play.id.level.size) }
+  if play.id != @current {
+    work_on_ring(play.id.level.size)
+    @is_crossing = false
+  }
+
   @play = play
   @history.clear()
   @hint = none

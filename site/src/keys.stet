@@ -5,7 +5,7 @@ import ./dancer { Dancer, anchor, cast, opening_size }
 import ./game
 import ./place { Place }
 
-type Shortcut = name(Dancer) | rub_out | cancel | undo | redo
+type Shortcut = name(Dancer) | flip_switch | rub_out | cancel | undo | redo
 
 var listener = shortcuts.Listener()
 
@@ -13,6 +13,8 @@ live commands = cast(game.puzzle.size())
     .filter(dancer => dancer != anchor)
     .flat_map(initial_commands)
   + [
+    Command { id: Shortcut.flip_switch, label: "Cross out", keys: "x" },
+    Command { id: Shortcut.flip_switch, label: "Cross out", keys: "shift+x" },
     Command { id: Shortcut.rub_out, label: "Rub out", keys: "backspace" },
     Command { id: Shortcut.rub_out, label: "Rub out", keys: "delete" },
     Command { id: Shortcut.cancel, label: "Cancel", keys: "escape" },
@@ -33,7 +35,9 @@ pub fn press(event: KeyEvent) {
 
   shortcut = @listener.press(event, @commands) else return
   match shortcut {
-    :name(dancer) => game.type_name(dancer)
+    // A key that's held down would flip the switch or a crossing back and forth.
+    :name(dancer) => if not (event.repeat and game.is_crossing) { game.type_name(dancer) }
+    :flip_switch => if not event.repeat { game.flip_switch() }
     :rub_out => rub_out()
     :cancel => game.drop_pick()
     :undo => game.undo_change()

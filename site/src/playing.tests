@@ -7,6 +7,19 @@ pub fn write_in(tab: BrowserTab, place_id: Str, initial: Str) {
   tab.click(dancers(initial)[0].full_name())
 }
 
+// Leaves the switch on, and the place chosen.
+pub fn cross_out_in(tab: BrowserTab, place_id: Str, initials: Str) {
+  if not tab.is_checked("Cross out") { tab.click("Cross out") }
+  tab.click(css("#{place_id}"))
+  for dancer in dancers(initials) { tab.click(dancer.full_name()) }
+}
+
+// The initials of the names that a screen reader is told are crossed out in a place.
+pub fn crossed(tab: BrowserTab, place_id: Str) -> Text {
+  names = tab.name_of(css("#{place_id}")).cut_text("Crossed out: ").1 else return ""
+  names.split_text(", ").list().map(name => name.first_bytes(1)).join("")
+}
+
 // Spells a ring clockwise from the mayor. A written name is a capital, and a blank is a dot.
 pub fn ring(tab: BrowserTab, size: Int) -> Text {
   "M" + List.filled_by(size - 1, at => letter(tab, "#seat-{size}-{at + 1}", "textPath")).join("")

@@ -1,8 +1,8 @@
 import random
-import test_tabs { BrowserTab, css, open_tab, role, wait }
+import test_tabs { BrowserTab, css, open_blank_tab, open_tab, role, wait }
 import ./dancer { Dancer }
 import ./helpers { seated }
-import ./playing { ring, solve_first_puzzle, turn_to, write_in }
+import ./playing { cross_out_in, crossed, heading, ring, solve_first_puzzle, turn_to, write_in }
 import ./progress { Progress, PuzzleId }
 import ./setter { Level }
 
@@ -139,4 +139,36 @@ test "damage to a puzzle that isn't open is mentioned, and stays dismissed thoug
 
   tab.reload()
   expect not tab.is_visible(damage_notice) and ring(tab, 5) == "MP..."
+}
+
+test "crossings outlast full storage and another tab's save, and a damaged one costs no other" {
+  set_time_limit(2m)
+  tab = open_tab("/")
+  tab.set_storage_full(true)
+  cross_out_in(tab, "arrival-4", "b")
+  tab.set_storage_full(false)
+  other = open_tab("/?puzzle=sunday-1")
+  cross_out_in(other, "arrival-4", "l")
+  cross_out_in(tab, "arrival-4", "p")
+  for each_tab in [tab, other] { each_tab.reload() }
+  expect crossed(tab, "arrival-4") == "BP" and crossed(other, "arrival-4") == "L"
+  expect not tab.is_visible(damage_notice)
+  expect saved_in(tab).bookmark(:sunday) == PuzzleId { level: :sunday }
+
+  alter_save(tab, "painter", "poet")
+  for each_tab in [tab, other] { each_tab.reload() }
+  expect crossed(tab, "arrival-4") == "B" and crossed(other, "arrival-4") == "L"
+  expect tab.is_visible(damage_notice)
+}
+
+test "a save from before there were crossings opens whole, with no notice" {
+  tab = open_blank_tab()
+  tab.store(
+    :local,
+    key,
+    `{"attempts":[{"id":{"level":"rehearsal","number":1},"sheet":{"entries":[]},"was_solved":true},{"id":{"level":"rehearsal","number":2},"sheet":{"entries":[{"place":{"seat":[5,1]},"dancer":"fisherman"}]},"was_solved":false}],"bookmarks":[{"level":"rehearsal","number":2}]}`,
+  )
+  tab.visit("/")
+  expect heading(tab) == "No. 2" and ring(tab, 5) == "MF..."
+  expect tab.texts(css(".solved-count")) == ["★1"] and not tab.is_visible(damage_notice)
 }

@@ -22,6 +22,9 @@
 .round { display: grid; place-items: center; width: var(--portrait, 2.75rem); aspect-ratio: 1; border-radius: 50%; background: var(--paper) }
 .dragged { position: fixed; z-index: 9; translate: -50% -85%; filter: drop-shadow(0 3px 4px rgb(60 40 10 / 0.4)); pointer-events: none }
 
+.cross-out { display: flex; gap: 0.5rem; align-items: center; min-height: 2.5rem; margin: 0.4rem 0 0; padding: 0 0.6rem; border: 1px solid var(--edge); border-radius: 2rem; background: var(--sheet); white-space: nowrap; cursor: pointer; user-select: none; -webkit-tap-highlight-color: transparent }
+.cross-out:has(:checked) { border-color: var(--senyera-red); background: #fbdfd8; color: #8c1d10 }
+
 .arrivals { display: flex; flex-wrap: wrap; gap: 0.3rem 0.4rem; align-items: center; justify-content: center }
 .arrivals h2 { margin: 0 0.3rem 0 0; font-size: 1rem }
 
@@ -64,6 +67,10 @@
   .name { flex: 0 1 5rem; flex-direction: column; gap: 0.1rem; min-width: 0; padding: 0.2rem 0; border-color: transparent; border-radius: 0.6rem; font-size: 0.72rem; text-align: center; white-space: nowrap }
   .name b { font-size: 0.82rem }
   .name small { display: none }
+  .cross-out { gap: 0; margin: 0; padding: 0 0.6rem 0 0.2rem; border: 0; font-size: 0.85rem }
+
+  /* A clear border makes the switch itself as large as a finger. */
+  .cross-out input { box-sizing: border-box; width: 44px; height: 40px; margin: 0; border: solid transparent; border-width: 10px 5px; border-radius: 15px / 20px; background-clip: padding-box }
   .arrivals { position: relative; gap: 0.2rem; margin-top: 0.25rem }
   .arrivals h2 { position: absolute; bottom: 100%; left: 0; font-size: 0.85rem; pointer-events: none }
   .arrival { flex: 1 1 0; gap: 0.15rem; min-width: 0; max-width: 6rem; height: 2.6rem; padding: 0; font-size: 0.85rem }

@@ -13,6 +13,7 @@ pub view Tray() {
 
   // A press that slips but stays on its name is still a click, which needs whatever was picked.
   var has_left_name = false
+  var earlier_pick = game.Pick.nothing
 
   live drag = dragging.drag<Dancer>(
     on.lift: lift(value),
@@ -30,7 +31,7 @@ pub view Tray() {
   }
 
   fn lift(dancer: Dancer) {
-    (@dragged, @has_left_name) = (dancer, false)
+    (@dragged, @has_left_name, @earlier_pick) = (dancer, false, game.pick)
     aim()
   }
 
@@ -44,10 +45,12 @@ pub view Tray() {
 
   fn put_down() {
     if @dragged is some(dancer) and place_under(@drag.pointer) is some(place) {
-      game.write(Entry { place, dancer })
+      game.mark(Entry { place, dancer })
+      game.end_drag(@earlier_pick)
+      @dragged = none
+    } else {
+      let_go()
     }
-
-    let_go()
   }
 
   fn let_go() {
@@ -69,6 +72,13 @@ pub view Tray() {
       <Portrait dancer={dancer}/>
     </div>
   }
+}
+
+pub view CrossOutSwitch() {
+  <label class="cross-out">
+    <input type="checkbox" role="switch" checked={game.is_crossing} on.change={game.flip_switch()}/>
+    "Cross out"
+  </label>
 }
 
 fn name_under(pointer: dragging.Point) -> Dancer? {
@@ -112,7 +122,7 @@ view Arrival(place: Place) {
     id={place.id()}
     data-dancer={@dancer?.name}
     data-mark={@look.name}
-    aria-label={place_label(place, @dancer, @look)}
+    aria-label={place_label(place, @dancer, @look, game.crossings_in(place))}
     aria-pressed={game.pick == :place(place)}
     on.click={game.pick_place(place)}
     on.focus={game.focus_on(place)}

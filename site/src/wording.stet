@@ -2,7 +2,7 @@
 import ./dance { Dance }
 import ./dancer { Dancer, opening_size }
 import ./memory { Recollection }
-import ./place { Look, Place }
+import ./place { Crossing, Look, Place }
 
 // A sentence comes in pieces, so that the page can stress some and color others.
 pub type Piece = words(Text) | stressed(Text) | person(Dancer)
@@ -51,12 +51,19 @@ fn place_name(place: Place) -> Text {
 }
 
 // What a screen reader says of a place.
-pub fn place_label(place: Place, dancer: Dancer?, look: Look) -> Text {
-  name = dancer?.given_name else "empty"
-  match look {
-    :blank | :written => "{place_name(place)}: {name}"
-    :pencilled | :clashing => "{place_name(place)}: {name}, {look.name}"
+pub fn place_label(place: Place, dancer: Dancer?, look: Look, crossings: [Crossing]) -> Text {
+  var label = "{place_name(place)}: {dancer?.given_name else "empty"}"
+  if dancer is not none and look is :pencilled | :clashing { label.add(", {look.name}") }
+  if not crossings.is_empty() {
+    label.add(". Crossed out: {crossings.map(crossing => crossing_label(crossing)).join(", ")}")
   }
+
+  label
+}
+
+fn crossing_label(crossing: Crossing) -> Text {
+  name = crossing.dancer.given_name
+  if crossing.is_clashing { "{name} (clashing)" } else { name }
 }
 
 // What happens in the replay as the ring reaches this size.

@@ -1,0 +1,146 @@
+// Crossing out, as a player meets it. The first puzzle's rings are mfp, mfnp and mfnpb.
+import test_tabs { BrowserTab, css, open_tab, wait }
+import ./playing { cross_out_in, crossed, heading, ring, status, turn_to, write_in }
+
+with test_tabs
+
+fn speakers(tab: BrowserTab, verdict: Str) -> List<Text> {
+  tab.texts(css("[data-verdict={verdict}] cite"))
+}
+
+test "crossings pencil a name and tick a memory, and can be undone, reloaded and rubbed out" {
+  tab = open_tab("/")
+  expect not tab.is_checked("Cross out")
+  cross_out_in(tab, "seat-4-2", "bp")
+  expect tab.is_visible("Ring of 4, place 3: empty. Crossed out: Berta, Pau")
+  expect status(tab) == "Who didn’t stand here when four were dancing?"
+  expect tab.count(css("[data-mark=pencilled]")) == 0
+  tab.click("Ferran the fisherman")
+  expect ring(tab, 4) == "M.n." and speakers(tab, "kept") == ["Montse the mayor"]
+  tab.click("Undo")
+  expect ring(tab, 4) == "M..." and speakers(tab, "kept") == [] and crossed(tab, "seat-4-2") == "BP"
+
+  tab.reload()
+  expect crossed(tab, "seat-4-2") == "BP" and not tab.is_checked("Cross out")
+  tab.click(css("#seat-4-2"))
+  for button in ["Rub out", "Start over"] {
+    tab.click(button)
+    expect crossed(tab, "seat-4-2") == "" and tab.is_disabled(button)
+    tab.click("Undo")
+    expect crossed(tab, "seat-4-2") == "BP"
+  }
+}
+
+test "a hint lifts one wrong crossing, and a name and its crossing replace each other" {
+  tab = open_tab("/")
+  cross_out_in(tab, "seat-4-2", "np")
+  expect speakers(tab, "broken") == ["Montse the mayor"]
+  tab.click("Hint")
+  expect status(tab) == "A crossing is wrong in the place that’s outlined in blue."
+  expect tab.attribute(css(".hinted"), "id") == "seat-4-2"
+  tab.click("Remove it")
+  expect crossed(tab, "seat-4-2") == "P"
+
+  tab.click("Undo")
+  expect crossed(tab, "seat-4-2") == "NP"
+  tab.click("Cross out")
+  write_in(tab, "seat-4-2", "n")
+  expect ring(tab, 4) == "M.N." and crossed(tab, "seat-4-2") == "P"
+  expect speakers(tab, "kept") == ["Montse the mayor"]
+  cross_out_in(tab, "seat-4-2", "n")
+  expect ring(tab, 4) == "M..." and crossed(tab, "seat-4-2") == "NP"
+  expect speakers(tab, "broken") == ["Montse the mayor"]
+}
+
+test "a clash marks just the names and crossings that it needs" {
+  tab = open_tab("/")
+  write_in(tab, "seat-3-1", "f")
+  cross_out_in(tab, "arrival-5", "p")
+  cross_out_in(tab, "seat-4-2", "f")
+  expect ring(tab, 4) == "Mf.."
+  cross_out_in(tab, "seat-4-1", "f")
+  expect status(tab)
+    == "No ring can grow like that. The names and crossings marked “!” can’t all be right."
+  expect tab.count(css("[data-mark=clashing]")) == 3
+  expect tab.is_visible("Ring of 3, place 2: Ferran, clashing")
+  expect tab.is_visible("Ring of 4, place 2: empty. Crossed out: Ferran (clashing)")
+  expect tab.is_visible("Ring of 4, place 3: empty. Crossed out: Ferran (clashing)")
+  expect tab.is_visible("Arrived 5th: empty. Crossed out: Pau")
+  expect tab.count(css("[data-mark=pencilled]")) == 0 and speakers(tab, "open").size == 4
+
+  tab.click("Start over")
+  cross_out_in(tab, "arrival-4", "bnpf")
+  expect status(tab) == "No ring can grow like that. The crossings marked “!” can’t all be right."
+}
+
+test "a crossing can be what solves a puzzle" {
+  tab = open_tab("/")
+  tab.set_frame_rate(2)
+  for seat, name in ["f", "n", "p"] { write_in(tab, "seat-5-{seat + 1}", name) }
+  write_in(tab, "arrival-5", "b")
+  cross_out_in(tab, "arrival-4", "f")
+  expect ring(tab, 3) == "Mf." and heading(tab) == "No. 1"
+  tab.click("Pau the painter")
+  expect status(tab) == "That’s just how it went!" and heading(tab) == "No. 1 ★"
+  wait(2s)
+  expect tab.is_visible(css(".scene"))
+}
+
+test "whichever was chosen first stays chosen, by clicks, keys or a drag" {
+  tab = open_tab("/")
+  tab.resize(1280, 800)
+  tab.press("x")
+  tab.click("Berta the baker")
+  for id in ["seat-3-1", "seat-3-2", "arrival-4", "seat-3-1"] { tab.click(css("#{id}")) }
+  tab.drag("Pau the painter", css("#seat-3-1"))
+  tab.press_in(css("#seat-4-1"), "enter")
+  expect ["seat-3-1", "seat-3-2", "arrival-4", "seat-4-1"].map(id => crossed(tab, id))
+    == ["P", "B", "B", "B"]
+  expect status(tab) == "Now choose each place where Berta can’t be."
+
+  tab.press("escape")
+  tab.drag("Pau the painter", css("#seat-3-1"))
+  expect crossed(tab, "seat-3-1") == "" and tab.count(css(".table [aria-pressed=true]")) == 0
+
+  tab.click(css("#seat-5-1"))
+  tab.drag("Pau the painter", css("#seat-5-1"))
+  for key in ["n", "b", "n"] { tab.press(key) }
+  expect crossed(tab, "seat-5-1") == "BP" and tab.count(css("[data-mark=written]")) == 0
+}
+
+test "X flips the switch, and a key that's held down counts once" {
+  tab = open_tab("/")
+  tab.focus(css("#seat-4-1"))
+  for key in ["x", "b"] {
+    tab.key_down(key)
+    tab.key_repeat(key)
+    tab.key_up(key)
+  }
+
+  expect tab.is_checked("Cross out") and crossed(tab, "seat-4-1") == "B"
+  tab.press_in("Cross out", "shift+x")
+  expect not tab.is_checked("Cross out")
+  tab.press_in("Puzzle number", "x")
+  expect not tab.is_checked("Cross out")
+}
+
+test "the switch is off in the next puzzle, but another tab's change leaves it on" {
+  tab = open_tab("/")
+  tab.press("x")
+  cross_out_in(open_tab("/"), "seat-4-1", "b")
+  wait(1s)
+  expect tab.is_checked("Cross out") and crossed(tab, "seat-4-1") == "B"
+  turn_to(tab, "Next")
+  expect not tab.is_checked("Cross out") and crossed(tab, "seat-4-1") == ""
+}
+
+test "a hint writes its name while the switch is on, and Rub out leaves the crossings under it" {
+  tab = open_tab("/")
+  cross_out_in(tab, "seat-4-2", "b")
+  tab.click("Hint")
+  tab.click("Tell me who")
+  expect ring(tab, 4) == "M.N." and tab.is_checked("Cross out")
+  tab.click(css("#seat-4-2"))
+  tab.click("Rub out")
+  expect ring(tab, 4) == "M..." and crossed(tab, "seat-4-2") == "B"
+}
