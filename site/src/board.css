@@ -16,6 +16,10 @@
 .rim { stroke: var(--dancer, var(--rope)); stroke-width: 37 }
 .plate { stroke: var(--dancer, var(--sheet)); stroke-width: 34 }
 .given-name { fill: white; font: 600 19px var(--font-heading); pointer-events: none }
+.initial text { fill: var(--dancer); font: 600 16px var(--font-sans); text-anchor: middle; dominant-baseline: central }
+.initial path { stroke: var(--slash); stroke-width: 1.2; stroke-linecap: round }
+.clashing rect { fill: var(--alarm) }
+.clashing text { fill: white }
 
 /* On a compact board each ring has a width of its own, and no name goes under 12 pixels. */
 .compact { overflow: visible; touch-action: manipulation; -webkit-tap-highlight-color: transparent }
@@ -25,7 +29,7 @@
 .compact .plate { stroke-width: calc(var(--width) * 0.88 - 2.5px) }
 .compact .given-name { font-size: max(13px, var(--width) * 0.35) }
 .compact .seat:focus-visible .rim { stroke-width: calc(var(--width) - 3px) }
-.compact .symbol { font-size: 14px }
+.compact :is(.symbol, .initial text) { font-size: 14px }
 
 .seat:hover .glow { stroke: color-mix(in srgb, var(--senyera-gold) 45%, transparent) }
 .seat:focus-visible .rim { stroke: #2e2430; stroke-width: 40 }
@@ -40,5 +44,7 @@
 .alarm .disc { fill: var(--alarm) }
 .newcomer .disc { fill: var(--senyera-gold) }
 .newcomer .symbol { fill: #6b3d00 }
-.hand { pointer-events: none }
+.has-crossings .disc { fill: var(--sheet); stroke: #6b4a2f }
+.seat .has-crossings .symbol { fill: #6b4a2f; font-size: 20px }
+.hand, .initial { pointer-events: none }
 .hand .disc { fill: #6b4a2f }

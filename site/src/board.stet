@@ -4,7 +4,7 @@ import ./dancer { Dancer, anchor, cast, opening_size }
 import ./game
 import ./keys
 import ./layout { Plan, Point, Track }
-import ./place { Place }
+import ./place { Crossing, Place }
 import ./wording { place_label }
 
 // The Tab key stops at just one seat, and the arrow keys reach the rest.
@@ -130,11 +130,31 @@ view Seat(track: Track, seat: Int) {
     <circle cx={@center.x} cy={@center.y} r={track.width / 2.0} fill="transparent"/>
     <path class="glow" d={track.seat_path(seat, track.seat_length)}/>
     <Plate track={track} seat={seat} dancer={@dancer}/>
+    if @dancer is none and track.fits_initials(@crossings.size) {
+      for at, crossing in @crossings {
+        <Initial
+          crossing={crossing}
+          transform={track.initial_transform(seat, at, @crossings.size)}
+        />
+      }
+    } else if not @crossings.is_empty() {
+      start = track.beside_seat(seat, -track.plate_end())
+      <Badge class="has-crossings" at={start} scale={0.65} label="×"/>
+    }
     if @look == :clashing {
-      <Badge class="alarm" at={@end} scale={track.mark_scale()} label="!"/>
+      at = if @dancer is none { track.corner_of(seat) } else { @end }
+      <Badge class="alarm" at={at} scale={track.mark_scale()} label="!"/>
     } else if @dancer is not none and @dancer == game.name_in(:arrival(track.size)) {
       <Badge class="newcomer" at={@end} scale={track.mark_scale()} label="★"/>
     }
+  </g>
+}
+
+view Initial(crossing: Crossing, ...g) {
+  <g class="initial" class.clashing={crossing.is_clashing} data-dancer={crossing.dancer.name} ...>
+    if crossing.is_clashing { <rect x="-6" y="-8" width="12" height="16" rx="3"/> }
+    <path d="M -5.5 7.5 L 5.5 -7.5"/>
+    <text>{crossing.dancer.initial().upper_ascii()}</text>
   </g>
 }
 

@@ -1,5 +1,5 @@
 import test_tabs { BrowserTab, css }
-import ./playing { is_on_screen, open_on_phone, ring }
+import ./playing { cross_out_in, crossed, is_on_screen, open_on_phone, ring }
 import ./setter { Level }
 
 with test_tabs
@@ -59,4 +59,30 @@ test "the rings keep still while a name is dragged over them, and widen where it
   tab.pointer_up()
   expect ring(tab, 4) == "M.T."
   expect_room_for_finger(tab, "#seat-4-2")
+}
+
+// The initials are at least as large as a line of 12 pixels, and within the place's box.
+fn expect_initials_inside(tab: BrowserTab, place: Str, count: Int) {
+  (outer, initials) = (tab.bounding_box(css(place)), tab.bounding_boxes(css("{place} .initial")))
+  expect initials.size == count
+  for box in initials {
+    expect box.height >= 14.0
+    expect outer.x <= box.x and box.x + box.width <= outer.x + outer.width
+    expect outer.y <= box.y and box.y + box.height <= outer.y + outer.height
+  }
+}
+
+test "on a phone, a place holds all its initials, until its ring is too narrow for them" {
+  set_time_limit(2m)
+  tab = open_on_phone("/?puzzle=festa-3")
+  cross_out_in(tab, "seat-8-4", "bpftg")
+  expect_initials_inside(tab, "#seat-8-4", 5)
+  cross_out_in(tab, "seat-8-4", "nl")
+  expect_initials_inside(tab, "#seat-8-4", 7)
+  cross_out_in(tab, "arrival-6", "bnpfltg")
+  expect_initials_inside(tab, "#arrival-6", 7)
+
+  tab.tap(css("#seat-4-1"))
+  expect crossed(tab, "seat-8-4") == "BNPFLTG" and tab.is_visible(css("#seat-8-4 .has-crossings"))
+  expect not tab.overflows_horizontally(css("html"))
 }

@@ -13,6 +13,7 @@ test "crossings pencil a name and tick a memory, and can be undone, reloaded and
   expect not tab.is_checked("Cross out")
   cross_out_in(tab, "seat-4-2", "bp")
   expect tab.is_visible("Ring of 4, place 3: empty. Crossed out: Berta, Pau")
+  expect tab.texts(css("#seat-4-2 .initial")) == ["B", "P"]
   expect status(tab) == "Who didn’t stand here when four were dancing?"
   expect tab.count(css("[data-mark=pencilled]")) == 0
   tab.click("Ferran the fisherman")
@@ -62,6 +63,7 @@ test "a clash marks just the names and crossings that it needs" {
   expect status(tab)
     == "No ring can grow like that. The names and crossings marked “!” can’t all be right."
   expect tab.count(css("[data-mark=clashing]")) == 3
+  expect tab.texts(css(".initial.clashing")) == ["F", "F"]
   expect tab.is_visible("Ring of 3, place 2: Ferran, clashing")
   expect tab.is_visible("Ring of 4, place 2: empty. Crossed out: Ferran (clashing)")
   expect tab.is_visible("Ring of 4, place 3: empty. Crossed out: Ferran (clashing)")
@@ -71,6 +73,25 @@ test "a clash marks just the names and crossings that it needs" {
   tab.click("Start over")
   cross_out_in(tab, "arrival-4", "bnpf")
   expect status(tab) == "No ring can grow like that. The crossings marked “!” can’t all be right."
+}
+
+test "a place's other crossings aren't blamed for a clash" {
+  tab = open_tab("/")
+  write_in(tab, "seat-3-1", "f")
+  cross_out_in(tab, "seat-4-2", "bf")
+  cross_out_in(tab, "seat-4-1", "f")
+  expect tab.is_visible("Ring of 4, place 3: empty. Crossed out: Berta, Ferran (clashing)")
+  expect tab.texts(css("#seat-4-2 .initial.clashing")) == ["F"]
+}
+
+test "an empty place shows its initials, and a filled one a sign that it has some" {
+  id = each("seat-3-1", "arrival-5")
+  tab = open_tab("/")
+  cross_out_in(tab, id, "pn")
+  expect tab.texts(css("#{id} .initial")) == ["N", "P"]
+  expect tab.count(css("#{id} .has-crossings")) == 0
+  for key in ["x", "f"] { tab.press(key) }
+  expect tab.count(css("#{id} .initial")) == 0 and tab.is_visible(css("#{id} .has-crossings"))
 }
 
 test "a crossing can be what solves a puzzle" {

@@ -13,6 +13,10 @@ const compact_radius = 184.0
 const compact_least_middle = 34.0
 const finger_width = 48.0
 
+// How far apart a seat's crossed-out initials may be.
+const least_initial_pitch = 10.5
+const most_initial_pitch = 16.0
+
 pub data Point { x: F64, y: F64 }
 
 // A compact board has no room for every ring to take a finger, so one of them is widened.
@@ -75,12 +79,35 @@ pub fn Track.hands_after(self, seat: Int) -> Point {
 // How far the end of a name plate is from its middle.
 pub fn Track.plate_end(self) -> F64 { min(47.0, @seat_length / 2.0 + 0.44 * @width) }
 
+// The outer corner at a plate's clockwise end, which is clear of its initials.
+pub fn Track.corner_of(self, seat: Int) -> Point {
+  along = @plate_end() - 0.1 * @width
+  point_at(@radius + 0.36 * @width, @turn_of(seat) + along / (@radius * tau))
+}
+
+fn Track.room_for_initials(self) -> F64 { 2.0 * @plate_end() - 8.0 }
+
+pub fn Track.fits_initials(self, count: Int) -> Bool {
+  F64(count) * least_initial_pitch <= @room_for_initials()
+}
+
+// An SVG transform for one of `count` initials, which run along a seat as its name would.
+pub fn Track.initial_transform(self, seat: Int, at: Int, count: Int) -> Text {
+  pitch = min(most_initial_pitch, @room_for_initials() / F64(count))
+  along = (F64(at) - F64(count - 1) / 2.0) * pitch
+  (offset, flip) = if @is_upside_down(seat) { (-along, 0.5) } else { (along, 0.0) }
+  turn = @turn_of(seat) + offset / (@radius * tau) + flip
+  "translate({@beside_seat(seat, offset).text()}) rotate({(turn * 360.0).to_fixed(1)})"
+}
+
+fn Track.is_upside_down(self, seat: Int) -> Bool { 0.26 < @turn_of(seat) < 0.74 }
+
 // How much smaller the marks on a thin ring are drawn.
 pub fn Track.mark_scale(self) -> F64 { min(1.0, @width / 28.0) }
 
 // An SVG path along a seat. In the lower half it runs the other way, to keep a name upright.
 pub fn Track.seat_path(self, seat: Int, length: F64) -> Text {
-  is_upside_down = 0.26 < @turn_of(seat) < 0.74
+  is_upside_down = @is_upside_down(seat)
   reach = if is_upside_down { -length / 2.0 } else { length / 2.0 }
   sweep = if is_upside_down { 0 } else { 1 }
   (from, to) = (@beside_seat(seat, -reach), @beside_seat(seat, reach))
@@ -96,6 +123,13 @@ test "seats go clockwise from the top" {
   expect top.y == -140.0 and next.x == 140.0
   expect top.x.abs() < 0.001 and next.y.abs() < 0.001
   expect track.beside_seat(0, 10.0).x > 0.0
+}
+
+test "every name can be crossed out in a seat, unless it's in a phone's narrow ring" {
+  for size in opening_size..=8 {
+    expect Plan { cast_size: 8 }.track(size).fits_initials(7)
+    expect Plan { cast_size: 8, widened: size }.track(size).fits_initials(7)
+  }
 }
 
 test "a ring that's widened still covers where it was, so a second tap lands on it" {

@@ -14,10 +14,14 @@ pub fn cross_out_in(tab: BrowserTab, place_id: Str, initials: Str) {
   for dancer in dancers(initials) { tab.click(dancer.full_name()) }
 }
 
-// The initials of the names that a screen reader is told are crossed out in a place.
+// The initials that are crossed out in a place. It has to show them, or else a sign of them, and
+// tell a screen reader the same.
 pub fn crossed(tab: BrowserTab, place_id: Str) -> Text {
-  names = tab.name_of(css("#{place_id}")).cut_text("Crossed out: ").1 else return ""
-  names.split_text(", ").list().map(name => name.first_bytes(1)).join("")
+  names = tab.name_of(css("#{place_id}")).cut_text("Crossed out: ").1 else ""
+  said = names.split_text(", ").list().map(name => name.first_bytes(1)).join("")
+  shown = tab.texts(css("#{place_id} .initial, #{place_id} .has-crossings")).join("")
+  expect shown == said or (shown == "×" and not said.is_empty())
+  said
 }
 
 // Spells a ring clockwise from the mayor. A written name is a capital, and a blank is a dot.

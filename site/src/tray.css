@@ -44,11 +44,17 @@
 }
 
 .arrival small { color: inherit; font: 0.72rem var(--font-sans) }
-.arrival[data-mark=blank] { color: var(--muted-foreground) }
+.arrival:not([data-dancer]) { color: var(--muted-foreground) }
 .arrival[data-mark=pencilled] { border-color: color-mix(in srgb, var(--dancer) 45%, white); background: color-mix(in srgb, var(--dancer) 7%, white); color: var(--dancer); font-style: italic; font-weight: 400 }
 .arrival:hover { box-shadow: 0 0 0 4px color-mix(in srgb, var(--senyera-gold) 45%, transparent) }
 .arrival[aria-pressed=true] { box-shadow: 0 0 0 4px var(--senyera-gold) }
 .arrival.hinted { box-shadow: 0 0 0 4px var(--hint) }
+
+/* Four initials go on a line. A slash leaves them easier to read than a level stroke would. */
+.initials { display: flex; flex-wrap: wrap; justify-content: center; max-width: 44px; text-decoration: none }
+.initial { width: 11px; border-radius: 3px; background: linear-gradient(to top left, transparent calc(50% - 0.8px), var(--slash) 50%, transparent calc(50% + 0.8px)); color: var(--dancer); font: 600 13px/14px var(--font-sans); text-align: center }
+.initial.clashing { background-color: var(--alarm); color: white }
+.has-crossings { position: absolute; inset: -0.3rem auto auto -0.1rem; width: 1rem; border: 1px solid; border-radius: 50%; background: var(--sheet); color: #6b4a2f; font: 700 0.85rem/0.875rem var(--font-sans); text-align: center }
 
 .arrival[data-mark=clashing]::after {
   content: "!";
@@ -58,9 +64,13 @@
   border: 2px solid white;
   border-radius: 50%;
   background: var(--alarm);
+  color: white;
   font: 700 0.8rem/1.05rem var(--font-sans);
   text-align: center;
 }
+
+/* It's raised to clear the initials. */
+.arrival[data-mark=clashing]:not([data-dancer])::after { top: -0.9rem }
 
 @media (max-width: 60rem) {
   .tray { --portrait: 2.2rem; display: flex; gap: 0.15rem; justify-content: center; padding: 0 0.3rem 0.2rem }

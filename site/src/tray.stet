@@ -115,6 +115,7 @@ pub view Arrivals() {
 view Arrival(place: Place) {
   live dancer = game.name_in(place)
   live look = game.look_of(place)
+  live crossings = game.crossings_in(place)
 
   <button
     class="plain arrival"
@@ -122,12 +123,23 @@ view Arrival(place: Place) {
     id={place.id()}
     data-dancer={@dancer?.name}
     data-mark={@look.name}
-    aria-label={place_label(place, @dancer, @look, game.crossings_in(place))}
+    aria-label={place_label(place, @dancer, @look, @crossings)}
     aria-pressed={game.pick == :place(place)}
     on.click={game.pick_place(place)}
     on.focus={game.focus_on(place)}
   >
     <small>"{place.size()}th"</small>
-    <span>{@dancer?.given_name else ""}</span>
+    if @dancer is some(named) {
+      <span>{named.given_name}</span>
+      if not @crossings.is_empty() { <i class="has-crossings">"×"</i> }
+    } else {
+      <s class="initials">
+        for crossing in @crossings {
+          <b class="initial" class.clashing={crossing.is_clashing} data-dancer={crossing.dancer.name}>
+            {crossing.dancer.initial().upper_ascii()}
+          </b>
+        }
+      </s>
+    }
   </button>
 }
