@@ -1,11 +1,24 @@
 // Crossing out, as a player meets it. The first puzzle's rings are mfp, mfnp and mfnpb.
 import test_tabs { BrowserTab, css, open_tab, wait }
-import ./playing { cross_out_in, crossed, heading, ring, status, turn_to, write_in }
+import ./playing { arrivals, cross_out_in, crossed, heading, ring, status, turn_to, write_in }
 
 with test_tabs
 
 fn speakers(tab: BrowserTab, verdict: Str) -> List<Text> {
   tab.texts(css("[data-verdict={verdict}] cite"))
+}
+
+// The names to choose from that are dimmed, and then those that are struck through.
+fn standings(tab: BrowserTab) -> Text {
+  ["dimmed", "crossed_out"]
+    .map(kind => tab.texts(css("[data-standing={kind}] b")).join(" "))
+    .join("/")
+}
+
+// What a screen reader says after a control's name.
+fn description(tab: BrowserTab, control: Str) -> Text {
+  id = tab.attribute(control, "aria-describedby") else return ""
+  tab.texts(css("#{id}")).join("")
 }
 
 test "crossings pencil a name and tick a memory, and can be undone, reloaded and rubbed out" {
@@ -30,6 +43,29 @@ test "crossings pencil a name and tick a memory, and can be undone, reloaded and
     tab.click("Undo")
     expect crossed(tab, "seat-4-2") == "BP"
   }
+}
+
+test "choosing a place strikes through its crossings, and dims the other names that aren't open" {
+  tab = open_tab("/")
+  write_in(tab, "arrival-5", "b")
+  for (id, expected) in [("arrival-5", "/"), ("seat-5-1", "/"), ("arrival-4", "Berta/")] {
+    tab.click(css("#{id}"))
+    expect standings(tab) == expected
+  }
+
+  for key in ["x", "p", "f"] { tab.press(key) }
+  expect standings(tab) == "Berta/Pau Ferran" and arrivals(tab) == "nB"
+  expect ["Berta the baker", "Núria the nurse", "Pau the painter"].map(
+    name => description(tab, name)
+  ) == ["Can’t be here, by your other marks", "", "Crossed out here"]
+  tab.click(css("#seat-3-1"))
+  expect standings(tab) == "Berta Núria/"
+
+  // Both kinds can still be chosen.
+  tab.press("x")
+  tab.click("Berta the baker")
+  write_in(tab, "arrival-4", "p")
+  expect ring(tab, 3) == "MB." and arrivals(tab) == "PB" and standings(tab) == "/"
 }
 
 test "a hint lifts one wrong crossing, and a name and its crossing replace each other" {
@@ -69,6 +105,7 @@ test "a clash marks just the names and crossings that it needs" {
   expect tab.is_visible("Ring of 4, place 3: empty. Crossed out: Ferran (clashing)")
   expect tab.is_visible("Arrived 5th: empty. Crossed out: Pau")
   expect tab.count(css("[data-mark=pencilled]")) == 0 and speakers(tab, "open").size == 4
+  expect standings(tab) == "/Ferran"
 
   tab.click("Start over")
   cross_out_in(tab, "arrival-4", "bnpf")

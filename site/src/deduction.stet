@@ -101,6 +101,23 @@ fn certain_name(possible: Possibilities, place: Place) -> Dancer? {
   if steps.all(step => place.in_step(step) == dancer) { dancer } else { none }
 }
 
+pub spec fn is_possible(possible: Possibilities, entry: Entry) -> Bool {
+  any dance: Dance { possible.includes(dance) and entry.is_true_of(dance) }
+}
+
+// Everyone that some dance that's left has in this place.
+pub fn possible_names(possible: Possibilities, place: Place) -> List<Dancer> {
+  proved require possible.has_no_dead_ends() and place.is_open(possible.size)
+  claim every dancer: Dancer { result.has(dancer) == is_possible(possible, Entry { place, dancer }) }
+
+  var is_seen = [false; 8]
+  for step in possible.arrivals[place.step_index()] {
+    if place.in_step(step) is some(dancer) { is_seen[Int(dancer)] = true }
+  }
+
+  Dancer.all.filter(dancer => is_seen[Int(dancer)])
+}
+
 // Some memories, and the new names that they settle together.
 pub data Deduction { memories: List<Memory>, entries: List<Entry> }
 

@@ -15,6 +15,9 @@ import ./sheet { Sheet }
 // A name is written by picking it and its place, in either order. This is whichever came first.
 pub type Pick = nothing | place(Place) | name(Dancer)
 
+// How a name is shown among those to choose from, for the place that's been chosen.
+pub type Standing = plain | crossed_out | dimmed
+
 // How the player came to a puzzle. Only a turn moves their place in its level.
 pub type Way = turn | back_to_place | link
 
@@ -70,6 +73,13 @@ pub fn crossings_in(place: Place) -> List<Crossing> {
     dancer: entry.dancer,
     is_clashing: @findings.clash.has(:crossing(entry)),
   })
+}
+
+pub fn standing_of(dancer: Dancer) -> Standing {
+  :place(place) = @pick else return :plain
+  entry = Entry { place, dancer }
+  if @sheet.crossings.has(entry) { return :crossed_out }
+  if @findings.dimmed.has(entry) { :dimmed } else { :plain }
 }
 
 pub fn place_with_id(id: Str) -> Place? {

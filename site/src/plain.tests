@@ -119,3 +119,20 @@ pub fn shared_names(dances: [Rings]) -> List<Entry> {
 
   names
 }
+
+pub fn open_names(dances: [Rings]) -> Set<Entry> { Set.of(dances.flat_map(names_in)) }
+
+pub fn dimmed(everything: [Rings], marks: [Mark]) -> List<Entry> {
+  open = open_names(having(everything, marks))
+  if open.size == 0 { return [] }
+
+  var names = open_names(everything).keys().filter(name => not open.has(name))
+  for mark in marks {
+    match mark {
+      :name(written) => names.retain(name => name.place != written.place)
+      :crossing(crossed) => names.retain(name => name != crossed)
+    }
+  }
+
+  names
+}

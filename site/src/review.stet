@@ -1,9 +1,10 @@
 // What the page says about the player's marks. None of it gives the answer away.
 import ./dance { Dance }
-import ./deduction { certain_names, given_memories, given_marks, is_implied }
+import ./dancer { anchor, cast }
+import ./deduction { certain_names, given_memories, given_marks, is_implied, possible_names }
 import ./mark { Mark }
 import ./memory { Memory }
-import ./place { Entry, Place, places_tell_dances_apart }
+import ./place { Entry, Place, open_places, places_tell_dances_apart }
 import ./puzzle { Puzzle }
 import ./solver { Possibilities }
 
@@ -12,6 +13,8 @@ pub type Verdict = open | kept | broken
 pub data Review {
   // The names that follow from the marks, just by the way that a ring grows.
   names: List<Entry>,
+  // The names that the marks leave no room for, though they aren't crossed out or written over.
+  dimmed: List<Entry>,
   // Some marks that no dance fits together, if there are any.
   clash: List<Mark>,
   // There's one for each memory.
@@ -34,6 +37,11 @@ pub spec fn follows(puzzle: Puzzle, marks: [Mark], entry: Entry) -> Bool {
   every dance: Dance {
     if agrees(puzzle, marks, dance) { entry.is_true_of(dance) }
   }
+}
+
+// Whether some dance that fits the marks has this name. The memories play no part in that.
+pub spec fn leaves_open(puzzle: Puzzle, marks: [Mark], entry: Entry) -> Bool {
+  any dance: Dance { agrees(puzzle, marks, dance) and entry.is_true_of(dance) }
 }
 
 pub spec fn solves(puzzle: Puzzle, marks: [Mark]) -> Bool {
@@ -68,6 +76,15 @@ pub fn review(puzzle: Puzzle, marks: [Mark]) -> Review {
     result.names.has(entry) == (can_stand(puzzle, marks) and follows(puzzle, marks, entry))
   }
 
+  claim every entry: Entry {
+    result.dimmed.has(entry)
+      == (can_stand(puzzle, marks)
+        and entry.suits(puzzle.size())
+        and not leaves_open(puzzle, marks, entry)
+        and not marks.has(:crossing(entry))
+        and not marks.any(mark => mark is :name(written) and written.place == entry.place))
+  }
+
   claim result.clash.is_empty() == can_stand(puzzle, marks)
   claim result.clash.all(mark => marks.has(mark))
   claim result.clash.is_empty() or is_clash(puzzle, result.clash)
@@ -89,21 +106,25 @@ pub fn review(puzzle: Puzzle, marks: [Mark]) -> Review {
   // A name is never pencilled in a place where it stands crossed out.
   claim result.names.all(entry => not marks.has(:crossing(entry)))
 
-  // A player who has made no mistake is never told of one, or shown a wrong name.
+  // A player who has made no mistake is never told of one, or shown a wrong name, and the right
+  // name is never dimmed.
   claim if agrees(puzzle, marks, puzzle.answer) {
     result.clash.is_empty()
       and not result.verdicts.has(:broken)
       and result.names.all(entry => entry.is_true_of(puzzle.answer))
+      and not result.dimmed.any(entry => entry.is_true_of(puzzle.answer))
   }
 
   possible = given_marks(puzzle.dances, marks)
   if possible.is_empty() {
     verdicts = List.filled(puzzle.memories.size, Verdict.open)
-    return Review { names: [], clash: smallest_clash(puzzle, marks), verdicts, is_solved: false }
+    clash = smallest_clash(puzzle, marks)
+    return Review { names: [], dimmed: [], clash, verdicts, is_solved: false }
   }
 
   Review {
     names: certain_names(possible),
+    dimmed: open_places(possible.size).flat_map(place => dimmed_in(possible, marks, place)),
     clash: [],
     verdicts: puzzle.memories.map(memory => judge(possible, memory)),
     is_solved: possible.only() == puzzle.answer,
@@ -162,6 +183,16 @@ fn judge(possible: Possibilities, memory: Memory) -> Verdict {
 
   if is_implied(possible, memory) { return :kept }
   if given_memories(possible, [memory]).is_empty() { :broken } else { :open }
+}
+
+fn dimmed_in(possible: Possibilities, marks: [Mark], place: Place) -> List<Entry> {
+  if marks.any(mark => mark is :name(written) and written.place == place) { return [] }
+
+  open = possible_names(possible, place)
+  cast(possible.size)
+    .filter(dancer => dancer != anchor and not open.has(dancer))
+    .map(dancer => Entry { place, dancer })
+    .filter(entry => not marks.has(:crossing(entry)))
 }
 
 // Leaves out each mark that the rest clash without, so that only the culprits are marked. The

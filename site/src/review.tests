@@ -7,8 +7,13 @@ import ./progress { Number }
 import ./setter { Level, compose }
 
 test "an empty sheet has nothing to say" {
-  expect review(small_puzzle(), [])
-    == Review { names: [], clash: [], verdicts: [:open, :open, :open, :open], is_solved: false }
+  expect review(small_puzzle(), []) == Review {
+    names: [],
+    dimmed: [],
+    clash: [],
+    verdicts: [:open, :open, :open, :open],
+    is_solved: false,
+  }
 }
 
 test "a memory is kept or broken as soon as the names decide it" {
@@ -73,6 +78,7 @@ fn expect_plain_review(puzzle: Puzzle, marks: [Mark]) {
   (found, left) = (review(puzzle, marks), plain.having(everything, marks))
   expect found.is_solved == (left == [answer])
   expect Set.of(found.names) == Set.of(plain.shared_names(left))
+  expect Set.of(found.dimmed) == Set.of(plain.dimmed(everything, marks))
   for at, memory in puzzle.memories {
     fitting = left.count(rings => plain.is_true(memory, rings))
     expect (found.verdicts[at] == :kept) == (0 < fitting and fitting == left.size)

@@ -19,6 +19,9 @@
 .name b { display: block; color: var(--dancer); font: 700 1.1rem/1.1 var(--font-heading) }
 .name small { display: block; color: var(--muted-foreground); font-size: 0.78rem; line-height: 1.2 }
 .name[aria-pressed=true] { border-color: var(--dancer); box-shadow: 0 0 0 4px var(--senyera-gold) }
+.name[data-standing=crossed_out] :is(b, small) { text-decoration: line-through 2px #2e2430 }
+.name[data-standing=crossed_out] small { text-decoration-thickness: 1px }
+.name[data-standing=dimmed] > * { opacity: 0.4; filter: grayscale(1) }
 .round { display: grid; place-items: center; width: var(--portrait, 2.75rem); aspect-ratio: 1; border-radius: 50%; background: var(--paper) }
 .dragged { position: fixed; z-index: 9; translate: -50% -85%; filter: drop-shadow(0 3px 4px rgb(60 40 10 / 0.4)); pointer-events: none }
 

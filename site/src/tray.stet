@@ -92,16 +92,27 @@ fn place_under(pointer: dragging.Point) -> Place? {
 }
 
 view Name(dancer: Dancer, ...button) {
+  live standing = game.standing_of(dancer)
+
   <button
     class="plain name"
     data-dancer={dancer.name}
+    data-standing={@standing.name}
     aria-label={dancer.full_name()}
+    aria-describedby="standing-{dancer.name}"
     aria-pressed={game.pick == :name(dancer)}
     on.click={game.pick_name(dancer)}
     ...
   >
     <Portrait dancer={dancer}/>
     <span><b>{dancer.given_name}</b><small>"the {dancer.name}"</small></span>
+    <span id="standing-{dancer.name}" class="sr-only">
+      match @standing {
+        :plain => {}
+        :crossed_out => "Crossed out here"
+        :dimmed => "Can’t be here, by your other marks"
+      }
+    </span>
   </button>
 }
 
