@@ -132,7 +132,7 @@ h2 { font-family: var(--font-heading) }
 
   /* What a hint scrolls to has to clear the rings and the coach above, and the names below. */
   .coach { scroll-margin-bottom: 7rem }
-  .memory { scroll-margin-block: calc(var(--stage-height) + 5.5rem) 7.2rem }
+  .memory { scroll-margin-block: calc(var(--stage-height) + 6.5rem) 7.2rem }
 }
 
 /* This shows while the first puzzle is being composed. */

@@ -51,12 +51,24 @@ fn advice(hint: Hint) -> Text {
     :mistake(:crossing(_)) => "A crossing is wrong in the place that’s outlined in blue."
     :deduction([memory], _) => "Look again at {memory.speaker.given_name}’s memory. It settles the place that’s outlined in blue."
     :deduction(memories, _) => "Read the {in_words(memories.size)} outlined memories together. They settle the place that’s outlined in blue."
+    :elimination(found) => "{found.memory.speaker.given_name}’s memory rules someone out of the place that’s outlined in blue."
   }
 }
 
-// On a phone the rings and the coach keep their places, which leaves room for just a few memories.
 fn give_hint() {
   game.ask_for_hint()
+  scroll_to_hint()
+}
+
+// Its button goes away, so the focus moves to the one that takes the step.
+fn give_smaller_step() {
+  game.ask_for_smaller_step()
+  Window.focus("hint")
+  scroll_to_hint()
+}
+
+// On a phone the rings and the coach keep their places, which leaves room for just a few memories.
+fn scroll_to_hint() {
   hint = game.hint else return
   if not Window.matches_media("(max-width: 60rem) and (min-height: 45rem)") { return }
 
@@ -82,13 +94,19 @@ pub view Coach() {
         <button class="primary" on.click={game.open(next, :turn)}>"Another dance"</button>
       }
     } else {
-      <button on.click={if game.hint is none { give_hint() } else { game.take_hint() }}>
-        match game.hint {
-          none => { <Icon name={icons.lightbulb}/>"Hint" }
-          some(:mistake(_)) => "Remove it"
-          some(:deduction(_, _)) => "Tell me who"
+      <div class="offers">
+        <button id="hint" on.click={if game.hint is none { give_hint() } else { game.take_hint() }}>
+          match game.hint {
+            none => { <Icon name={icons.lightbulb}/>"Hint" }
+            some(:mistake(_)) => "Remove it"
+            some(:deduction(_, _)) => "Tell me who"
+            some(:elimination(_)) => "Cross them out"
+          }
+        </button>
+        if game.smaller_step is not none {
+          <button on.click={give_smaller_step()}>"Smaller step"</button>
         }
-      </button>
+      </div>
     }
   </div>
 }

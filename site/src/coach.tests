@@ -1,5 +1,5 @@
 import test_tabs { BrowserTab, css, wait }
-import ./playing { is_on_screen, open_on_phone, ring, write_in }
+import ./playing { crossed, is_on_screen, open_on_phone, ring, write_in }
 import ./setter { Level }
 
 with test_tabs
@@ -11,7 +11,7 @@ fn expect_hint_in_view(tab: BrowserTab) {
   expect place.y >= stage.y and place.y + place.height <= stage.y + stage.height
 
   var parts = [stage, tab.bounding_box(css(".coach"))].list()
-  if tab.is_visible("Tell me who") { parts.push(tab.bounding_boxes(css(".memory.hinted"))[0]) }
+  if not tab.is_visible("Remove it") { parts.push(tab.bounding_boxes(css(".memory.hinted"))[0]) }
   parts.push(tab.bounding_box(css(".cast")))
 
   var bottom = 0.0
@@ -20,7 +20,8 @@ fn expect_hint_in_view(tab: BrowserTab) {
     bottom = part.y + part.height
   }
 
-  expect is_on_screen(tab, "Undo")
+  expect is_on_screen(tab, "Undo") and is_on_screen(tab, "Cross out")
+  expect tab.bounding_boxes(css(".coach button")).all(box => box.height >= 40.0)
 }
 
 fn scroll(tab: BrowserTab, down: F64) {
@@ -44,6 +45,42 @@ test "on a phone, a hint brings its message, its place and its first memory into
     == "I held the painter’s hand until the nurse arrived."
 }
 
+test "on a phone, a smaller step is brought into view too" {
+  set_time_limit(2m)
+  tab = open_on_phone("/?puzzle=festa-3")
+  write_in(tab, "arrival-5", "p")
+  for button in ["Hint", "Smaller step"] {
+    tab.tap(button)
+    expect_hint_in_view(tab)
+    expect not tab.overflows_horizontally(css("html"))
+  }
+
+  expect tab.is_visible(css("#seat-3-1.hinted"))
+  expect tab.texts(css(".memory.hinted p")) == ["I never held the mayor’s hand."]
+  tab.tap("Cross them out")
+  expect crossed(tab, "seat-3-1") == "G" and tab.count(css(".initial")) == 1
+}
+
+test "every smaller step is in view on a phone, wherever the page was scrolled to" {
+  set_time_limit(3m)
+  tab = open_on_phone("/?puzzle={each("sunday-7", "market-2")}")
+  tab.set_frame_rate(5)
+  var down = 2000.0, steps = 0
+  while tab.is_visible("Hint") {
+    tab.tap("Hint")
+    if tab.is_visible("Smaller step") {
+      scroll(tab, down)
+      tab.tap("Smaller step")
+      expect_hint_in_view(tab)
+      (down, steps) = (-down, steps + 1)
+    }
+
+    tab.tap(css("#hint"))
+  }
+
+  expect steps >= 2 and tab.is_visible("Another dance")
+}
+
 test "every hint is in view on a phone, wherever the page was scrolled to" {
   set_time_limit(3m)
   level = each(Level.all)
@@ -58,7 +95,7 @@ test "every hint is in view on a phone, wherever the page was scrolled to" {
     scroll(tab, down)
     tab.tap("Hint")
     expect_hint_in_view(tab)
-    tab.tap(css(".coach button"))
+    tab.tap(css("#hint"))
     down = -down
   }
 

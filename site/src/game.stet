@@ -48,6 +48,7 @@ pub live is_blank = @marks.is_empty()
 pub live can_undo = @history.can_undo()
 pub live can_redo = @history.can_redo()
 pub live findings = review(@puzzle, @marks)
+pub live smaller_step = @hint?.smaller_step(@puzzle, @marks)
 pub live can_rub_out = @pick is :place(place) and not @sheet.is_blank_at(place)
 
 // The player's place in this level, while some other puzzle is open.
@@ -173,8 +174,12 @@ pub fn redo_change() {
   if @history.redo(edit @play) { after_change() }
 }
 
-pub fn ask_for_hint() {
-  @hint = next_hint(@puzzle, @marks, @current.level.at_once)
+pub fn ask_for_hint() { show(next_hint(@puzzle, @marks, @current.level.at_once)) }
+
+pub fn ask_for_smaller_step() { show(@smaller_step) }
+
+fn show(take hint: Hint?) {
+  @hint = hint
   given = @hint else return
   work_on(given.place())
   @pick = :place(given.place())
@@ -187,6 +192,7 @@ pub fn take_hint() {
     :mistake(:name(entry)) => @history.change(edit @play, it => it.rub_out(entry.place))
     :mistake(:crossing(entry)) => @history.change(edit @play, it => it.flip_crossing(entry))
     :deduction(_, entry) => @history.change(edit @play, it => it.write(entry))
+    :elimination(found) => @history.change(edit @play, it => it.cross_out(found.place, found.ruled_out))
   }
 
   drop_pick()

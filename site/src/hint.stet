@@ -1,6 +1,7 @@
 // Help for a player who's stuck.
 import ./dance { Dance }
 import ./deduction { given_marks, never_sticks, next_deduction }
+import ./elimination { Elimination, best_elimination }
 import ./mark { Mark }
 import ./memory { Memory }
 import ./place { Entry, Place }
@@ -8,17 +9,32 @@ import ./puzzle { Puzzle }
 import ./review { agrees, follows, review, solves }
 import ./setter { Level, compose }
 
-pub type Hint = mistake(Mark) | deduction(memories: List<Memory>, entry: Entry)
+pub type Hint =
+  | mistake(Mark)
+  | deduction(memories: List<Memory>, entry: Entry)
+  | elimination(Elimination)
 
 pub fn Hint.place(self) -> Place {
   match self {
     :mistake(mark) => mark.entry().place
     :deduction(_, entry) => entry.place
+    :elimination(found) => found.place
   }
 }
 
 pub fn Hint.points_to(self, memory: Memory) -> Bool {
-  self is :deduction(memories, _) and memories.has(memory)
+  match self {
+    :mistake(_) => false
+    :deduction(memories, _) => memories.has(memory)
+    :elimination(found) => found.memory == memory
+  }
+}
+
+// What's offered beside a hint that takes more than one memory.
+pub fn Hint.smaller_step(self, puzzle: Puzzle, marks: [Mark]) -> Hint? {
+  :deduction(memories, _) = self else return none
+  if memories.size == 1 { return none }
+  :elimination(try best_elimination(puzzle, marks))
 }
 
 // Whether it takes these memories to settle this name, which the marks alone leave open.
@@ -40,6 +56,7 @@ pub fn next_hint(puzzle: Puzzle, marks: [Mark], most: Int) -> Hint? {
     (result is none) == solves(puzzle, marks)
   }
 
+  claim result is not some(:elimination(_))
   claim (result is some(:mistake(_))) == marks.any(mark => not mark.is_true_of(puzzle.answer))
   claim if result is some(:mistake(mark)) {
     any at in 0..marks.size {

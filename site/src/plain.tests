@@ -136,3 +136,25 @@ pub fn dimmed(everything: [Rings], marks: [Mark]) -> List<Entry> {
 
   names
 }
+
+// The memory, place and ruled-out names of the smaller step, if there is one.
+pub fn smaller_step(dances: [Rings], memories: [Memory]) -> (Memory, Set<Entry>)? {
+  open = open_names(dances).keys()
+  var steps = List<((Int, Int, Int, Int), Memory, Set<Entry>)>()
+  for position, memory in memories {
+    left = open_names(dances.filter(rings => is_true(memory, rings)))
+    for name in open.filter(other => not left.has(other)) {
+      here = open.filter(other => other.place == name.place)
+      (size, seat) = match name.place {
+        :arrival(size) => (size, 0)
+        :seat(size, seat) => (size, seat)
+      }
+
+      order = (here.count(other => left.has(other)), position, size, seat)
+      steps.push((order, memory, Set.of(here.filter(other => not left.has(other)))))
+    }
+  }
+
+  (_, memory, names) = try steps.sorted_by(step => step.0).first()
+  (memory, names)
+}

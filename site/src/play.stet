@@ -1,5 +1,6 @@
 // A puzzle, together with the sheet that's being filled in for it.
 import ./dance { Dance }
+import ./dancer { Dancer }
 import ./place { Entry, Place }
 import ./progress { PuzzleId }
 import ./sheet { Sheet }
@@ -64,6 +65,21 @@ pub fn Play.flip_crossing(edit self, entry: Entry) {
     @sheet.lift(entry)
   } else if entry.suits(@id.level.size) {
     @sheet.cross_out(entry)
+  }
+}
+
+// Crosses several names out of one place, and lifts none.
+pub fn Play.cross_out(edit self, place: Place, dancers: [Dancer]) {
+  claim @id == old @id
+  claim every entry: Entry {
+    is_meant = entry.place == place and dancers.has(entry.dancer) and entry.suits(@id.level.size)
+    @sheet.crossings.has(entry) == (is_meant or (old @sheet).crossings.has(entry))
+      and @sheet.entries.has(entry) == (not is_meant and (old @sheet).entries.has(entry))
+  }
+
+  for dancer in dancers {
+    entry = Entry { place, dancer }
+    if entry.suits(@id.level.size) { @sheet.cross_out(entry) }
   }
 }
 
