@@ -13,8 +13,9 @@ const compact_radius = 184.0
 const compact_least_middle = 34.0
 const finger_width = 48.0
 
-// How far apart a seat's crossed-out initials may be.
+// How far apart a seat's crossed-out initials may be. Close ones have to turn with the ring.
 const least_initial_pitch = 10.5
+const upright_initial_pitch = 14.0
 const most_initial_pitch = 16.0
 
 pub data Point { x: F64, y: F64 }
@@ -96,7 +97,7 @@ pub fn Track.initial_transform(self, seat: Int, at: Int, count: Int) -> Text {
   pitch = min(most_initial_pitch, @room_for_initials() / F64(count))
   along = (F64(at) - F64(count - 1) / 2.0) * pitch
   (offset, flip) = if @is_upside_down(seat) { (-along, 0.5) } else { (along, 0.0) }
-  turn = @turn_of(seat) + offset / (@radius * tau) + flip
+  turn = if pitch < upright_initial_pitch { @turn_of(seat) + offset / (@radius * tau) + flip } else { 0.0 }
   "translate({@beside_seat(seat, offset).text()}) rotate({(turn * 360.0).to_fixed(1)})"
 }
 

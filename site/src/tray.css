@@ -19,9 +19,8 @@
 .name b { display: block; color: var(--dancer); font: 700 1.1rem/1.1 var(--font-heading) }
 .name small { display: block; color: var(--muted-foreground); font-size: 0.78rem; line-height: 1.2 }
 .name[aria-pressed=true] { border-color: var(--dancer); box-shadow: 0 0 0 4px var(--senyera-gold) }
-.name[data-standing=crossed_out] :is(b, small) { text-decoration: line-through 2px #2e2430 }
-.name[data-standing=crossed_out] small { text-decoration-thickness: 1px }
-.name[data-standing=dimmed] > * { opacity: 0.4; filter: grayscale(1) }
+.name[data-standing=crossed_out] :is(b, small) { text-decoration: line-through 0.1em #2e2430 }
+.name[data-standing=dimmed] { opacity: 0.55; filter: grayscale(1) }
 .round { display: grid; place-items: center; width: var(--portrait, 2.75rem); aspect-ratio: 1; border-radius: 50%; background: var(--paper) }
 .dragged { position: fixed; z-index: 9; translate: -50% -85%; filter: drop-shadow(0 3px 4px rgb(60 40 10 / 0.4)); pointer-events: none }
 
@@ -55,7 +54,7 @@
 
 /* Four initials go on a line. A slash leaves them easier to read than a level stroke would. */
 .initials { display: flex; flex-wrap: wrap; justify-content: center; max-width: 44px; text-decoration: none }
-.initial { width: 11px; border-radius: 3px; background: linear-gradient(to top left, transparent calc(50% - 0.8px), var(--slash) 50%, transparent calc(50% + 0.8px)); color: var(--dancer); font: 600 13px/14px var(--font-sans); text-align: center }
+.initial { width: 11px; border-radius: 3px; background: linear-gradient(150deg, transparent calc(50% - 0.8px), var(--slash) 50%, transparent calc(50% + 0.8px)); color: var(--dancer); font: 600 13px/14px var(--font-sans); text-align: center }
 .initial.clashing { background-color: var(--alarm); color: white }
 .has-crossings { position: absolute; inset: -0.3rem auto auto -0.1rem; width: 1rem; border: 1px solid; border-radius: 50%; background: var(--sheet); color: #6b4a2f; font: 700 0.85rem/0.875rem var(--font-sans); text-align: center }
 
