@@ -3,7 +3,7 @@ import ./bags { Pile }
 import ./dancer { Dancer, anchor, cast, opening_size }
 import ./game
 import ./keys
-import ./layout { Plan, Point, Track }
+import ./layout { Plan, Point, Track, badge_radius, number_radius }
 import ./place { Crossing, Place }
 import ./wording { place_label }
 
@@ -61,6 +61,13 @@ pub view Board() {
 // The ground of one ring, with its arms, its joined hands and its number.
 view Band(track: Track) {
   live size = track.size
+  live chosen_seat: Int? = if game.pick is :place(:seat(ring, seat)) and ring == @size {
+    seat
+  } else {
+    none
+  }
+
+  live numbered = track.seat_before_number(@chosen_seat)
 
   <g
     class="band"
@@ -71,12 +78,12 @@ view Band(track: Track) {
   >
     <circle class="ground" r={track.radius + track.width / 2.0}/>
     <circle class="arms" r={track.radius}/>
-    for seat in 0..@size - 1 {
+    for seat in 0..@size if seat != @numbered {
       hands = track.hands_after(seat)
       <circle class="hands" cx={hands.x} cy={hands.y} r={3.5 * track.mark_scale()}/>
     }
-    <g transform="translate({track.hands_after(@size - 1).text()}) scale({track.mark_scale()})">
-      <circle class="size" r="13"/>
+    <g transform="translate({track.hands_after(@numbered).text()}) scale({track.mark_scale()})">
+      <circle class="size" r={number_radius}/>
       <text>"{@size}"</text>
     </g>
   </g>
@@ -160,15 +167,13 @@ view Initial(crossing: Crossing, ...g) {
 
 // Shows which hand is which for whoever stands in a seat, since they're facing the middle.
 view Hands(track: Track, seat: Int) {
-  live offset = track.plate_end() + 21.0
-
-  <Badge class="hand" at={track.beside_seat(seat, @offset)} label="L"/>
-  <Badge class="hand" at={track.beside_seat(seat, -@offset)} label="R"/>
+  <Badge class="hand" at={track.hand_of(seat, :left)} label="L"/>
+  <Badge class="hand" at={track.hand_of(seat, :right)} label="R"/>
 }
 
 view Badge(at: Point, label: Str, scale: F64 = 1.0, ...g) {
   <g transform="translate({at.text()}) scale({scale})" aria-hidden="true" ...>
-    <circle class="disc" r="10"/>
+    <circle class="disc" r={badge_radius}/>
     <text class="symbol">{label}</text>
   </g>
 }

@@ -86,3 +86,18 @@ test "on a phone, a place holds all its initials, until its ring is too narrow f
   expect crossed(tab, "seat-8-4") == "BNPFLTG" and tab.is_visible(css("#seat-8-4 .has-crossings"))
   expect not tab.overflows_horizontally(css("html"))
 }
+
+test "a chosen seat's L and R leave its ring's number in sight" {
+  set_time_limit(2m)
+  tab = open_on_phone("/?puzzle=festa-3")
+  for size in opening_size..=8 {
+    tab.tap(css("#seat-{size}-{size - 1}"))
+    number = tab.bounding_box(css(".band text", text: "{size}"))
+    for hand in tab.bounding_boxes(css(".hand")) {
+      expect hand.x >= number.x + number.width
+        or number.x >= hand.x + hand.width
+        or hand.y >= number.y + number.height
+        or number.y >= hand.y + hand.height
+    }
+  }
+}

@@ -1,9 +1,14 @@
 // Where things are on the board. The origin is its middle, and y grows downward.
 import math { tau }
 import ./dancer { CastSize, opening_size }
+import ./ring { Hand }
 
 // Above the rings is the line that tells left from right.
 const guide_height = 18.0
+
+// The discs of a ring's number, and of a badge such as a chosen seat's "L".
+pub const number_radius = 13.0
+pub const badge_radius = 10.0
 
 const roomy_middle = 62.0
 const roomy_width = 52.0
@@ -80,6 +85,20 @@ pub fn Track.hands_after(self, seat: Int) -> Point {
 // How far the end of a name plate is from its middle.
 pub fn Track.plate_end(self) -> F64 { min(47.0, @seat_length / 2.0 + 0.44 * @width) }
 
+// Where a chosen seat's "L" or "R" goes.
+pub fn Track.hand_of(self, seat: Int, hand: Hand) -> Point {
+  offset = @plate_end() + 21.0
+  @beside_seat(seat, if hand == :left { offset } else { -offset })
+}
+
+// The seat that the ring's number comes after. That's the last, unless an "L" would hide it there.
+pub fn Track.seat_before_number(self, chosen_seat: Int?) -> Int {
+  last = @size - 1
+  distance = @hand_of(last, :left).distance_to(@hands_after(last))
+  is_hidden = chosen_seat == last and distance < badge_radius + number_radius * @mark_scale() + 1.0
+  if is_hidden { 0 } else { last }
+}
+
 // The outer corner at a plate's clockwise end, which is clear of its initials.
 pub fn Track.corner_of(self, seat: Int) -> Point {
   along = @plate_end() - 0.1 * @width
@@ -97,7 +116,12 @@ pub fn Track.initial_transform(self, seat: Int, at: Int, count: Int) -> Text {
   pitch = min(most_initial_pitch, @room_for_initials() / F64(count))
   along = (F64(at) - F64(count - 1) / 2.0) * pitch
   (offset, flip) = if @is_upside_down(seat) { (-along, 0.5) } else { (along, 0.0) }
-  turn = if pitch < upright_initial_pitch { @turn_of(seat) + offset / (@radius * tau) + flip } else { 0.0 }
+  turn = if pitch < upright_initial_pitch {
+    @turn_of(seat) + offset / (@radius * tau) + flip
+  } else {
+    0.0
+  }
+
   "translate({@beside_seat(seat, offset).text()}) rotate({(turn * 360.0).to_fixed(1)})"
 }
 
@@ -114,6 +138,8 @@ pub fn Track.seat_path(self, seat: Int, length: F64) -> Text {
   (from, to) = (@beside_seat(seat, -reach), @beside_seat(seat, reach))
   "M {from.text()} A {@radius} {@radius} 0 0 {sweep} {to.text()}"
 }
+
+fn Point.distance_to(self, other: Point) -> F64 { (@x - other.x).hypot(@y - other.y) }
 
 pub fn Point.text(self) -> Text { "{@x.to_fixed(1)} {@y.to_fixed(1)}" }
 
