@@ -13,14 +13,21 @@ pub view Guide() {
     <ul>
       <li>"The rings are the same circle as it grew. Montse the mayor is always at the top."</li>
       <li>"Everyone faces the bags, so a dancer’s " <b>"left hand is clockwise"</b> "."</li>
-      <li>"Pale names follow from the ones you wrote. A ★ marks a ring’s newcomer."</li>
+      <li>
+        "To note who wasn’t in a place, turn on " <b>"Cross out"</b> " and choose their name there. "
+        "Choose it again to lift the crossing. A small × marks a place whose crossings don’t show."
+      </li>
+      <li>"Pale names follow from your names and crossings. A ★ marks a ring’s newcomer."</li>
+      <li>"When you choose a place, the names that those leave no room for are dimmed."</li>
       if board.is_narrow { <li>"Tap a ring to widen it."</li> }
       <li>"Every memory is true, and exactly one dance fits them all."</li>
     </ul>
     <p class="keys">
       "Arrow keys move round the rings, an initial writes a name, and "
       <KeyCaps keys="backspace"/>
-      " rubs it out."
+      " rubs it out. "
+      <KeyCaps keys="x"/>
+      " turns Cross out on and off."
     </p>
   </details>
 }
