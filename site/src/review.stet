@@ -195,24 +195,40 @@ fn dimmed_in(possible: Possibilities, marks: [Mark], place: Place) -> List<Entry
     .filter(entry => not marks.has(:crossing(entry)))
 }
 
-// Leaves out each mark that the rest clash without, so that only the culprits are marked. The
-// crossings are tried first, so none is blamed where a written name would do.
+// Only the culprits are marked. The crossings are the first to be let off, so none is blamed where
+// a written name would do.
 fn smallest_clash(puzzle: Puzzle, marks: [Mark]) -> List<Mark> {
   proved require not can_stand(puzzle, marks)
   claim result.all(mark => marks.has(mark)) and is_clash(puzzle, result)
 
   suspects = marks.filter(mark => mark is :crossing(_)) + marks.filter(mark => mark is :name(_))
-  var clash: List<Mark> = marks
-  for at, mark in suspects {
-    // What's left still clashes, and a mark that was needed stays needed as others go.
-    invariant clash.all(other => marks.has(other)) and not can_stand(puzzle, clash)
-    invariant every tried in suspects[..at] {
-      if clash.has(tried) { can_stand_without(puzzle, clash, tried) }
-    }
+  culprits(puzzle.dances, suspects)
+}
 
-    fewer = clash.filter(other => other != mark)
-    if given_marks(puzzle.dances, fewer).is_empty() { clash = fewer }
+spec fn leave_nothing(possible: Possibilities, marks: [Mark]) -> Bool {
+  every dance: Dance {
+    not (possible.includes(dance) and marks.all(mark => mark.is_true_of(dance)))
+  }
+}
+
+// Lets off each mark in turn, if the rest leave no dance without it. A sheet can have over 200, and
+// trying them one by one took seconds, so this tries half of them at a time.
+fn culprits(possible: Possibilities, suspects: [Mark]) -> List<Mark> {
+  proved require leave_nothing(possible, suspects)
+  proved require possible.has_no_dead_ends() or any dance: Dance { possible.includes(dance) }
+  claim result.all(mark => suspects.has(mark)) and leave_nothing(possible, result)
+  claim every needed in result {
+    any dance: Dance {
+      possible.includes(dance) and result.all(mark => mark == needed or mark.is_true_of(dance))
+    }
   }
 
-  clash
+  decreases suspects.size
+
+  if possible.is_empty() { return [] }
+  if suspects.size <= 1 { return suspects }
+
+  (early, late) = (suspects[..suspects.size / 2], suspects[suspects.size / 2..])
+  early_culprits = culprits(given_marks(possible, late), early)
+  early_culprits + culprits(given_marks(possible, early_culprits), late)
 }

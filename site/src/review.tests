@@ -28,6 +28,22 @@ test "only the names that clash are marked" {
   expect review(small_puzzle(), written).clash == [written[0], written[2]]
 }
 
+// The largest sheet that there can be. test/reviewing-work bounds the work that it takes.
+fn everything_crossed_out() -> List<Mark> {
+  rings = plain.rings_of(random_dance(8, 1))
+  as_crossings(plain.absences_in(rings) + plain.names_in(rings))
+}
+
+test "a clash among all 224 crossings still marks just those that it needs" {
+  set_time_limit(2m)
+  puzzle = compose(:festa, 3)
+  clash = review(puzzle, everything_crossed_out()).clash
+  expect everything_crossed_out().size == 224 and given_marks(puzzle.dances, clash).is_empty()
+  for culprit in clash {
+    expect not given_marks(puzzle.dances, clash.filter(mark => mark != culprit)).is_empty()
+  }
+}
+
 test "the answer solves the puzzle, and its mirror image doesn't" {
   arrivals = [arriving(4, :painter), arriving(5, :fisherman)]
   right = review(
