@@ -108,10 +108,19 @@ pub spec fn is_possible(possible: Possibilities, entry: Entry) -> Bool {
 // Everyone that some dance that's left has in this place.
 pub fn possible_names(possible: Possibilities, place: Place) -> List<Dancer> {
   proved require possible.has_no_dead_ends() and place.is_open(possible.size)
-  claim every dancer: Dancer { result.has(dancer) == is_possible(possible, Entry { place, dancer }) }
+  claim every dancer: Dancer {
+    result.has(dancer) == is_possible(possible, Entry { place, dancer })
+  }
+
+  claim result.size == Dancer.all.count(dancer => is_possible(possible, Entry { place, dancer }))
 
   var is_seen = [false; 8]
-  for step in possible.arrivals[place.step_index()] {
+  steps = possible.arrivals[place.step_index()]
+  for at, step in steps {
+    invariant every dancer: Dancer {
+      is_seen[Int(dancer)] == steps[..at].any(seen => place.in_step(seen) == dancer)
+    }
+
     if place.in_step(step) is some(dancer) { is_seen[Int(dancer)] = true }
   }
 

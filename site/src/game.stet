@@ -69,7 +69,8 @@ pub fn look_of(place: Place) -> Look {
 
 // They're in the order of the cast, so that an initial is easy to find.
 pub fn crossings_in(place: Place) -> List<Crossing> {
-  here = @sheet.crossings.filter(entry => entry.place == place).sorted_by(entry => Int(entry.dancer))
+  here =
+    @sheet.crossings.filter(entry => entry.place == place).sorted_by(entry => Int(entry.dancer))
   here.map(entry => Crossing {
     dancer: entry.dancer,
     is_clashing: @findings.clash.has(:crossing(entry)),
@@ -144,7 +145,12 @@ pub fn mark(entry: Entry) {
   if @findings.is_solved { return }
 
   work_on(entry.place)
-  @history.change(edit @play, it => if @is_crossing { it.flip_crossing(entry) } else { it.write(entry) })
+  @history.change(edit @play, it => if @is_crossing {
+    it.flip_crossing(entry)
+  } else {
+    it.write(entry)
+  })
+
   after_change()
 }
 
@@ -192,7 +198,8 @@ pub fn take_hint() {
     :mistake(:name(entry)) => @history.change(edit @play, it => it.rub_out(entry.place))
     :mistake(:crossing(entry)) => @history.change(edit @play, it => it.flip_crossing(entry))
     :deduction(_, entry) => @history.change(edit @play, it => it.write(entry))
-    :elimination(found) => @history.change(edit @play, it => it.cross_out(found.place, found.ruled_out))
+    :elimination(found) =>
+      @history.change(edit @play, it => it.cross_out(found.place, found.ruled_out))
   }
 
   drop_pick()

@@ -14,7 +14,9 @@ pub view Guide() {
       <li>"The rings are the same circle as it grew. Montse the mayor is always at the top."</li>
       <li>"Everyone faces the bags, so a dancer’s " <b>"left hand is clockwise"</b> "."</li>
       <li>
-        "To note who wasn’t in a place, turn on " <b>"Cross out"</b> " and choose their name there. "
+        "To note who wasn’t in a place, turn on "
+        <b>"Cross out"</b>
+        " and choose their name there. "
         "Choose it again to lift the crossing. A small × marks a place whose crossings don’t show."
       </li>
       <li>"Pale names follow from your names and crossings. A ★ marks a ring’s newcomer."</li>

@@ -89,6 +89,14 @@ pub fn Place.in_dance(self, dance: Dance) -> Dancer? {
   @in_step(try dance.steps.get(@step_index()))
 }
 
+pub fn Place.entries_for(self, dancers: [Dancer]) -> List<Entry> {
+  claim every entry: Entry {
+    result.has(entry) == (entry.place == self and dancers.has(entry.dancer))
+  }
+
+  dancers.map(dancer => Entry { place: self, dancer })
+}
+
 pub fn Entry.allows(self, step: Step) -> Bool { (@place.in_step(step) else @dancer) == @dancer }
 
 // Whether this could be written in a puzzle for this many dancers, rightly or wrongly.

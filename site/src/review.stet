@@ -1,7 +1,9 @@
 // What the page says about the player's marks. None of it gives the answer away.
 import ./dance { Dance }
-import ./dancer { anchor, cast }
-import ./deduction { certain_names, given_memories, given_marks, is_implied, possible_names }
+import ./dancer { Dancer, anchor, cast }
+import ./deduction {
+  certain_names, given_memories, given_marks, is_implied, is_possible, possible_names,
+}
 import ./mark { Mark }
 import ./memory { Memory }
 import ./place { Entry, Place, open_places, places_tell_dances_apart }
@@ -124,7 +126,7 @@ pub fn review(puzzle: Puzzle, marks: [Mark]) -> Review {
 
   Review {
     names: certain_names(possible),
-    dimmed: open_places(possible.size).flat_map(place => dimmed_in(possible, marks, place)),
+    dimmed: dimmed_names(possible, marks),
     clash: [],
     verdicts: puzzle.memories.map(memory => judge(possible, memory)),
     is_solved: possible.only() == puzzle.answer,
@@ -185,50 +187,103 @@ fn judge(possible: Possibilities, memory: Memory) -> Verdict {
   if given_memories(possible, [memory]).is_empty() { :broken } else { :open }
 }
 
-fn dimmed_in(possible: Possibilities, marks: [Mark], place: Place) -> List<Entry> {
+spec fn is_dimmed(possible: Possibilities, marks: [Mark], entry: Entry) -> Bool {
+  entry.suits(possible.size)
+    and not is_possible(possible, entry)
+    and not marks.has(:crossing(entry))
+    and not marks.any(mark => mark is :name(written) and written.place == entry.place)
+}
+
+fn dimmed_names(possible: Possibilities, marks: [Mark]) -> List<Entry> {
+  proved require possible.has_no_dead_ends()
+  claim every entry: Entry { result.has(entry) == is_dimmed(possible, marks, entry) }
+
+  var dimmed = List<Entry>()
+  places = open_places(possible.size)
+  for at, place in places {
+    invariant every entry: Entry {
+      dimmed.has(entry) == (places[..at].has(entry.place) and is_dimmed(possible, marks, entry))
+    }
+
+    dimmed.append(place.entries_for(dimmed_in(possible, marks, place)))
+  }
+
+  dimmed
+}
+
+fn dimmed_in(possible: Possibilities, marks: [Mark], place: Place) -> List<Dancer> {
+  proved require possible.has_no_dead_ends() and place.is_open(possible.size)
+  claim every dancer: Dancer {
+    result.has(dancer) == is_dimmed(possible, marks, Entry { place, dancer })
+  }
+
   if marks.any(mark => mark is :name(written) and written.place == place) { return [] }
 
   open = possible_names(possible, place)
-  cast(possible.size)
-    .filter(dancer => dancer != anchor and not open.has(dancer))
-    .map(dancer => Entry { place, dancer })
-    .filter(entry => not marks.has(:crossing(entry)))
+  cast(possible.size).filter(dancer => {
+    dancer != anchor and not open.has(dancer) and not marks.has(:crossing(Entry { place, dancer }))
+  })
 }
 
-// Only the culprits are marked. The crossings are the first to be let off, so none is blamed where
-// a written name would do.
+// Lets off each mark in turn if the rest clash without it, so that only the culprits are marked.
+// The crossings go first, so none is blamed where a written name would do.
 fn smallest_clash(puzzle: Puzzle, marks: [Mark]) -> List<Mark> {
   proved require not can_stand(puzzle, marks)
   claim result.all(mark => marks.has(mark)) and is_clash(puzzle, result)
 
-  suspects = marks.filter(mark => mark is :crossing(_)) + marks.filter(mark => mark is :name(_))
-  culprits(puzzle.dances, suspects)
-}
+  var suspects = marks.filter(mark => mark is :crossing(_)) + marks.filter(mark => mark is :name(_))
+  var clash = List<Mark>(), left = given_marks(puzzle.dances, [])
+  while not left.is_empty() {
+    invariant clash.all(mark => marks.has(mark)) and suspects.all(mark => marks.has(mark))
+    invariant left.has_no_dead_ends()
+      and every dance: Dance { left.includes(dance) == agrees(puzzle, clash, dance) }
 
-spec fn leave_nothing(possible: Possibilities, marks: [Mark]) -> Bool {
-  every dance: Dance {
-    not (possible.includes(dance) and marks.all(mark => mark.is_true_of(dance)))
-  }
-}
-
-// Lets off each mark in turn, if the rest leave no dance without it. A sheet can have over 200, and
-// trying them one by one took seconds, so this tries half of them at a time.
-fn culprits(possible: Possibilities, suspects: [Mark]) -> List<Mark> {
-  proved require leave_nothing(possible, suspects)
-  proved require possible.has_no_dead_ends() or any dance: Dance { possible.includes(dance) }
-  claim result.all(mark => suspects.has(mark)) and leave_nothing(possible, result)
-  claim every needed in result {
-    any dance: Dance {
-      possible.includes(dance) and result.all(mark => mark == needed or mark.is_true_of(dance))
+    // What's left still clashes, and a mark that was needed stays needed as others go.
+    invariant not leave_any(left, suspects)
+    invariant every needed in clash {
+      any dance: Dance {
+        agrees(puzzle, suspects, dance)
+          and clash.all(mark => mark == needed or mark.is_true_of(dance))
+      }
     }
+
+    decreases suspects.size
+
+    at = first_culprit(left, suspects)
+    clash.push(suspects[at])
+    left = given_marks(left, [suspects[at]])
+    suspects.remove_range(0, at + 1)
   }
 
-  decreases suspects.size
+  clash
+}
 
-  if possible.is_empty() { return [] }
-  if suspects.size <= 1 { return suspects }
+spec fn leave_any(possible: Possibilities, marks: [Mark]) -> Bool {
+  any dance: Dance {
+    possible.includes(dance) and marks.all(mark => mark.is_true_of(dance))
+  }
+}
 
-  (early, late) = (suspects[..suspects.size / 2], suspects[suspects.size / 2..])
-  early_culprits = culprits(given_marks(possible, late), early)
-  early_culprits + culprits(given_marks(possible, early_culprits), late)
+// The position of the first mark that those after it don't clash without. A sheet can have over
+// 200, and trying them one by one took seconds, so this searches by halves.
+fn first_culprit(possible: Possibilities, suspects: [Mark]) -> Int {
+  proved require leave_any(possible, []) and not leave_any(possible, suspects)
+  claim 0 <= result < suspects.size
+  claim not leave_any(possible, suspects[result..]) and leave_any(possible, suspects[result + 1..])
+
+  var low = 0, high = suspects.size, left = possible
+  while high - low > 1 {
+    invariant 0 <= low < high <= suspects.size
+    invariant not leave_any(possible, suspects[low..]) and leave_any(possible, suspects[high..])
+    invariant every dance: Dance {
+      left.includes(dance)
+        == (possible.includes(dance) and suspects[high..].all(mark => mark.is_true_of(dance)))
+    }
+
+    middle = (low + high) / 2
+    fewer = given_marks(left, suspects[middle..high])
+    if fewer.is_empty() { low = middle } else { (high, left) = (middle, fewer) }
+  }
+
+  low
 }

@@ -146,7 +146,11 @@ view Arrival(place: Place) {
     } else {
       <s class="initials">
         for crossing in @crossings {
-          <b class="initial" class.clashing={crossing.is_clashing} data-dancer={crossing.dancer.name}>
+          <b
+            class="initial"
+            class.clashing={crossing.is_clashing}
+            data-dancer={crossing.dancer.name}
+          >
             {crossing.dancer.initial().upper_ascii()}
           </b>
         }
