@@ -8,6 +8,7 @@ import ./place { Entry, Place }
 import ./puzzle { Puzzle }
 import ./review { agrees, follows, review, solves }
 import ./setter { Level, compose }
+import ./sheet { Sheet }
 
 pub type Hint =
   | mistake(Mark)
@@ -101,4 +102,14 @@ pub proof fn hint_is_always_there(level: Level, number: Int, marks: [Mark]) {
       if review(puzzle, marks) returns found { (hint is none) == found.is_solved }
     }
   }
+}
+
+// A wrong name is pointed out before any crossing.
+pub proof fn wrong_name_comes_first(puzzle: Puzzle, sheet: Sheet, most: Int, at: Int) {
+  require 0 <= at < sheet.entries.size and not sheet.entries[at].is_true_of(puzzle.answer)
+  claim if sheet.marks() returns marks {
+    if next_hint(puzzle, marks, most) returns hint { hint is some(:mistake(:name(_))) }
+  }
+
+  if sheet.marks() returns marks { prove marks[at] == Mark.name(sheet.entries[at]) }
 }
