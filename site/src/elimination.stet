@@ -92,7 +92,6 @@ pub fn best_elimination(puzzle: Puzzle, marks: [Mark]) -> Elimination? {
 
   var best: Elimination? = none
   for done, memory in puzzle.memories {
-    invariant if best is some(found) { found.is_exact(puzzle, marks) }
     invariant every read in puzzle.memories[..done] {
       places.all(place => is_no_worse(best, puzzle, marks, read, place))
     }
@@ -109,10 +108,6 @@ pub fn best_elimination(puzzle: Puzzle, marks: [Mark]) -> Elimination? {
       left = possible_names(narrowed, place)
       ruled_out = all_but(open[at], left)
       proof counts_survivors(puzzle, marks, memory, place, narrowed)
-      prove are_open(open[at], puzzle, marks, place)
-      prove every dancer: Dancer {
-        left.has(dancer) == survives(puzzle, marks, memory, Entry { place, dancer })
-      }
 
       prove every dancer: Dancer {
         ruled_out.has(dancer) == rules_out(puzzle, marks, memory, Entry { place, dancer })
@@ -120,7 +115,6 @@ pub fn best_elimination(puzzle: Puzzle, marks: [Mark]) -> Elimination? {
 
       if ruled_out.is_empty() { continue }
       if best is some(earlier) and earlier.left.size <= left.size { continue }
-      prove ruled_out.has(ruled_out[0])
       best = Elimination { memory, place, ruled_out, left }
     }
   }
@@ -135,7 +129,6 @@ pub fn best_elimination(puzzle: Puzzle, marks: [Mark]) -> Elimination? {
     if rules_out(puzzle, marks, memory, entry) {
       prove places.has(entry.place)
       prove is_no_worse(best, puzzle, marks, memory, entry.place)
-      prove entry == Entry { place: entry.place, dancer: entry.dancer }
     }
   }
 

@@ -110,6 +110,4 @@ pub proof fn wrong_name_comes_first(puzzle: Puzzle, sheet: Sheet, most: Int, at:
   claim if sheet.marks() returns marks {
     if next_hint(puzzle, marks, most) returns hint { hint is some(:mistake(:name(_))) }
   }
-
-  if sheet.marks() returns marks { prove marks[at] == Mark.name(sheet.entries[at]) }
 }

@@ -234,7 +234,6 @@ fn smallest_clash(puzzle: Puzzle, marks: [Mark]) -> List<Mark> {
   var suspects = marks.filter(mark => mark is :crossing(_)) + marks.filter(mark => mark is :name(_))
   var clash = List<Mark>(), left = given_marks(puzzle.dances, [])
   while not left.is_empty() {
-    invariant clash.all(mark => marks.has(mark)) and suspects.all(mark => marks.has(mark))
     invariant left.has_no_dead_ends()
       and every dance: Dance { left.includes(dance) == agrees(puzzle, clash, dance) }
 
@@ -273,7 +272,6 @@ fn first_culprit(possible: Possibilities, suspects: [Mark]) -> Int {
 
   var low = 0, high = suspects.size, left = possible
   while high - low > 1 {
-    invariant 0 <= low < high <= suspects.size
     invariant not leave_any(possible, suspects[low..]) and leave_any(possible, suspects[high..])
     invariant every dance: Dance {
       left.includes(dance)
