@@ -121,12 +121,13 @@ test "a tab that missed another's save doesn't write over it" {
   expect ring(tab, 5) == "MFN.."
 }
 
-type Move = write | type_initial | rub_out | start_over | undo | redo | take_hint
+type Move = write | type_initial | cross_out | rub_out | start_over | undo | redo | take_hint
 
 fn make(tab: BrowserTab, move: Move) {
   match move {
     :write => tab.click("Berta the baker")
     :type_initial => tab.press("b")
+    :cross_out => for key in ["x", "b"] { tab.press(key) }
     :rub_out => tab.press("backspace")
     :start_over => tab.click("Start over")
     :undo => tab.press("ctrl+z")
