@@ -72,7 +72,8 @@ Chromium.
   could be read, unless stray marks were all that was wrong with it.
 
 A puzzle is composed when it's opened. For eight dancers, that held the page for between a third of
-a second and two seconds on the machine that it was written on, even for the hardest to set.
+a second and two seconds on the machine that it was written on, even for the hardest to set. A
+move on the fullest sheet, with 224 crossings, took under a fifth of a second.
 
 ## The rules, and how they're kept
 
@@ -88,25 +89,36 @@ These are proved.
   A seat's name comes from the ring of that size, and an arrival is whoever is in that ring and
   wasn't in the one before (`proofs/memory.stet`, `place.stet`).
 - The right answer is always accepted, and nothing else is. A sheet is solved exactly when it has no
-  wrong name and every place is filled, in ink or in pencil (`review.stet`).
-- A clash is reported exactly when no dance has all of your names. The names that are marked are
-  ones that you wrote, they clash by themselves, and without any one of them the others wouldn't.
-  If there are several clashes, just one is marked (`review.stet`).
+  wrong mark and every place is filled, in ink or in pencil (`review.stet`).
+- A clash is reported exactly when no dance fits all of your marks. The marks that it blames are
+  yours, they clash by themselves, and without any one of them the others wouldn't. If there are
+  several clashes, just one is marked (`review.stet`).
 - Unless there's a clash, a name is pencilled, or a memory ticked or crossed, exactly when every
-  dance that has your names agrees on it. A player who has made no mistake is never told of one
+  dance that fits your marks agrees on it. A player who has made no mistake is never told of one
   (`review.stet`).
-- Until a puzzle is solved there's a hint, whatever you wrote and in whatever order. It points out a
-  mistake exactly when there is one. Otherwise it gives the right name for a place that's still
-  empty, which follows from your names and the memories that it points to. No fewer memories would
-  settle any place, and it never takes more than one, two or three, depending on the level
-  (`hint.stet`, `setter.stet`).
-- Working out a review or a hint always ends, and never panics.
-- The sheet that's in play has only names that suit its puzzle. Once a save has been read, a stray
-  name in it is dropped and the rest are kept. A right name is never taken for a stray one
+- A name is never written or pencilled in a place where it stands crossed out (`sheet.stet`,
+  `review.stet`).
+- A name is dimmed exactly when it isn't open or crossed out, its place has no written name, and
+  there's no clash. If all your marks are right, the right name is never dimmed (`review.stet`).
+- Until a puzzle is solved there's a hint, whatever your marks and in whatever order. It points out
+  a mistake exactly when there is one, and a wrong name before any crossing. Otherwise it gives the
+  right name for a place that's still empty, which follows from your marks and the memories that it
+  points to. No fewer memories would settle any place, and it never takes more than one, two or
+  three, depending on the level (`hint.stet`, `setter.stet`).
+- A smaller step is found exactly when some memory rules an open name out of a place. It crosses out
+  just the open names that its memory rules out of its place, and no other memory and place would
+  leave fewer. If all your marks are right, it never crosses out the right name (`elimination.stet`,
+  `play.stet`).
+- Working out a review, a hint or a smaller step always ends, and never panics.
+- The sheet that's in play has only marks that suit its puzzle. Once a save has been read, a stray
+  mark in it is dropped and the rest are kept. A right name is never taken for a stray one
   (`play.stet`, `place.stet`).
 - Writing a name adds no other, and removes none unless it was in that place or is the same
   dancer's. Writing a right name never removes another right one, so the whole answer can be
   written down (`play.stet`, `sheet.stet`).
+- Writing a name lifts its own crossing in that place, and no other. Crossing a name out rubs it out
+  if it's written there, and changes no other mark, and nor does lifting a crossing. Rub out removes
+  a place's written name or, if there's none, its crossings, and nothing else (`play.stet`).
 - Recording a puzzle keeps its sheet and any star that it has earned, and leaves every other sheet
   and star as it was. A puzzle's name in a link reads back as its level and number
   (`progress.stet`).
@@ -129,34 +141,40 @@ The proofs stop at the rules' functions. These are only tested.
   the memories are compared with a plain model that shares none of their code (`plain.tests`). So
   are reviews. For 40 puzzles of five or six people, that model tries every dance, and finds just
   the answer.
+- Which smaller step wins a tie, against that same model, and which hints offer one
+  (`elimination.tests`). That the earliest of several wrong names or crossings is the one that's
+  pointed out (`hint.tests`). That a clash blames no crossing in a place that has a written name
+  (`review.tests`), and that finding one on the fullest sheet is quick (`test/reviewing-work`).
 - That a number goes on giving the same puzzle. The memories and rings of 294 are pinned: the first
   200, 60, 20 and 10 of the four levels, and the last of each (`numbered.tests`). The setter's
   shortcut is compared with a search that tries every choice of memories (`rivals.tests`), and its
   work is bounded for 25 of the largest puzzles (`test/composing-work`).
 - That the names which suit a puzzle are just its own cast in its own places (`place.tests`).
-- That a save is read back as it was, and that a name, a puzzle or a bookmark that can't be read
-  doesn't cost the others (`progress.tests`). A save that isn't JSON, or has no list of puzzles, is
-  a fresh start. That damage is reported just when something was lost.
+- That a save is read back as it was, even one from before there were crossings, and that a name, a
+  crossing, a puzzle or a bookmark that can't be read doesn't cost the others (`progress.tests`). A
+  save that isn't JSON, or has no list of puzzles, is a fresh start. That damage is reported just
+  when something was lost.
 - That a tab takes in the newest save before each change, and stores all its work once there's room
   (`saving.tests`). That a link never counts as a turn, and which numbers can be typed
   (`shelf.tests`, `progress.stet`).
 - The sizes on a phone, and what's in view there, in Chromium at 390 by 800 with an emulated touch
-  screen (`board.tests`, `coach.tests`). No real phone has been tried.
+  screen (`board.tests`, `coach.tests`). No real phone has been tried. That no "L" or "R" touches a
+  ring's number (`layout.tests`).
 - That the page gives the rules the right puzzle, sheet and level, and shows and saves what they
   return, without writing over another tab's names (`game.stet`).
 - All that's drawn, including the replay, and the controls, undo, the address and the browser's
-  storage.
+  storage. The switch, and what crossing out shows, are in `crossing.tests`.
 
 The music is tested only for not breaking the page. Nobody has listened to it.
 
 ## The code
 
-It's all in site/src, apart from one script in test.
+It's all in site/src, apart from two scripts in test.
 
 | Part | Files |
 |-|-|
-| The rules | `dancer`, `ring`, `dance`, `memory`, `meaning`, `place`, `sheet` |
-| Solving and setting | `solver`, `deduction`, `puzzle`, `setter`, `rivals`, `review`, `hint` |
+| The rules | `dancer`, `ring`, `dance`, `memory`, `meaning`, `place`, `mark`, `sheet` |
+| Solving and setting | `solver`, `deduction`, `puzzle`, `setter`, `rivals`, `review`, `hint`, `elimination` |
 | The longer proofs | `proofs/ring`, `proofs/memory`, `proofs/solver`, `proofs/deduction` |
 | The state | `game`, `play`, `progress`, `working_copy`, `saving`, `keys` |
 | The puzzle's views | `app`, `board`, `layout`, `tray`, `memories`, `wording`, `coach`, `shelf`, `toolbar`, `guide` |
