@@ -107,6 +107,11 @@ h2 { font-family: var(--font-heading) }
   .toolbar button { min-height: 2.5rem }
 }
 
+/* On the narrowest phones, that row has no room for its icons. */
+@media (max-width: 22rem) {
+  .cross-out + .toolbar svg { display: none }
+}
+
 /* If there's the height for it, the rings and the coach stay in view while the memories scroll under
    them. coach.stet tests for this layout too. */
 @media (max-width: 60rem) and (min-height: 45rem) {

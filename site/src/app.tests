@@ -117,6 +117,14 @@ test "the largest puzzle fits a phone, with the names in reach" {
   expect ring(tab, 8) == "M......G"
 }
 
+test "the switch and Undo share one row, even on the narrowest phone" {
+  tab = open_tab("/")
+  for width in [320, 360] {
+    tab.resize(width, 720)
+    expect (tab.bounding_box("Cross out").y - tab.bounding_box("Undo").y).abs() < 5.0
+  }
+}
+
 test "the rings are numbered from the outside in, and the mayor's left is clockwise" {
   tab = open_tab("/")
   expect tab.texts(css(".band text")) == ["5", "4", "3"]
