@@ -13,7 +13,7 @@
   --rope: #c5a56c;
   --hint: #1fa8c9;
   --alarm: #d81e06;
-  --slash: rgb(46 36 48 / 0.8);
+  --strike: rgb(46 36 48 / 0.8);
 }
 
 /* Each dancer's clothes are dark enough to be read as text, and to carry white text. */

@@ -17,7 +17,7 @@
 .plate { stroke: var(--dancer, var(--sheet)); stroke-width: 34 }
 .given-name { fill: white; font: 600 19px var(--font-heading); pointer-events: none }
 .initial text { fill: var(--dancer); font: 600 16px var(--font-sans); text-anchor: middle; dominant-baseline: central }
-.initial path { stroke: var(--slash); stroke-width: 1.2; stroke-linecap: round }
+.initial path { stroke: var(--strike); stroke-width: 1.2; stroke-linecap: round }
 .clashing rect { fill: var(--alarm) }
 .clashing text { fill: white }
 

@@ -160,7 +160,7 @@ view Seat(track: Track, seat: Int) {
 view Initial(crossing: Crossing, ...g) {
   <g class="initial" class.clashing={crossing.is_clashing} data-dancer={crossing.dancer.name} ...>
     if crossing.is_clashing { <rect x="-6" y="-8" width="12" height="16" rx="3"/> }
-    <path d="M -6 3.5 L 6 -3.5"/>
+    <path d="M -7 0.5 H 7"/>
     <text>{crossing.dancer.initial().upper_ascii()}</text>
   </g>
 }

@@ -20,7 +20,7 @@ pub view Guide() {
         "Choose it again to lift the crossing. A small × marks a place whose crossings don’t show."
       </li>
       <li>"Pale names follow from your names and crossings. A ★ marks a ring’s newcomer."</li>
-      <li>"When you choose a place, the names that those leave no room for are dimmed."</li>
+      <li>"When you choose a place, anyone that your names and crossings rule out is dimmed."</li>
       if board.is_narrow { <li>"Tap a ring to widen it."</li> }
       <li>"Every memory is true, and exactly one dance fits them all."</li>
     </ul>

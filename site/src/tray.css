@@ -52,9 +52,9 @@
 .arrival[aria-pressed=true] { box-shadow: 0 0 0 4px var(--senyera-gold) }
 .arrival.hinted { box-shadow: 0 0 0 4px var(--hint) }
 
-/* Four initials go on a line. A slash leaves them easier to read than a level stroke would. */
+/* Four initials go on a line. */
 .initials { display: flex; flex-wrap: wrap; justify-content: center; max-width: 44px; text-decoration: none }
-.initial { width: 11px; border-radius: 3px; background: linear-gradient(150deg, transparent calc(50% - 0.8px), var(--slash) 50%, transparent calc(50% + 0.8px)); color: var(--dancer); font: 600 13px/14px var(--font-sans); text-align: center }
+.initial { width: 11px; border-radius: 3px; background: linear-gradient(var(--strike) 0 0) center / 100% 1px no-repeat; color: var(--dancer); font: 600 13px/14px var(--font-sans); text-align: center }
 .initial.clashing { background-color: var(--alarm); color: white }
 .has-crossings { position: absolute; inset: -0.3rem auto auto -0.1rem; width: 1rem; border: 1px solid; border-radius: 50%; background: var(--sheet); color: #6b4a2f; font: 700 0.85rem/0.875rem var(--font-sans); text-align: center }
 
