@@ -35,19 +35,30 @@ Chromium.
   be chosen.
 - Start over doesn't ask first, since it can be undone. Undo is forgotten at a reload, at a turn to
   another puzzle, or when another tab changes the sheet. The star is kept.
+- "Set aside" moves a memory to the end of the list and greys it, and "Bring back" returns it. Each
+  part of the list keeps the puzzle's order. The button keeps the focus, and the page doesn't scroll
+  after it. A memory that's set aside still gets its tick or its cross, and can still object. Either
+  button puts away any hint that's showing, and leaves chosen whatever was.
+- Setting aside isn't saved, Undo and Redo ignore it, and it doesn't count as writing in a puzzle,
+  so Start over stays disabled while the sheet is blank. Every memory comes back at Start over, even
+  if that's undone, and at a reload or in another puzzle. Another tab's change brings none back.
 - A hint points out the earliest wrong name, or else the earliest wrong crossing, or else a place
-  and the fewest memories that settle it. It gives the name only if you ask again, and then writes
-  it whether the switch is on or off.
-- A hint of two or three memories also offers a smaller step, if any one memory rules an open name
-  out of a place. That's the memory and place that leave the fewest names open there. Ties go to the
-  memory that's listed first, then the smaller ring, then its arrival, then its seats clockwise.
-  "Cross them out" crosses out just the open names that it rules out there, as one change.
+  and the fewest memories that settle it, of those that aren't set aside. It gives the name only if
+  you ask again, and then writes it whether the switch is on or off.
+- A hint takes at most one, two or three memories, depending on the level. If so few can't settle a
+  place without one that's set aside, you get the hint that you'd have had with none set aside. It
+  brings back just the memories that it outlines, and says so.
+- A hint of two or three memories also offers a smaller step, if any one memory that isn't set aside
+  rules an open name out of a place. That's the memory and place that leave the fewest names open
+  there. Ties go to the memory that's listed first, then the smaller ring, then its arrival, then
+  its seats clockwise. "Cross them out" crosses out just the open names that it rules out there, as
+  one change.
 - On a narrow screen, the ring that you're working on is drawn wider than the rest. A tap anywhere
-  on a ring widens it, and so does a hint or a name that's written there. At 390 by 800, its seats
-  and the switch are at least 40 pixels each way, and its names, its initials and the guides to left
-  and right at least 12. Undo and the switch stay beside the names. If the screen is at least 720
-  pixels high, the rings and the hint's message stay in view too, and a hint or a smaller step
-  scrolls to the first memory that it outlines.
+  on a ring widens it, and so does a hint or a name that's written there. At 390 by 800, its seats,
+  the switch and each memory's button are at least 40 pixels each way, and its names, its initials
+  and the guides to left and right at least 12. Undo and the switch stay beside the names. If the
+  screen is at least 720 pixels high, the rings and the hint's message stay in view too, and a hint
+  or a smaller step scrolls to the first memory that it outlines.
 - A ring's number moves to the mayor's other side while the "L" of a chosen seat would hide it.
 - There are four levels, of five to eight dancers, with 9,999 numbered puzzles in each. A level has
   a most difficulty, and no least. The address names the puzzle, so you can send it to a friend.
