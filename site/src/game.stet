@@ -3,7 +3,9 @@ import router
 import storage
 import extra/undo
 import ./dancer { Dancer }
+import ./desk { Desk }
 import ./hint { Hint, next_hint }
+import ./memory { Memory }
 import ./place { Crossing, Entry, Look, Place, name_at, open_places }
 import ./play { Play }
 import ./progress { PuzzleId }
@@ -26,7 +28,7 @@ live other_tabs = storage.watch(saving.key, on.outside_change: follow_other_tabs
 live linked = PuzzleId.parse(router.query("puzzle") else "")
 
 pub var pick = Pick.nothing
-pub var hint: Hint? = none
+pub var desk = Desk()
 
 // While this is on, whatever would write a name crosses it out instead.
 pub var is_crossing = false
@@ -48,6 +50,7 @@ pub live is_blank = @marks.is_empty()
 pub live can_undo = @history.can_undo()
 pub live can_redo = @history.can_redo()
 pub live findings = review(@puzzle, @marks)
+pub live hint = @desk.hint
 pub live smaller_step = @hint?.smaller_step(@puzzle, @marks)
 pub live can_rub_out = @pick is :place(place) and not @sheet.is_blank_at(place)
 
@@ -166,6 +169,7 @@ pub fn rub_out() {
 pub fn start_over() {
   before_change()
   @history.change(edit @play, it => it = Play(it.id, Sheet()))
+  @desk = Desk()
   drop_pick()
   after_change()
 }
@@ -180,13 +184,15 @@ pub fn redo_change() {
   if @history.redo(edit @play) { after_change() }
 }
 
+pub fn flip_memory(memory: Memory) { @desk.flip(memory) }
+
 pub fn ask_for_hint() { show(next_hint(@puzzle, @marks, @current.level.at_once)) }
 
 pub fn ask_for_smaller_step() { show(@smaller_step) }
 
-fn show(take hint: Hint?) {
-  @hint = hint
-  given = @hint else return
+fn show(hint: Hint?) {
+  given = hint else return
+  @desk.show(given)
   work_on(given.place())
   @pick = :place(given.place())
 }
@@ -211,7 +217,7 @@ pub fn take_hint() {
 fn before_change() { follow_other_tabs() }
 
 fn after_change() {
-  @hint = none
+  @desk.put_hint_away()
   if @findings.is_solved { drop_pick() }
 
   saving.record(@current, @sheet, @findings.is_solved)
@@ -229,11 +235,12 @@ fn load(take play: Play) {
   if play.id != @current {
     work_on_ring(play.id.level.size)
     @is_crossing = false
+    @desk = Desk()
   }
 
   @play = play
   @history.clear()
-  @hint = none
+  @desk.put_hint_away()
   drop_pick()
 }
 

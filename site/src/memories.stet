@@ -10,25 +10,28 @@ pub view Memories() {
   <section class="memories" aria-labelledby="memories-title">
     <h2 id="memories-title">"What they remember"</h2>
     <ol>
-      for at, memory in game.puzzle.memories key at {
-        <Card id="memory-{at}" memory={memory} verdict={game.findings.verdicts[at]}/>
+      for at in game.desk.listing(game.puzzle.memories) key at {
+        <Card at={at} memory={game.puzzle.memories[at]} verdict={game.findings.verdicts[at]}/>
       }
     </ol>
   </section>
 }
 
-view Card(memory: Memory, verdict: Verdict, ...li) {
+view Card(at: Int, memory: Memory, verdict: Verdict) {
+  live is_aside = game.desk.aside.has(memory)
+
   <li
+    id="memory-{at}"
     class="memory"
+    class.aside={@is_aside}
     data-verdict={verdict.name}
     class.hinted={game.hint?.points_to(memory) else false}
-    ...
   >
     <Portrait dancer={memory.speaker}/>
-    <div>
+    <div id="memory-{at}-words">
       <cite data-dancer={memory.speaker.name}>{memory.speaker.full_name()}</cite>
       <p>
-        for at, piece in sentence(memory.recalls) key at {
+        for index, piece in sentence(memory.recalls) key index {
           match piece {
             :words(text) => "{text}"
             :stressed(text) => <strong>{text}</strong>
@@ -36,6 +39,7 @@ view Card(memory: Memory, verdict: Verdict, ...li) {
           }
         }
       </p>
+      if @is_aside { <span class="sr-only">"This is set aside."</span> }
     </div>
     <span class="verdict">
       match verdict {
@@ -48,5 +52,8 @@ view Card(memory: Memory, verdict: Verdict, ...li) {
         }
       }
     </span>
+    <button aria-describedby="memory-{at}-words" on.click={game.flip_memory(memory)}>
+      if @is_aside { "Bring back" } else { "Set aside" }
+    </button>
   </li>
 }

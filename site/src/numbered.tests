@@ -2,8 +2,9 @@
 // same puzzle. If one of these fails, undo the change to the setter, and leave the figures alone.
 import codec
 import sha256
-import test_tabs { css, open_tab }
+import test_tabs { open_tab }
 import ./helpers { spell }
+import ./playing { memories }
 import ./progress { last_number }
 import ./setter { Level, compose }
 
@@ -28,23 +29,17 @@ test "the numbered puzzles keep their memories and their answers" {
   expect fingerprint(:festa, 10) == "c3dfe14f7e710a54"
 }
 
-fn memories_at(link: Str) -> List<Text> {
-  tab = open_tab(link)
-  (speakers, sentences) = (tab.texts(css(".memory cite")), tab.texts(css(".memory p")))
-  List.filled_by(speakers.size, at => "{speakers[at].cut(' ').0}: {sentences[at]}")
-}
-
 // The test above runs as native code, and this one runs the JavaScript that players get.
 test "links to the harder levels go on showing the same memories" with test_tabs {
   set_time_limit(2m)
-  expect memories_at("/?puzzle=market-1") == [
+  expect memories(open_tab("/?puzzle=market-1")) == [
     "Núria: When there were six of us, the painter held my right hand.",
     "Ferran: I held the painter’s hand until the nurse arrived.",
     "Laia: I held the baker’s hand until the tailor arrived.",
     "Ferran: When there were four of us, I stood directly opposite the painter.",
     "Berta: I held the painter’s hand until the librarian arrived.",
   ]
-  expect memories_at("/?puzzle=festa-1") == [
+  expect memories(open_tab("/?puzzle=festa-1")) == [
     "Ferran: When there were eight of us, the gardener held my left hand.",
     "Pau: When I stepped in, that made four of us.",
     "Laia: I was one of the three who opened the dance.",

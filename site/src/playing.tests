@@ -88,3 +88,10 @@ pub fn is_on_screen(tab: BrowserTab, target: Str) -> Bool {
   box = tab.bounding_box(target)
   box.x >= 0.0 and box.x + box.width <= 390.0 and box.y >= 0.0 and box.y + box.height <= 800.0
 }
+
+// The memories that match a selector, from the top of the list, as "Pau: I never held…".
+pub fn memories(tab: BrowserTab, selector: Str = "") -> List<Text> {
+  speakers = tab.texts(css(".memory{selector} cite"))
+  sentences = tab.texts(css(".memory{selector} p"))
+  List.filled_by(speakers.size, at => "{speakers[at].cut(' ').0}: {sentences[at]}")
+}

@@ -1,0 +1,35 @@
+// What the player has in front of them besides the sheet. None of it is saved or undone.
+import ./hint { Hint }
+import ./memory { Memory }
+
+pub type Desk { pub readonly aside: List<Memory>, pub readonly hint: Hint? }
+
+pub fn Desk.new() -> Desk {
+  claim result.aside.is_empty() and result.hint is none
+
+  Desk { aside: [], hint: none }
+}
+
+// Sets the memory aside, or brings it back if it was.
+pub fn Desk.flip(edit self, memory: Memory) {
+  claim @hint is none
+  claim every other: Memory {
+    @aside.has(other) == ((old @aside).has(other) != (other == memory))
+  }
+
+  @hint = none
+  if @aside.has(memory) { @aside.retain(other => other != memory) } else { @aside.push(memory) }
+}
+
+pub fn Desk.show(edit self, take hint: Hint) { @hint = hint }
+
+pub fn Desk.put_hint_away(edit self) {
+  claim @hint is none and @aside == old @aside
+
+  @hint = none
+}
+
+// The positions of the memories, in the order that they're listed.
+pub fn Desk.listing(self, memories: [Memory]) -> List<Int> {
+  List.filled_by(memories.size, at => at).sorted_by(at => @aside.has(memories[at]))
+}

@@ -1,0 +1,119 @@
+import test_tabs { BrowserTab, css, in_row, open_tab, wait }
+import ./playing {
+  arrivals, cross_out_in, memories, ring, solve_first_puzzle, status, turn_to, write_in,
+}
+
+with test_tabs
+
+// The memories of Rehearsal No. 3, in its order.
+const three_of_us = "Núria: When there were three of us, the mayor held my right hand."
+const montses = "Montse: I held the nurse’s hand until the baker arrived."
+const four_of_us = "Núria: When there were four of us, I stood directly opposite the mayor."
+const bertas = "Berta: I held the mayor’s hand until the painter arrived."
+
+// This one is from Rehearsal No. 1.
+const opposite_nurse = "Montse: When there were four of us, I stood directly opposite the nurse."
+
+fn button(memory: Str, label: Str) -> Text { in_row(memory.cut_text(": ").1 else memory, label) }
+
+fn set_aside(tab: BrowserTab, memory: Str) { tab.click(button(memory, "Set aside")) }
+
+fn bring_back(tab: BrowserTab, memory: Str) { tab.click(button(memory, "Bring back")) }
+
+fn aside(tab: BrowserTab) -> List<Text> {
+  greyed = memories(tab, ".aside")
+  expect tab.count(css(".memory button", text: "Bring back")) == greyed.size
+  expect tab.count(css(".memory .sr-only", text: "This is set aside.")) == greyed.size
+  greyed
+}
+
+test "the keyboard sets memories aside, in the puzzle's order, and nothing is saved" {
+  tab = open_tab("/?puzzle=rehearsal-3")
+  tab.press_in(button(bertas, "Set aside"), "enter")
+  tab.press_in(button(montses, "Set aside"), "space")
+  expect memories(tab) == [three_of_us, four_of_us, montses, bertas]
+  expect aside(tab) == [montses, bertas] and tab.is_focused(button(montses, "Bring back"))
+  expect tab.is_disabled("Undo") and tab.is_disabled("Start over")
+  expect tab.stored_keys(:local).is_empty() and tab.stored_keys(:session).is_empty()
+
+  tab.reload()
+  expect aside(tab).is_empty() and memories(tab) == [three_of_us, montses, four_of_us, bertas]
+  set_aside(tab, montses)
+  turn_to(tab, "Next")
+  expect aside(tab).is_empty()
+  turn_to(tab, "Previous")
+  expect aside(tab).is_empty() and memories(tab) == [three_of_us, montses, four_of_us, bertas]
+}
+
+test "a button keeps the focus as its memory goes down the list and back, however far" {
+  set_time_limit(2m)
+  tab = open_tab("/?puzzle=rehearsal-3")
+
+  // This moves the test to Chromium, where moving an element can cost it the focus.
+  expect not tab.overflows_horizontally(css("html"))
+  for memory in [three_of_us, montses, four_of_us, bertas] {
+    tab.press_in(button(memory, "Set aside"), "enter")
+    expect aside(tab) == [memory] and tab.is_focused(button(memory, "Bring back"))
+    tab.press("enter")
+    expect aside(tab).is_empty() and tab.is_focused(button(memory, "Set aside"))
+  }
+}
+
+test "a memory that's set aside still objects and is ticked, until Start over brings it back" {
+  tab = open_tab("/")
+  set_aside(tab, opposite_nurse)
+  write_in(tab, "seat-4-2", "p")
+  expect memories(tab, ".aside[data-verdict=broken]") == [opposite_nurse]
+  expect status(tab) == "That isn’t how Montse the mayor remembers it."
+  tab.click("Hint")
+  expect status(tab) == "Pau doesn’t belong in the place that’s outlined in blue."
+
+  write_in(tab, "seat-4-2", "n")
+  expect memories(tab, ".aside[data-verdict=kept]") == [opposite_nurse]
+  tab.click("Undo")
+  expect ring(tab, 4) == "M.P." and aside(tab) == [opposite_nurse]
+  tab.click("Redo")
+  expect ring(tab, 4) == "M.N." and aside(tab) == [opposite_nurse]
+  tab.click("Start over")
+  expect aside(tab).is_empty()
+  tab.click("Undo")
+  expect ring(tab, 4) == "M.N." and aside(tab).is_empty()
+}
+
+// Everything that the sheet decides, and what's saved of it.
+fn findings(tab: BrowserTab) -> List<List<Text>> {
+  [
+    [ring(tab, 3), ring(tab, 4), ring(tab, 5), arrivals(tab), status(tab)],
+    tab.texts(css(".initial, .solved-count")),
+    tab.texts(css("[data-standing=dimmed] b")),
+    memories(tab, "[data-verdict=kept]").sorted(),
+    memories(tab, "[data-verdict=broken]").sorted(),
+    [tab.stored(:local, "sardana") else panic("nothing was saved")],
+  ]
+}
+
+test "setting memories aside changes no mark, pencilled or dimmed name, tick, cross or star" {
+  tab = open_tab("/")
+  solve_first_puzzle(tab)
+  tab.click("Start over")
+  write_in(tab, "seat-4-2", "n")
+  write_in(tab, "seat-4-1", "p")
+  write_in(tab, "arrival-4", "n")
+  cross_out_in(tab, "seat-5-4", "b")
+  before = findings(tab)
+  expect before.all(part => not part.is_empty()) and ring(tab, 3) == "Mp."
+
+  listed = memories(tab)
+  for memory in listed + listed {
+    if aside(tab).has(memory) { bring_back(tab, memory) } else { set_aside(tab, memory) }
+    expect findings(tab) == before
+  }
+}
+
+test "another tab's change to the sheet brings no memory back, and that tab has none aside" {
+  (tab, other) = (open_tab("/"), open_tab("/"))
+  set_aside(tab, opposite_nurse)
+  write_in(other, "seat-4-2", "n")
+  wait(1s)
+  expect ring(tab, 4) == "M.N." and aside(tab) == [opposite_nurse] and aside(other).is_empty()
+}
