@@ -41,7 +41,15 @@ live message: Text = if game.open.running {
 } else if game.findings.is_solved {
   "That’s just how it went!"
 } else {
-  game.hint.map(hint => advice(hint)) else @problem else @prompt
+  game.hint.map(hint => preface(game.desk.brought_back) + advice(hint)) else @problem else @prompt
+}
+
+fn preface(brought_back: Int) -> Text {
+  match brought_back {
+    0 => ""
+    1 => "This hint brings back a memory that you set aside. "
+    else => "This hint brings back {in_words(brought_back)} memories that you set aside. "
+  }
 }
 
 fn advice(hint: Hint) -> Text {

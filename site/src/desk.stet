@@ -2,12 +2,19 @@
 import ./hint { Hint }
 import ./memory { Memory }
 
-pub type Desk { pub readonly aside: List<Memory>, pub readonly hint: Hint? }
+pub type Desk {
+  pub readonly aside: List<Memory>,
+  pub readonly hint: Hint?,
+  // How many memories came back when the hint was given.
+  pub readonly brought_back: Int,
+}
+  // A hint never outlines a memory while it's set aside.
+  claim if @hint is some(hint) { not @aside.any(memory => hint.points_to(memory)) }
 
 pub fn Desk.new() -> Desk {
   claim result.aside.is_empty() and result.hint is none
 
-  Desk { aside: [], hint: none }
+  Desk { aside: [], hint: none, brought_back: 0 }
 }
 
 // Sets the memory aside, or brings it back if it was.
@@ -21,7 +28,17 @@ pub fn Desk.flip(edit self, memory: Memory) {
   if @aside.has(memory) { @aside.retain(other => other != memory) } else { @aside.push(memory) }
 }
 
-pub fn Desk.show(edit self, take hint: Hint) { @hint = hint }
+// Brings back any memories that the hint can't do without, and no others.
+pub fn Desk.show(edit self, take hint: Hint) {
+  claim @hint == hint
+  claim every memory: Memory {
+    @aside.has(memory) == ((old @aside).has(memory) and not hint.points_to(memory))
+  }
+
+  @brought_back = @aside.count(memory => hint.points_to(memory))
+  @aside.retain(memory => not hint.points_to(memory))
+  @hint = hint
+}
 
 pub fn Desk.put_hint_away(edit self) {
   claim @hint is none and @aside == old @aside

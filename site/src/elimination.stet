@@ -60,16 +60,18 @@ spec fn are_open(names: [Dancer], puzzle: Puzzle, marks: [Mark], place: Place) -
 }
 
 // Of all the ways for one memory to rule an open name out of a place, this is the one that leaves
-// the fewest open there. Ties go to the first memory, and then to the first of `open_places`.
-pub fn best_elimination(puzzle: Puzzle, marks: [Mark]) -> Elimination? {
+// the fewest open there. Ties go to the first memory, and then to the first of `open_places`. The
+// memories that are set `aside` are passed over.
+pub fn best_elimination(puzzle: Puzzle, marks: [Mark], aside: [Memory]) -> Elimination? {
   claim never panics
   claim terminates
-  claim if result is some(best) { best.is_exact(puzzle, marks) }
+  claim if result is some(best) { best.is_exact(puzzle, marks) and not aside.has(best.memory) }
 
-  // There's one whenever any memory rules any name out, and no other would leave fewer names.
+  // There's one whenever a memory that isn't set aside rules a name out, and no other such memory
+  // would leave fewer names.
   claim every memory in puzzle.memories {
     every entry: Entry {
-      if rules_out(puzzle, marks, memory, entry) {
+      if not aside.has(memory) and rules_out(puzzle, marks, memory, entry) {
         result is some(best) and best.left.size <= count_left(puzzle, marks, memory, entry.place)
       }
     }
@@ -90,16 +92,20 @@ pub fn best_elimination(puzzle: Puzzle, marks: [Mark]) -> Elimination? {
     }
   }
 
+  memories = puzzle.memories_but(aside)
   var best: Elimination? = none
-  for done, memory in puzzle.memories {
-    invariant every read in puzzle.memories[..done] {
+  for done, memory in memories {
+    invariant every read in memories[..done] {
       places.all(place => is_no_worse(best, puzzle, marks, read, place))
     }
 
     narrowed = given_memories(possible, [memory])
     for at, place in places {
-      invariant if best is some(found) { found.is_exact(puzzle, marks) }
-      invariant every read in puzzle.memories[..done] {
+      invariant if best is some(found) {
+        found.is_exact(puzzle, marks) and not aside.has(found.memory)
+      }
+
+      invariant every read in memories[..done] {
         places.all(other => is_no_worse(best, puzzle, marks, read, other))
       }
 
@@ -119,7 +125,7 @@ pub fn best_elimination(puzzle: Puzzle, marks: [Mark]) -> Elimination? {
     }
   }
 
-  prove every memory in puzzle.memories {
+  prove every memory in memories {
     every entry: Entry {
       if rules_out(puzzle, marks, memory, entry) {
         best is some(found) and found.left.size <= count_left(puzzle, marks, memory, entry.place)

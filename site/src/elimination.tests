@@ -15,13 +15,15 @@ test "the smaller step is the one that the plain model chooses" (number: Number,
   (written, crossed_out) = (rng.below(4), rng.below(16))
   marks = as_names(rng.sample(plain.names_in(answer), written))
     + as_crossings(rng.sample(plain.absences_in(answer), crossed_out))
+  count = if rng.below(2) == 0 { 0 } else { rng.below(puzzle.memories.size + 1) }
+  aside = rng.sample(puzzle.memories, count)
 
-  found = best_elimination(puzzle, marks).map(step => {
+  found = best_elimination(puzzle, marks, aside).map(step => {
     (step.memory, Set.of(step.ruled_out.map(dancer => Entry { place: step.place, dancer })))
   })
 
-  expect found
-    == plain.smaller_step(plain.having(plain.every_dance(level.size), marks), puzzle.memories)
+  rest = puzzle.memories.filter(memory => not aside.has(memory))
+  expect found == plain.smaller_step(plain.having(plain.every_dance(level.size), marks), rest)
 }
 
 fn outlined(tab: BrowserTab) -> List<Text> { tab.texts(css(".memory.hinted p")) }

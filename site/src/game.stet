@@ -51,7 +51,7 @@ pub live can_undo = @history.can_undo()
 pub live can_redo = @history.can_redo()
 pub live findings = review(@puzzle, @marks)
 pub live hint = @desk.hint
-pub live smaller_step = @hint?.smaller_step(@puzzle, @marks)
+pub live smaller_step = @hint?.smaller_step(@puzzle, @marks, @desk.aside)
 pub live can_rub_out = @pick is :place(place) and not @sheet.is_blank_at(place)
 
 // The player's place in this level, while some other puzzle is open.
@@ -186,7 +186,7 @@ pub fn redo_change() {
 
 pub fn flip_memory(memory: Memory) { @desk.flip(memory) }
 
-pub fn ask_for_hint() { show(next_hint(@puzzle, @marks, @current.level.at_once)) }
+pub fn ask_for_hint() { show(next_hint(@puzzle, @marks, @desk.aside, @current.level.at_once)) }
 
 pub fn ask_for_smaller_step() { show(@smaller_step) }
 

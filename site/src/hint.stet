@@ -32,10 +32,10 @@ pub fn Hint.points_to(self, memory: Memory) -> Bool {
 }
 
 // What's offered beside a hint that takes more than one memory.
-pub fn Hint.smaller_step(self, puzzle: Puzzle, marks: [Mark]) -> Hint? {
+pub fn Hint.smaller_step(self, puzzle: Puzzle, marks: [Mark], aside: [Memory]) -> Hint? {
   :deduction(memories, _) = self else return none
   if memories.size == 1 { return none }
-  :elimination(try best_elimination(puzzle, marks))
+  :elimination(try best_elimination(puzzle, marks, aside))
 }
 
 // Whether it takes these memories to settle this name, which the marks alone leave open.
@@ -49,8 +49,20 @@ spec fn newly_settle(puzzle: Puzzle, marks: [Mark], memories: [Memory], entry: E
     }
 }
 
-// Points out the first mark that's wrong, or else a place that at most `most` memories settle.
-pub fn next_hint(puzzle: Puzzle, marks: [Mark], most: Int) -> Hint? {
+// Whether it would take more than `most` memories to settle any name, without those set aside.
+spec fn need_more(puzzle: Puzzle, marks: [Mark], aside: [Memory], most: Int) -> Bool {
+  every memories: List<Memory> {
+    every entry: Entry {
+      if memories.size <= most and not memories.any(memory => aside.has(memory)) {
+        not newly_settle(puzzle, marks, memories, entry)
+      }
+    }
+  }
+}
+
+// Points out the first mark that's wrong, or else a place that at most `most` memories settle. It
+// turns to those that are set `aside` only if the others leave the player stuck.
+pub fn next_hint(puzzle: Puzzle, marks: [Mark], aside: [Memory], most: Int) -> Hint? {
   claim never panics
   claim terminates
   claim if never_sticks(puzzle.size(), puzzle.memories, most) {
@@ -69,15 +81,17 @@ pub fn next_hint(puzzle: Puzzle, marks: [Mark], most: Int) -> Hint? {
 
   claim if result is some(:deduction(_, entry)) { entry.is_true_of(puzzle.answer) }
 
-  // The memories that it points to really are enough, and no fewer would settle any name.
+  // The memories that it points to really are enough, and no fewer would settle any name without
+  // those that are set aside.
   claim if result is some(:deduction(memories, entry)) {
     newly_settle(puzzle, marks, memories, entry)
       and 1 <= memories.size <= most
-      and every fewer: List<Memory> {
-        every other: Entry {
-          if fewer.size < memories.size { not newly_settle(puzzle, marks, fewer, other) }
-        }
-      }
+      and need_more(puzzle, marks, aside, memories.size - 1)
+  }
+
+  // It takes one that's set aside only if it has to, and then no fewer of them all would do.
+  claim if result is some(:deduction(memories, _)) and memories.any(memory => aside.has(memory)) {
+    need_more(puzzle, marks, aside, most) and need_more(puzzle, marks, [], memories.size - 1)
   }
 
   // Its place is on the board, and has no name in it yet, whether written or pencilled.
@@ -91,23 +105,32 @@ pub fn next_hint(puzzle: Puzzle, marks: [Mark], most: Int) -> Hint? {
     return :mistake(wrong)
   }
 
-  deduction = try next_deduction(given_marks(puzzle.dances, marks), puzzle.memories, most)
+  possible = given_marks(puzzle.dances, marks)
+  deduction = next_deduction(possible, puzzle.memories_but(aside), most)
+    else try next_deduction(possible, puzzle.memories, most)
   :deduction(deduction.memories, deduction.entries[0])
 }
 
-// Nobody is left with an unsolved puzzle and no hint, whatever their marks and in whatever order.
-pub proof fn hint_is_always_there(level: Level, number: Int, marks: [Mark]) {
+// Nobody is left with an unsolved puzzle and no hint, whatever their marks and in whatever order,
+// and whatever they've set aside.
+pub proof fn hint_is_always_there(level: Level, number: Int, marks: [Mark], aside: [Memory]) {
   claim if compose(level, number) returns puzzle {
-    if next_hint(puzzle, marks, level.at_once) returns hint {
+    if next_hint(puzzle, marks, aside, level.at_once) returns hint {
       if review(puzzle, marks) returns found { (hint is none) == found.is_solved }
     }
   }
 }
 
 // A wrong name is pointed out before any crossing.
-pub proof fn wrong_name_comes_first(puzzle: Puzzle, sheet: Sheet, most: Int, at: Int) {
+pub proof fn wrong_name_comes_first(
+  puzzle: Puzzle,
+  sheet: Sheet,
+  aside: [Memory],
+  most: Int,
+  at: Int,
+) {
   require 0 <= at < sheet.entries.size and not sheet.entries[at].is_true_of(puzzle.answer)
   claim if sheet.marks() returns marks {
-    if next_hint(puzzle, marks, most) returns hint { hint is some(:mistake(:name(_))) }
+    if next_hint(puzzle, marks, aside, most) returns hint { hint is some(:mistake(:name(_))) }
   }
 }

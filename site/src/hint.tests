@@ -12,7 +12,7 @@ test "hints alone solve any puzzle, one new name at a time" {
   for level in Level.all {
     puzzle = compose(level, 3)
     var marks = List<Mark>()
-    while next_hint(puzzle, marks, level.at_once) is some(:deduction(memories, entry)) {
+    while next_hint(puzzle, marks, [], level.at_once) is some(:deduction(memories, entry)) {
       expect 1 <= memories.size <= level.at_once and not review(puzzle, marks).names.has(entry)
       marks.push(:name(entry))
     }
@@ -30,7 +30,7 @@ fn expect_hints_finish(level: Level, number: Int, seed: Int, per_name: Int = 0) 
   for count in 1..=level.size {
     var marks =
       as_names(rng.sample(answer, count)) + as_crossings(rng.sample(absences, count * per_name))
-    while next_hint(puzzle, marks, level.at_once) is some(:deduction(_, entry)) {
+    while next_hint(puzzle, marks, [], level.at_once) is some(:deduction(_, entry)) {
       expect answer.has(entry) and not review(puzzle, marks).names.has(entry)
       marks.push(:name(entry))
     }
@@ -53,6 +53,30 @@ test "hints finish a puzzle from any right names and crossings" (number: Number,
   for level in [Level.rehearsal, :sunday] { expect_hints_finish(level, number, seed, per_name: 4) }
 }
 
+test "a hint takes the memories that the plain model does, whichever are set aside" (
+  number: Number,
+  seed: Int,
+) {
+  set_time_limit(2m)
+  var rng = random.new(seed)
+  level = if rng.below(4) == 0 { Level.sunday } else { Level.rehearsal }
+  puzzle = compose(level, number)
+  answer = plain.rings_of(puzzle.answer)
+  (written, crossed_out, count) = (rng.below(4), rng.below(16), rng.below(puzzle.memories.size + 1))
+  marks = as_names(rng.sample(plain.names_in(answer), written))
+    + as_crossings(rng.sample(plain.absences_in(answer), crossed_out))
+  aside = rng.sample(puzzle.memories, count)
+
+  dances = plain.having(plain.every_dance(level.size), marks)
+  rest = puzzle.memories.filter(memory => not aside.has(memory))
+  found = next_hint(puzzle, marks, aside, level.at_once)
+  if plain.fewest_that_settle(dances, rest, level.at_once) is some(fewest) {
+    expect found is some(:deduction(memories, _)) and memories == fewest
+  } else {
+    expect found == next_hint(puzzle, marks, [], level.at_once)
+  }
+}
+
 test "a wrong name is pointed out before any crossing, and then the earliest wrong crossing" {
   var sheet = Sheet()
   for entry in [seated(3, 1, :nurse), arriving(5, :fisherman), seated(3, 1, :baker)] {
@@ -60,9 +84,10 @@ test "a wrong name is pointed out before any crossing, and then the earliest wro
   }
 
   sheet.write(seated(4, 1, :nurse))
-  expect next_hint(small_puzzle(), sheet.marks(), 1) == Hint.mistake(:name(seated(4, 1, :nurse)))
+  expect next_hint(small_puzzle(), sheet.marks(), [], 1)
+    == Hint.mistake(:name(seated(4, 1, :nurse)))
   sheet.rub_out(:seat(4, 1))
-  expect next_hint(small_puzzle(), sheet.marks(), 1)
+  expect next_hint(small_puzzle(), sheet.marks(), [], 1)
     == Hint.mistake(:crossing(arriving(5, :fisherman)))
 }
 

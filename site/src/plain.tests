@@ -137,6 +137,25 @@ pub fn dimmed(everything: [Rings], marks: [Mark]) -> List<Entry> {
   names
 }
 
+// The fewest of the memories that settle another name, and of those the ones that come first.
+pub fn fewest_that_settle(dances: [Rings], memories: [Memory], most: Int) -> List<Memory>? {
+  known = shared_names(dances).size
+  for count in 1..=most {
+    for chosen in choices(memories, count) {
+      left = dances.filter(rings => chosen.all(memory => is_true(memory, rings)))
+      if shared_names(left).size > known { return chosen }
+    }
+  }
+
+  none
+}
+
+fn choices(memories: [Memory], count: Int) -> List<List<Memory>> {
+  if count == 0 { return [[]] }
+  first = memories.first() else return []
+  choices(memories[1..], count - 1).map(rest => [first] + rest) + choices(memories[1..], count)
+}
+
 // The memory, place and ruled-out names of the smaller step, if there is one.
 pub fn smaller_step(dances: [Rings], memories: [Memory]) -> (Memory, Set<Entry>)? {
   open = open_names(dances).keys()

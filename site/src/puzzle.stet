@@ -38,6 +38,10 @@ pub fn Puzzle.of(take dances: Possibilities, take memories: List<Memory>) -> Puz
 
 pub fn Puzzle.size(self) -> Int { @answer.size }
 
+pub fn Puzzle.memories_but(self, aside: [Memory]) -> List<Memory> {
+  @memories.filter(memory => not aside.has(memory))
+}
+
 // Read as sentences, and not by the solver's code, the memories fit the answer and no other dance.
 pub proof fn has_one_answer(puzzle: Puzzle, dance: Dance) {
   require dance.size == puzzle.size()
