@@ -36,9 +36,12 @@ Chromium.
 - Start over doesn't ask first, since it can be undone. Undo is forgotten at a reload, at a turn to
   another puzzle, or when another tab changes the sheet. The star is kept.
 - "Set aside" moves a memory to the end of the list and greys it, and "Bring back" returns it. Each
-  part of the list keeps the puzzle's order. The button keeps the focus, and the page doesn't scroll
-  after it. A memory that's set aside still gets its tick or its cross, and can still object. Either
-  button puts away any hint that's showing, and leaves chosen whatever was.
+  part of the list keeps the puzzle's order. A memory that's set aside still gets its tick or its
+  cross, and can still object. Either button puts away any hint that's showing, and leaves chosen
+  whatever was.
+- That button keeps the focus as its memory moves. The page doesn't scroll after it, except on a
+  wide screen when it was pressed by a key. Quick taps in one spot each count, so a double tap sets
+  two memories aside.
 - Setting aside isn't saved, Undo and Redo ignore it, and it doesn't count as writing in a puzzle,
   so Start over stays disabled while the sheet is blank. Every memory comes back at Start over, even
   if that's undone, and at a reload or in another puzzle. Another tab's change brings none back.

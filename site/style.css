@@ -135,9 +135,9 @@ h2 { font-family: var(--font-heading) }
     box-shadow: 0 -0.5rem 0 0.5rem var(--paper), 0 0 0 0.3rem var(--paper);
   }
 
-  /* What a hint scrolls to has to clear the rings and the coach above, and the names below. */
+  /* What a hint or Tab scrolls to has to clear the rings and the coach above, and the names below. */
   .coach { scroll-margin-bottom: 7rem }
-  .memory { scroll-margin-block: calc(var(--stage-height) + 6.5rem) 7.2rem }
+  .memory, .memory button { scroll-margin-block: calc(var(--stage-height) + 6.5rem) 7.2rem }
 }
 
 /* This shows while the first puzzle is being composed. */

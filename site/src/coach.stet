@@ -47,8 +47,8 @@ live message: Text = if game.open.running {
 fn preface(brought_back: Int) -> Text {
   match brought_back {
     0 => ""
-    1 => "This hint brings back a memory that you set aside. "
-    else => "This hint brings back {in_words(brought_back)} memories that you set aside. "
+    1 => "This hint brings back a memory. "
+    else => "This hint brings back {in_words(brought_back)} memories. "
   }
 }
 

@@ -1,5 +1,5 @@
 import test_tabs { BrowserTab, css, wait }
-import ./playing { crossed, is_on_screen, open_on_phone, ring, write_in }
+import ./playing { crossed, is_on_screen, memories, open_on_phone, ring, write_in }
 import ./setter { Level }
 
 with test_tabs
@@ -126,4 +126,95 @@ test "on a phone, Undo and the switch are beside the names, and Undo undoes a na
   }
 
   expect tab.bounding_box(css("h1")).y < 0.0 and not tab.overflows_horizontally(css("html"))
+}
+
+// Whether all of an element is between the coach and the names.
+fn is_in_view(tab: BrowserTab, selector: Str) -> Bool {
+  (coach, box) = (tab.bounding_box(css(".coach")), tab.bounding_box(css(selector)))
+  box.y >= coach.y + coach.height and box.y + box.height <= tab.bounding_box(css(".cast")).y
+}
+
+// Scrolls a memory to `top`, as far as the page allows, and presses its button. The list has to
+// stay where it was. Just under the coach is 560.
+fn flip(tab: BrowserTab, memory: Str, top: F64 = 560.0, by_key: Bool = false) {
+  tab.scroll_by(css(".tray"), 0.0, tab.bounding_box(css(memory)).y - top)
+  wait(1s)
+  list = tab.bounding_box(css(".memories"))
+  button = css("{memory} button")
+  if by_key { tab.press_in(button, "enter") } else { tab.tap(button) }
+  wait(1s)
+  expect tab.bounding_box(css(".memories")) == list and tab.is_focused(button)
+}
+
+test "on a phone, the memories that aren't set aside come into view, and so do their hints" {
+  set_time_limit(2m)
+  tab = open_on_phone("/?puzzle=festa-3")
+  write_in(tab, "arrival-5", "p")
+  flip(tab, "#memory-0")
+  flip(tab, "#memory-1")
+  expect memories(tab, ".aside")
+    == ["Gemma: I never held the mayor’s hand.", "Pau: When I stepped in, that made five of us."]
+  expect tab.attribute(css("#memory-1"), "data-verdict") == "kept"
+  laias = "Laia: When there were eight of us, I stood directly opposite the baker."
+  expect memories(tab)[0] == laias and is_in_view(tab, ".memory:first-child")
+
+  for button in ["Hint", "Smaller step"] {
+    tab.tap(button)
+    expect_hint_in_view(tab)
+
+    // The next button is where this one was, so a quicker tap would be dropped as a double tap.
+    wait(1s)
+  }
+
+  expect memories(tab, ".hinted") == [laias] and tab.is_visible(css("#seat-8-4.hinted"))
+  tab.tap("Cross them out")
+  expect crossed(tab, "seat-8-4") == "BL" and not tab.overflows_horizontally(css("html"))
+
+  words = tab.bounding_boxes(css(".memory :is(cite, p, .verdict svg)"))
+  for box in tab.bounding_boxes(css(".memory button")) {
+    expect box.width >= 40.0 and box.height >= 40.0 and not words.any(other => other.overlaps(box))
+  }
+}
+
+test "on a phone, the page doesn't scroll after a memory that goes or comes back" {
+  set_time_limit(2m)
+  tab = open_on_phone("/?puzzle=festa-3")
+  tab.set_frame_rate(5)
+
+  // On its side, a phone can have the memory at the very top, where the browser would follow it.
+  (width, height, top) = each((390, 800, 560.0), (700, 340, -2.0))
+  tab.resize(width, height)
+  for at in [0, 3, 1, 6, 2, 0, 6, 3] { flip(tab, "#memory-{at}", top, by_key: at == 3) }
+  expect tab.count(css(".memory.aside")) == 2
+}
+
+test "on a phone, quick taps in one spot set aside one memory after another" {
+  set_time_limit(2m)
+  tab = open_on_phone("/?puzzle=festa-3")
+  scroll(tab, 150.0)
+  for _ in 0..3 { tab.tap(css(".memory:first-child button")) }
+  expect tab.count(css(".memory.aside")) == 3
+}
+
+test "on a phone, a memory's button isn't hidden when the keyboard reaches it" {
+  set_time_limit(2m)
+  tab = open_on_phone("/?puzzle=festa-3")
+  tab.focus("Hint")
+  for key in List.filled(7, "tab") + List.filled(6, "shift+tab") {
+    tab.press(key)
+    wait(100ms)
+    expect is_in_view(tab, ".memory button:focus")
+  }
+}
+
+test "on a phone, a hint that brings its memories back is in view, wherever the page was" {
+  set_time_limit(2m)
+  tab = open_on_phone("/?puzzle=festa-3")
+  tab.set_frame_rate(5)
+  write_in(tab, "arrival-5", "p")
+  for at in 0..7 { flip(tab, "#memory-{at}") }
+  scroll(tab, each(-2000.0, 2000.0))
+  tab.tap("Hint")
+  expect_hint_in_view(tab)
+  expect tab.count(css(".memory.hinted")) == 3 and tab.count(css(".memory.aside")) == 4
 }

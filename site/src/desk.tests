@@ -16,9 +16,15 @@ const opposite_nurse = "Montse: When there were four of us, I stood directly opp
 
 fn button(memory: Str, label: Str) -> Text { in_row(memory.cut_text(": ").1 else memory, label) }
 
-fn set_aside(tab: BrowserTab, memory: Str) { tab.click(button(memory, "Set aside")) }
+fn set_aside(tab: BrowserTab, memory: Str) {
+  tab.click(button(memory, "Set aside"))
+  expect aside(tab).has(memory)
+}
 
-fn bring_back(tab: BrowserTab, memory: Str) { tab.click(button(memory, "Bring back")) }
+fn bring_back(tab: BrowserTab, memory: Str) {
+  tab.click(button(memory, "Bring back"))
+  expect not aside(tab).has(memory)
+}
 
 fn aside(tab: BrowserTab) -> List<Text> {
   greyed = memories(tab, ".aside")
@@ -175,7 +181,7 @@ test "a hint that can't do without a memory brings back just that one, and says 
   for memory in [four_of_us, three_of_us] { set_aside(tab, memory) }
   tab.click("Hint")
   expect status(tab)
-    == "This hint brings back a memory that you set aside. "
+    == "This hint brings back a memory. "
       + "Look again at Núria’s memory. It settles the place that’s outlined in blue."
   expect outlined(tab) == [three_of_us] and outlined_place(tab) == "seat-3-1"
   expect memories(tab) == [three_of_us, montses, bertas, four_of_us] and aside(tab) == [four_of_us]
@@ -196,8 +202,5 @@ test "hints finish a puzzle though every memory is set aside before each" {
   }
 
   expect status(tab) == "That’s just how it went!"
-  expect prefaces.keys() == [
-    "This hint brings back two memories that you set aside",
-    "This hint brings back a memory that you set aside",
-  ]
+  expect prefaces.keys() == ["This hint brings back two memories", "This hint brings back a memory"]
 }

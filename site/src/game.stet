@@ -186,7 +186,9 @@ pub fn redo_change() {
 
 pub fn flip_memory(memory: Memory) { @desk.flip(memory) }
 
-pub fn ask_for_hint() { show(next_hint(@puzzle, @marks, @desk.aside, @current.level.at_once)) }
+pub fn ask_for_hint() {
+  show(next_hint(@puzzle, @marks, @desk.aside, @current.level.at_once))
+}
 
 pub fn ask_for_smaller_step() { show(@smaller_step) }
 

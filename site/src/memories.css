@@ -12,6 +12,7 @@ ol { display: grid; gap: 0.3rem; margin: 0; padding: 0; list-style: none }
   background: var(--sheet);
 }
 
+.speaker { flex: none }
 .memory > div { flex: 1 }
 cite { display: block; color: var(--dancer); font-size: 0.78rem; font-style: normal; font-weight: 700; line-height: 1.3 }
 p { margin: 0; font: 1rem/1.22 var(--font-heading) }
@@ -23,7 +24,7 @@ button {
   width: 2.6rem;
   height: 2.6rem;
   padding: 0;
-  border: 1px solid var(--edge);
+  border: 1px solid var(--rope);
   background: transparent;
   color: var(--muted-foreground);
   font-size: 0.75rem;
@@ -33,7 +34,7 @@ button {
 
 .aside { border-style: dashed; background: #efe9de }
 .aside :is(cite, p, b) { color: #625c55 }
-.aside > :first-child { filter: grayscale(1); opacity: 0.6 }
+.aside .speaker { filter: grayscale(1); opacity: 0.6 }
 
 .verdict { flex: none; width: 1.2rem; font-size: 1.2rem }
 [data-verdict=kept]:not(.aside) { background: transparent }

@@ -1,5 +1,7 @@
 // The list of what the dancers remember.
+import browser
 import icons { Icon }
+import ./board
 import ./game
 import ./memory { Memory }
 import ./portrait { Portrait }
@@ -17,6 +19,14 @@ pub view Memories() {
   </section>
 }
 
+// After a key, the page would scroll to follow the focus. On a phone it has to stay where it is.
+fn flip(memory: Memory) {
+  game.flip_memory(memory)
+  if board.is_narrow and window.scroll_y.round().to_int() is some(top) {
+    Window.scroll("html", 0, top)
+  }
+}
+
 view Card(at: Int, memory: Memory, verdict: Verdict) {
   live is_aside = game.desk.aside.has(memory)
 
@@ -27,7 +37,7 @@ view Card(at: Int, memory: Memory, verdict: Verdict) {
     data-verdict={verdict.name}
     class.hinted={game.hint?.points_to(memory) else false}
   >
-    <Portrait dancer={memory.speaker}/>
+    <span class="speaker"><Portrait dancer={memory.speaker}/></span>
     <div id="memory-{at}-words">
       <cite data-dancer={memory.speaker.name}>{memory.speaker.full_name()}</cite>
       <p>
@@ -52,7 +62,8 @@ view Card(at: Int, memory: Memory, verdict: Verdict) {
         }
       }
     </span>
-    <button aria-describedby="memory-{at}-words" on.click={game.flip_memory(memory)}>
+    // The next memory's button slides under the finger, and may be tapped at once.
+    <button aria-describedby="memory-{at}-words" data-allow-double-press="" on.click={flip(memory)}>
       if @is_aside { "Bring back" } else { "Set aside" }
     </button>
   </li>
