@@ -102,7 +102,8 @@ test "the L and the R are on the sides of someone who faces the middle" {
 }
 
 test "the rules are unfolded only on the easiest level" {
-  expect open_tab("/").texts(css(".guide b")) == ["left hand is clockwise", "Cross out"]
+  expect open_tab("/").texts(css(".guide b"))
+    == ["left hand is clockwise", "Cross out", "Set aside"]
   expect not open_tab("/?puzzle=sunday-1").is_visible(css(".guide b"))
 }
 

@@ -21,6 +21,12 @@ pub view Guide() {
       </li>
       <li>"Pale names follow from your names and crossings. A ★ marks a ring’s newcomer."</li>
       <li>"When you choose a place, anyone that your names and crossings rule out is dimmed."</li>
+      <li>
+        "Done with a memory? "
+        <b>"Set aside"</b>
+        " moves it to the end of the list, where it still has to fit. "
+        "Hints go by the other memories, and bring one back only if those leave you stuck."
+      </li>
       if board.is_narrow { <li>"Tap a ring to widen it."</li> }
       <li>"Every memory is true, and exactly one dance fits them all."</li>
     </ul>
