@@ -48,5 +48,19 @@ pub fn Desk.put_hint_away(edit self) {
 
 // The positions of the memories, in the order that they're listed.
 pub fn Desk.listing(self, memories: [Memory]) -> List<Int> {
+  claim result.size == memories.size and every at in 0..memories.size { result.has(at) }
+
+  // Those that are set aside come last, and each part keeps its order.
+  claim every later in 0..result.size {
+    every earlier in 0..later {
+      (one, other) = (result[earlier], result[later])
+      if @aside.has(memories[one]) == @aside.has(memories[other]) {
+        one < other
+      } else {
+        @aside.has(memories[other])
+      }
+    }
+  }
+
   List.filled_by(memories.size, at => at).sorted_by(at => @aside.has(memories[at]))
 }

@@ -1,6 +1,6 @@
 // Help for a player who's stuck.
 import ./dance { Dance }
-import ./deduction { given_marks, never_sticks, next_deduction }
+import ./deduction { given_marks, is_stuck, never_sticks, next_deduction, settle_more }
 import ./elimination { Elimination, best_elimination }
 import ./mark { Mark }
 import ./memory { Memory }
@@ -9,6 +9,7 @@ import ./puzzle { Puzzle }
 import ./review { agrees, follows, review, solves }
 import ./setter { Level, compose }
 import ./sheet { Sheet }
+import ./solver { Possibilities }
 
 pub type Hint =
   | mistake(Mark)
@@ -106,9 +107,42 @@ pub fn next_hint(puzzle: Puzzle, marks: [Mark], aside: [Memory], most: Int) -> H
   }
 
   possible = given_marks(puzzle.dances, marks)
-  deduction = next_deduction(possible, puzzle.memories_but(aside), most)
-    else try next_deduction(possible, puzzle.memories, most)
+  rest = puzzle.memories_but(aside)
+  prove possible.includes(puzzle.answer) and rest.all(memory => memory.is_true_of(puzzle.answer))
+  prove every count: Int {
+    (if is_stuck(possible, rest, count) { need_more(puzzle, marks, aside, count) })
+      and if is_stuck(possible, puzzle.memories, count) {
+        need_more(puzzle, marks, aside, count) and need_more(puzzle, marks, [], count)
+      }
+  } by {
+    stuck_needs_more(puzzle, marks, aside, possible, rest, count)
+    stuck_needs_more(puzzle, marks, aside, possible, puzzle.memories, count)
+    stuck_needs_more(puzzle, marks, [], possible, puzzle.memories, count)
+  }
+
+  deduction =
+    next_deduction(possible, rest, most) else try next_deduction(possible, puzzle.memories, most)
+  prove not follows(puzzle, marks, deduction.entries[0])
   :deduction(deduction.memories, deduction.entries[0])
+}
+
+proof fn stuck_needs_more(
+  puzzle: Puzzle,
+  marks: [Mark],
+  aside: [Memory],
+  possible: Possibilities,
+  tried: [Memory],
+  most: Int,
+) {
+  require every dance: Dance { possible.includes(dance) == agrees(puzzle, marks, dance) }
+  require puzzle.memories.all(memory => aside.has(memory) or tried.has(memory))
+  claim if is_stuck(possible, tried, most) { need_more(puzzle, marks, aside, most) }
+
+  prove every memories: List<Memory> {
+    every entry: Entry {
+      if newly_settle(puzzle, marks, memories, entry) { settle_more(possible, memories) }
+    }
+  }
 }
 
 // Nobody is left with an unsolved puzzle and no hint, whatever their marks and in whatever order,
@@ -132,5 +166,22 @@ pub proof fn wrong_name_comes_first(
   require 0 <= at < sheet.entries.size and not sheet.entries[at].is_true_of(puzzle.answer)
   claim if sheet.marks() returns marks {
     if next_hint(puzzle, marks, aside, most) returns hint { hint is some(:mistake(:name(_))) }
+  }
+}
+
+// With nothing set aside, a hint is just the first deduction from all of the puzzle's memories.
+pub proof fn all_count_unless_set_aside(puzzle: Puzzle, marks: [Mark], most: Int) {
+  require agrees(puzzle, marks, puzzle.answer)
+  claim if given_marks(puzzle.dances, marks) returns possible {
+    if next_deduction(possible, puzzle.memories, most) returns found {
+      if next_hint(puzzle, marks, [], most) returns hint {
+        match found {
+          none => hint is none
+          some(deduction) => hint is some(:deduction(memories, entry))
+            and memories == deduction.memories
+            and entry == deduction.entries[0]
+        }
+      }
+    }
   }
 }
