@@ -1,6 +1,6 @@
 // Help for a player who's stuck.
 import ./dance { Dance }
-import ./deduction { given_marks, is_stuck, never_sticks, next_deduction, settle_more }
+import ./deduction { given_marks, is_stuck, never_sticks, next_deduction }
 import ./elimination { Elimination, best_elimination }
 import ./mark { Mark }
 import ./memory { Memory }
@@ -137,12 +137,6 @@ proof fn stuck_needs_more(
   require every dance: Dance { possible.includes(dance) == agrees(puzzle, marks, dance) }
   require puzzle.memories.all(memory => aside.has(memory) or tried.has(memory))
   claim if is_stuck(possible, tried, most) { need_more(puzzle, marks, aside, most) }
-
-  prove every memories: List<Memory> {
-    every entry: Entry {
-      if newly_settle(puzzle, marks, memories, entry) { settle_more(possible, memories) }
-    }
-  }
 }
 
 // Nobody is left with an unsolved puzzle and no hint, whatever their marks and in whatever order,
