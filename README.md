@@ -114,15 +114,23 @@ These are proved.
   `review.stet`).
 - A name is dimmed exactly when it isn't open or crossed out, its place has no written name, and
   there's no clash. If all your marks are right, the right name is never dimmed (`review.stet`).
-- Until a puzzle is solved there's a hint, whatever your marks and in whatever order. It points out
-  a mistake exactly when there is one, and a wrong name before any crossing. Otherwise it gives the
-  right name for a place that's still empty, which follows from your marks and the memories that it
-  points to. No fewer memories would settle any place, and it never takes more than one, two or
-  three, depending on the level (`hint.stet`, `setter.stet`).
-- A smaller step is found exactly when some memory rules an open name out of a place. It crosses out
-  just the open names that its memory rules out of its place, and no other memory and place would
-  leave fewer. If all your marks are right, it never crosses out the right name (`elimination.stet`,
-  `play.stet`).
+- Until a puzzle is solved there's a hint, whatever your marks and in whatever order, and whatever
+  you've set aside. It points out a mistake exactly when there is one, and a wrong name before any
+  crossing. Otherwise it gives the right name for a place that's still empty, which follows from
+  your marks and the memories that it points to. No fewer of the memories that aren't set aside
+  would settle any place, and it never takes more than one, two or three, depending on the level
+  (`hint.stet`, `setter.stet`).
+- A hint takes a memory that's set aside only if that many of the others would settle no place, and
+  then no fewer of all the memories would do. With nothing set aside, it's the first deduction from
+  the whole list (`hint.stet`).
+- A smaller step is found exactly when some memory that isn't set aside rules an open name out of a
+  place, and it's always one of those. It crosses out just the open names that its memory rules out
+  of its place, and no other such memory and place would leave fewer. If all your marks are right,
+  it never crosses out the right name (`elimination.stet`, `play.stet`).
+- The hint that's showing never points to a memory that's set aside. Giving a hint brings back just
+  the memories that it points to. Setting one aside or bringing it back puts the hint away, and
+  does neither to any other. The list has every memory once, with those that are set aside last,
+  and each part in the puzzle's order (`desk.stet`).
 - Working out a review, a hint or a smaller step always ends, and never panics.
 - The sheet that's in play has only marks that suit its puzzle. Once a save has been read, a stray
   mark in it is dropped and the rest are kept. A right name is never taken for a stray one
@@ -159,6 +167,10 @@ The proofs stop at the rules' functions. These are only tested.
   (`elimination.tests`). That the earliest of several wrong names or crossings is the one that's
   pointed out (`hint.tests`). That a clash blames no crossing in a place that has a written name
   (`review.tests`), and that finding one on the fullest sheet is quick (`test/reviewing-work`).
+- Which memories a hint takes when several choices are as few, against the plain model
+  (`hint.tests`). That setting a memory aside changes no mark, pencilled or dimmed name, tick, cross
+  or star, and isn't saved or undone. When the memories come back, and that the button keeps the
+  focus (`desk.tests`).
 - That a number goes on giving the same puzzle. The memories and rings of 294 are pinned: the first
   200, 60, 20 and 10 of the four levels, and the last of each (`numbered.tests`). The setter's
   shortcut is compared with a search that tries every choice of memories (`rivals.tests`), and its
@@ -190,7 +202,7 @@ It's all in site/src, apart from two scripts in test.
 | The rules | `dancer`, `ring`, `dance`, `memory`, `meaning`, `place`, `mark`, `sheet` |
 | Solving and setting | `solver`, `deduction`, `puzzle`, `setter`, `rivals`, `review`, `hint`, `elimination` |
 | The longer proofs | `proofs/ring`, `proofs/memory`, `proofs/solver`, `proofs/deduction` |
-| The state | `game`, `play`, `progress`, `working_copy`, `saving`, `keys` |
+| The state | `game`, `play`, `desk`, `progress`, `working_copy`, `saving`, `keys` |
 | The puzzle's views | `app`, `board`, `layout`, `tray`, `memories`, `wording`, `coach`, `shelf`, `toolbar`, `guide` |
 | The replay | `finale`, `choreography`, `scene`, `square`, `portrait`, `bags`, `music` |
 
@@ -199,6 +211,7 @@ gives them different puzzles, and `numbered.tests` watches for that.
 
 The page uses Stet's look, icons, tabs, shortcuts, extra/undo and the dragging from extra/sortable.
 It leaves out the sortable list itself, since the order of arrival has blanks and is filled in like
-any other place. It has no dialog or toast, because Start over can be undone, and on a phone a toast
-would cover the names or the rings. It leaves out extra/zoomable, since zooming in on one ring would
-put the others out of sight. Its colors are always light.
+any other place, and the memories keep a fixed order. It has no dialog or toast, because Start over
+can be undone, and on a phone a toast would cover the names or the rings. It leaves out
+extra/zoomable, since zooming in on one ring would put the others out of sight. Its colors are
+always light.
