@@ -91,7 +91,8 @@ move on the fullest sheet, with 224 crossings, took under a fifth of a second.
 
 ## The rules, and how they're kept
 
-These are proved.
+These are proved of the rules' functions. It's only tested that the page gives them the right
+puzzle, sheet and level, shows what they return, and reads and writes the save.
 
 - Each ring of a dance is exactly the one before with one person inserted, and nobody else changes
   order. Nobody is in a ring twice (`ring.stet`, `dance.stet`).
@@ -99,9 +100,9 @@ These are proved.
 - A puzzle's memories are all true of its answer, one of them is about left or right, and no other
   dance fits them all, so the mirror image doesn't. They speak only of people and rings that the
   puzzle has (`puzzle.stet`).
-- The code for each such memory agrees with its meaning, which `meaning.stet` states apart from it.
-  A seat's name comes from the ring of that size, and an arrival is whoever is in that ring and
-  wasn't in the one before (`proofs/memory.stet`, `place.stet`).
+- Each memory is judged by its meaning, which is written out separately in `meaning.stet`. The right
+  name for a seat is whoever stood there in that ring. For an arrival, it's whoever is in that ring
+  and wasn't in the one before (`proofs/memory.stet`, `place.stet`).
 - The right answer is always accepted, and nothing else is. A sheet is solved exactly when it has no
   wrong mark and every place is filled, in ink or in pencil (`review.stet`).
 - A clash is reported exactly when no dance fits all of your marks. The marks that it blames are
@@ -114,26 +115,27 @@ These are proved.
   `review.stet`).
 - A name is dimmed exactly when it isn't open or crossed out, its place has no written name, and
   there's no clash. If all your marks are right, the right name is never dimmed (`review.stet`).
-- Until a puzzle is solved there's a hint, whatever your marks and in whatever order, and whatever
-  you've set aside. It points out a mistake exactly when there is one, and a wrong name before any
-  crossing. Otherwise it gives the right name for a place that's still empty, which follows from
-  your marks and the memories that it points to. No fewer of the memories that aren't set aside
-  would settle any place, and it never takes more than one, two or three, depending on the level
-  (`hint.stet`, `setter.stet`).
-- A hint takes a memory that's set aside only if that many of the others would settle no place, and
-  then no fewer of all the memories would do. With nothing set aside, it's the first deduction from
-  the whole list (`hint.stet`).
-- A smaller step is found exactly when some memory that isn't set aside rules an open name out of a
-  place, and it's always one of those. It crosses out just the open names that its memory rules out
-  of its place, and no other such memory and place would leave fewer. If all your marks are right,
-  it never crosses out the right name (`elimination.stet`, `play.stet`).
+- Until a puzzle is solved there's a hint, whatever you've marked or set aside. It points out a
+  mistake exactly when there is one, and a wrong name before any crossing (`hint.stet`,
+  `setter.stet`).
+- Any other hint gives the right name for an empty place. That name follows from your marks and the
+  hint's memories, which are at most one, two or three, depending on the level. No fewer of the
+  memories that aren't set aside would settle any place. Which it takes when several choices are as
+  few is only tested (`hint.stet`).
+- A hint takes a memory that's set aside only if the others can't settle a place within the level's
+  limit. It then takes as few as it can from the whole list (`hint.stet`).
+- The search for a smaller step finds one exactly when a memory that isn't set aside rules an open
+  name out of a place. The step uses such a memory, and crosses out just the open names that it
+  rules out there. No other such memory and place would leave fewer names open. If all your marks
+  are right, it never crosses out the right name. Which hints offer the step is only tested
+  (`elimination.stet`, `play.stet`).
 - The hint that's showing never points to a memory that's set aside. Giving a hint brings back just
-  the memories that it points to. Setting one aside or bringing it back puts the hint away, and
-  does neither to any other. The list has every memory once, with those that are set aside last,
-  and each part in the puzzle's order (`desk.stet`).
-- Working out a review, a hint or a smaller step always ends, and never panics.
-- The sheet that's in play has only marks that suit its puzzle. Once a save has been read, a stray
-  mark in it is dropped and the rest are kept. A right name is never taken for a stray one
+  the memories that it points to. Set aside and Bring back each move just their own memory, and put
+  the hint away. The list has every memory once, with those that are set aside last, and each part
+  in the puzzle's order (`desk.stet`).
+- Checking your marks, or finding a hint or a smaller step, always finishes and never crashes.
+- The sheet that's in play has only its own puzzle's dancers and places, and a right name is never
+  refused. That a saved sheet keeps all its other marks when a stray one is dropped is only tested
   (`play.stet`, `place.stet`).
 - Writing a name adds no other, and removes none unless it was in that place or is the same
   dancer's. Writing a right name never removes another right one, so the whole answer can be
@@ -141,15 +143,16 @@ These are proved.
 - Writing a name lifts its own crossing in that place, and no other. Crossing a name out rubs it out
   if it's written there, and changes no other mark, and nor does lifting a crossing. Rub out removes
   a place's written name or, if there's none, its crossings, and nothing else (`play.stet`).
-- Recording a puzzle keeps its sheet and any star that it has earned, and leaves every other sheet
-  and star as it was. A puzzle's name in a link reads back as its level and number
-  (`progress.stet`).
-- Recording a puzzle, or going back to a place, never moves a place that you have. It sets one in a
-  level that has none, and changes which is the latest only if that puzzle is your place. Turning
-  loses no sheet or star (`progress.stet`, `working_copy.stet`).
-- When a tab takes in another's save, each sheet and place that the other changed is the other's,
-  and the rest are its own, saved or not. No star in that save is lost, nor one that's waiting to be
-  saved, and none is made up (`working_copy.stet`).
+- A change to a puzzle keeps its new sheet and any star that it has earned, and leaves every other
+  sheet and star as it was. Turning to another puzzle loses none. A puzzle's name in a link reads
+  back as its level and number (`progress.stet`, `working_copy.stet`).
+- Writing in a puzzle, or going back to a place, never moves your place in any level. If you had
+  none in that level, the puzzle becomes your place. It becomes the one that opens next time only if
+  it's your place (`progress.stet`, `working_copy.stet`).
+- When a tab takes in another's save, it takes each sheet and place that the other changed, and
+  keeps the rest of its own, saved or not. It keeps every star that's in that save or is waiting to
+  be saved, and makes none up (`working_copy.stet`). This goes by what could be read of the save, so
+  a sheet or a star that's lost to damage can go from an open tab too.
 
 These are checked for every puzzle as it's composed: that it has one answer and a memory of left or
 right, and that it can be deduced a few memories at a time. The proofs above show that those checks
@@ -157,7 +160,7 @@ are enough. That the setter always gets past them is only tested: on a sample by
 all 39,996 by hand, as native code. If it didn't, the page would report an error and wouldn't show
 an unfair puzzle.
 
-The proofs stop at the rules' functions. These are only tested.
+These are only tested.
 
 - That the English of each memory says what `meaning.stet` does. The sentences are read back, and
   the memories are compared with a plain model that shares none of their code (`plain.tests`). So
@@ -179,7 +182,8 @@ The proofs stop at the rules' functions. These are only tested.
 - That a save is read back as it was, even one from before there were crossings, and that a name, a
   crossing, a puzzle or a bookmark that can't be read doesn't cost the others (`progress.tests`). A
   save that isn't JSON, or has no list of puzzles, is a fresh start. That damage is reported just
-  when something was lost.
+  when something was lost. REVIEWS.md has a case that these tests miss, in which a puzzle whose
+  number can't be read replaces No. 1's sheet.
 - That a tab takes in the newest save before each change, and stores all its work once there's room
   (`saving.tests`). That a link never counts as a turn, and which numbers can be typed
   (`shelf.tests`, `progress.stet`).
