@@ -1,5 +1,79 @@
 # Reviews
 
+## 2027-01-09, a second look, at f8e3fc3
+
+Four small bugs, all in the controls or the drawing. None loses a saved sheet, and no puzzle was
+found to be wrong. The code hasn't changed since the review below, so its two bugs are still open.
+
+### Bugs
+
+1. **On a phone, a double tap on Hint sets aside the memory that the hint points to.**
+   - Input: at 390 by 800 with a touch screen, open Rehearsal No. 1. Without scrolling, tap Hint
+     twice in the same spot, a tenth or a quarter of a second apart.
+   - Right: the hint shows, or at most its name is written, since README.md says that it gives the
+     name "if you ask again". Nothing is set aside, since the player never aimed at that button.
+   - Seen: the page scrolls at the first tap, and the second presses "Set aside" on Montse's "When
+     there were four of us", which the hint had just outlined. The hint is gone, and later hints
+     pass over that memory. The same happened in all eight puzzles tried, from all four levels.
+
+2. **In high contrast, a hint outlines no memory, and a crossed-out arrival isn't struck through.**
+   - Input: with forced colors on, as in Windows' high contrast, open Sunday No. 2. Turn on Cross
+     out, choose the 5th arrival and press P. Press Hint.
+   - Right: two memories are outlined, as the message says, and the P is struck through. Otherwise
+     the note says the opposite of what the player meant.
+   - Seen: the message is "Read the two outlined memories together", but all six look the same. The
+     arrival reads "5th P", with no line through it except while it's chosen.
+
+3. **With Cross out on, Backspace forgets the name that was chosen.** It breaks the same rule as
+   the first bug in the review below, but takes no drag.
+   - Input: in Rehearsal No. 1, turn on Cross out. Click Berta, and then the first seat of the ring
+     of four. Press Backspace, and click the second seat of that ring.
+   - Right: Berta is crossed out in the second seat. README.md says "The place or name that you
+     chose first stays chosen", and a place does stay chosen through Backspace.
+   - Seen: Backspace lifts her crossing, but the first seat is then chosen in her place. The last
+     click crosses nobody out.
+
+4. **On a phone that's 320 pixels wide, two stars push the page off the screen.**
+   - Input: at 320 by 720 with a touch screen, solve Rehearsal No. 1 and Sunday No. 1. Open Sunday
+     No. 2.
+   - Right: the page fits, as it did before the second star. It has styles for just this width.
+   - Seen: it's 328 pixels wide, and scrolls sideways. "Festa major" is cut off, and the names under
+     the portraits drop mostly below the screen's edge. With twelve stars in each level it's 349
+     wide. At 360 it fitted with twelve in each level, but not with a hundred.
+
+### For the owner to decide
+
+README.md allows these, or it's silent. All were seen.
+
+- A double click on Hint writes the answer before the hint can be read. So does a double tap, once
+  the page is scrolled down. Undo takes the name back, but the player has seen it.
+- A screen reader is told to "Read the two outlined memories together", but nothing in the page's
+  accessibility tree says which they are.
+- In a narrow window under 720 pixels high, as on a laptop that's zoomed in, Tab can put the focus
+  wholly behind the names. At 900 by 650 in Festa major No. 1, that hides Hint and three Set asides.
+- With the browser's font size at 24, the page is 446 pixels wide on a 390-pixel phone, and the
+  names are below the screen's edge.
+- Some Rehearsal puzzles repeat, with the same memories, though maybe in another order. There are
+  298 such groups, and the earliest is No. 36 and No. 424.
+
+### What was tried
+
+All of it was on the released page in Chromium, with a mouse, keys and emulated touch. High contrast
+was emulated too. No real phone, other browser or screen reader was tried.
+
+- The page's JavaScript against native code, which is what the setter had been checked as. All 9,999
+  Rehearsal puzzles, 3,000 Sunday, 500 Market day and 200 Festa major had the same memories in the
+  same order. By a separate model that reads the English and tries every dance, each of those
+  Rehearsal and Sunday puzzles has one answer, and a memory of left or right.
+- Turning through 5,000 puzzles in one tab, which logged no error and left a heap of 5 MB.
+- Double clicks and held keys, other keyboard layouts, shortcuts after the focused button is
+  disabled, and the Tab order in five window sizes.
+- Drags with two fingers, a canceled touch, and a key, a turn or a solution in the middle of one.
+- Dark mode, reduced motion, a phone on its side, a tablet, a short laptop screen and large fonts.
+- Coming back to a page whose sheet another tab had changed, and clearing the storage during play.
+- The music's notes as they're scheduled, and that it stops at Pause, at "The rings" and at another
+  puzzle. Still nobody has listened to it.
+
 ## 2027-01-09, at f50ea6c
 
 Two bugs, both small. No puzzle, pencilled name, tick or hint was found to be wrong, and nothing was
