@@ -48,6 +48,9 @@ Chromium.
 - A hint points out the earliest wrong name, or else the earliest wrong crossing, or else a place
   and the fewest memories that settle it, of those that aren't set aside. It gives the name only if
   you ask again, and then writes it whether the switch is on or off.
+- For half a second after a click or a tap on Hint or Smaller step, another in that spot does
+  nothing, whatever is there by then. The spot is where the button was, and anywhere within 20
+  pixels of the first press. Keys always count.
 - A hint takes at most one, two or three memories, depending on the level. If so few can't settle a
   place without one that's set aside, you get the hint that you'd have had with none set aside. It
   brings back just the memories that it outlines, and says so.
@@ -192,6 +195,8 @@ These are only tested.
   ring's number (`layout.tests`).
 - That the page gives the rules the right puzzle, sheet and level, and shows and saves what they
   return, without writing over another tab's names (`game.stet`).
+- That a double click or tap on Hint or Smaller step does just what a single one does, in four
+  layouts (`double_press.tests`).
 - All that's drawn, including the replay, and the controls, undo, the address and the browser's
   storage. The switch, and what crossing out shows, are in `crossing.tests`.
 
@@ -206,7 +211,7 @@ It's all in site/src, apart from two scripts in test.
 | The rules | `dancer`, `ring`, `dance`, `memory`, `meaning`, `place`, `mark`, `sheet` |
 | Solving and setting | `solver`, `deduction`, `puzzle`, `setter`, `rivals`, `review`, `hint`, `elimination` |
 | The longer proofs | `proofs/ring`, `proofs/memory`, `proofs/solver`, `proofs/deduction` |
-| The state | `game`, `play`, `desk`, `progress`, `working_copy`, `saving`, `keys` |
+| The state | `game`, `play`, `desk`, `progress`, `working_copy`, `saving`, `keys`, `double_press` |
 | The puzzle's views | `app`, `board`, `layout`, `tray`, `memories`, `wording`, `coach`, `shelf`, `toolbar`, `guide` |
 | The replay | `finale`, `choreography`, `scene`, `square`, `portrait`, `bags`, `music` |
 

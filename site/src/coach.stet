@@ -1,5 +1,6 @@
 // A line that says what to do next, or what's wrong, and the button for a hint.
 import icons { Icon }
+import ./double_press
 import ./game
 import ./hint { Hint }
 import ./shelf { WayBack }
@@ -63,14 +64,16 @@ fn advice(hint: Hint) -> Text {
   }
 }
 
-fn give_hint() {
+fn give_hint(press: EventHandle) {
   game.ask_for_hint()
+  double_press.ignore_second(press)
   scroll_to_hint()
 }
 
 // Its button goes away, so the focus moves to the one that takes the step.
-fn give_smaller_step() {
+fn give_smaller_step(press: EventHandle) {
   game.ask_for_smaller_step()
+  double_press.ignore_second(press)
   Window.focus("hint")
   scroll_to_hint()
 }
@@ -103,7 +106,10 @@ pub view Coach() {
       }
     } else {
       <div class="offers">
-        <button id="hint" on.click={if game.hint is none { give_hint() } else { game.take_hint() }}>
+        <button
+          id="hint"
+          on.click={if game.hint is none { give_hint(event.handle) } else { game.take_hint() }}
+        >
           match game.hint {
             none => { <Icon name={icons.lightbulb}/>"Hint" }
             some(:mistake(_)) => "Remove it"
@@ -112,7 +118,7 @@ pub view Coach() {
           }
         </button>
         if game.smaller_step is not none {
-          <button on.click={give_smaller_step()}>"Smaller step"</button>
+          <button on.click={give_smaller_step(event.handle)}>"Smaller step"</button>
         }
       </div>
     }

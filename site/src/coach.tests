@@ -5,6 +5,7 @@ import ./setter { Level }
 with test_tabs
 
 // The hint's place, message and first memory, and then Undo, are one below another on the screen.
+// It then waits until the next tap wouldn't be part of a double tap.
 fn expect_hint_in_view(tab: BrowserTab) {
   wait(100ms)
   (stage, place) = (tab.bounding_box(css(".stage")), tab.bounding_box(css("[data-mark].hinted")))
@@ -22,6 +23,7 @@ fn expect_hint_in_view(tab: BrowserTab) {
 
   expect is_on_screen(tab, "Undo") and is_on_screen(tab, "Cross out")
   expect tab.bounding_boxes(css(".coach button")).all(box => box.height >= 40.0)
+  wait(500ms)
 }
 
 fn scroll(tab: BrowserTab, down: F64) {
@@ -68,6 +70,7 @@ test "every smaller step is in view on a phone, wherever the page was scrolled t
   var down = 2000.0, steps = 0
   while tab.is_visible("Hint") {
     tab.tap("Hint")
+    wait(1s)
     if tab.is_visible("Smaller step") {
       scroll(tab, down)
       tab.tap("Smaller step")
@@ -161,9 +164,6 @@ test "on a phone, the memories that aren't set aside come into view, and so do t
   for button in ["Hint", "Smaller step"] {
     tab.tap(button)
     expect_hint_in_view(tab)
-
-    // The next button is where this one was, so a quicker tap would be dropped as a double tap.
-    wait(1s)
   }
 
   expect memories(tab, ".hinted") == [laias] and tab.is_visible(css("#seat-8-4.hinted"))

@@ -1,6 +1,8 @@
 // Crossing out, as a player meets it. The first puzzle's rings are mfp, mfnp and mfnpb.
 import test_tabs { BrowserTab, css, open_tab, wait }
-import ./playing { arrivals, cross_out_in, crossed, heading, ring, status, turn_to, write_in }
+import ./playing {
+  arrivals, ask_for, cross_out_in, crossed, heading, ring, status, turn_to, write_in,
+}
 
 with test_tabs
 
@@ -72,7 +74,7 @@ test "a hint lifts one wrong crossing, and a name and its crossing replace each 
   tab = open_tab("/")
   cross_out_in(tab, "seat-4-2", "np")
   expect speakers(tab, "broken") == ["Montse the mayor"]
-  tab.click("Hint")
+  ask_for(tab, "Hint")
   expect status(tab) == "A crossing is wrong in the place that’s outlined in blue."
   expect tab.attribute(css(".hinted"), "id") == "seat-4-2"
   tab.click("Remove it")
@@ -195,7 +197,7 @@ test "the switch is off in the next puzzle, but another tab's change leaves it o
 test "a hint writes its name while the switch is on, and Rub out leaves the crossings under it" {
   tab = open_tab("/")
   cross_out_in(tab, "seat-4-2", "b")
-  tab.click("Hint")
+  ask_for(tab, "Hint")
   tab.click("Tell me who")
   expect ring(tab, 4) == "M.N." and tab.is_checked("Cross out")
   tab.click(css("#seat-4-2"))

@@ -1,6 +1,7 @@
 import test_tabs { BrowserTab, css, in_row, open_tab, wait }
 import ./playing {
-  arrivals, cross_out_in, crossed, memories, ring, solve_first_puzzle, status, turn_to, write_in,
+  arrivals, ask_for, cross_out_in, crossed, memories, ring, solve_first_puzzle, status, turn_to,
+  write_in,
 }
 
 with test_tabs
@@ -71,7 +72,7 @@ test "a memory that's set aside still objects and is ticked, until Start over br
   write_in(tab, "seat-4-2", "p")
   expect memories(tab, ".aside[data-verdict=broken]") == [opposite_nurse]
   expect status(tab) == "That isn’t how Montse the mayor remembers it."
-  tab.click("Hint")
+  ask_for(tab, "Hint")
   expect status(tab) == "Pau doesn’t belong in the place that’s outlined in blue."
 
   write_in(tab, "seat-4-2", "n")
@@ -132,13 +133,13 @@ test "a hint passes over a memory that's set aside, and either button puts the h
   tab = open_tab("/?puzzle=rehearsal-3")
   set_aside(tab, three_of_us)
   expect memories(tab) == [montses, four_of_us, bertas, three_of_us]
-  tab.click("Hint")
+  ask_for(tab, "Hint")
   expect outlined(tab) == [four_of_us] and outlined_place(tab) == "seat-4-2"
 
   bring_back(tab, three_of_us)
   expect memories(tab)[0] == three_of_us and tab.count(css(".hinted")) == 0
   set_aside(tab, four_of_us)
-  tab.click("Hint")
+  ask_for(tab, "Hint")
   expect outlined(tab) == [three_of_us] and outlined_place(tab) == "seat-3-1"
   expect aside(tab) == [four_of_us]
 
@@ -150,7 +151,7 @@ test "a hint takes two memories where one that's set aside would have done" {
   tab = open_tab("/?puzzle=sunday-5")
   set_aside(tab, opposite_nurse)
   set_aside(tab, "Núria: When I stepped in, that made four of us.")
-  tab.click("Hint")
+  ask_for(tab, "Hint")
   expect outlined(tab) == [
     "Pau: I stepped in directly opposite the fisherman.",
     "Laia: I held the nurse’s hand until the painter arrived.",
@@ -163,13 +164,13 @@ test "a hint takes two memories where one that's set aside would have done" {
 test "a smaller step passes over a memory that's set aside" {
   tab = open_tab("/?puzzle=sunday-7")
   set_aside(tab, "Berta: When there were four of us, I stood directly opposite the painter.")
-  tab.click("Hint")
+  ask_for(tab, "Hint")
   expect outlined(tab) == [
     "Pau: When there were five of us, the nurse held my left hand.",
     "Núria: I held the painter’s hand until the librarian arrived.",
   ]
   expect outlined_place(tab) == "arrival-6"
-  tab.click("Smaller step")
+  ask_for(tab, "Smaller step")
   expect outlined(tab) == ["Núria: I held the baker’s hand until the fisherman arrived."]
   expect outlined_place(tab) == "arrival-6"
   tab.click("Cross them out")
@@ -179,7 +180,7 @@ test "a smaller step passes over a memory that's set aside" {
 test "a hint that can't do without a memory brings back just that one, and says so" {
   tab = open_tab("/?puzzle=rehearsal-3")
   for memory in [four_of_us, three_of_us] { set_aside(tab, memory) }
-  tab.click("Hint")
+  ask_for(tab, "Hint")
   expect status(tab)
     == "This hint brings back a memory. "
       + "Look again at Núria’s memory. It settles the place that’s outlined in blue."
@@ -195,7 +196,7 @@ test "hints finish a puzzle though every memory is set aside before each" {
   var prefaces = Set<Text>()
   while tab.is_visible("Hint") {
     for memory in memories(tab, ":not(.aside)") { set_aside(tab, memory) }
-    tab.click("Hint")
+    ask_for(tab, "Hint")
     expect memories(tab) == outlined(tab) + aside(tab) and memories(tab).size == listed.size
     prefaces.add(status(tab).cut('.').0)
     tab.click("Tell me who")

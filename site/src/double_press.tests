@@ -5,17 +5,17 @@ import ./playing { memories, open_on_phone, ring, status, write_in }
 with test_tabs
 
 // A point of the window, which stays where it is however the page moves.
-type Spot { x: F64, y: F64 }
+type Point { x: F64, y: F64 }
 
-fn middle_of(tab: BrowserTab, target: Str) -> Spot {
+fn middle_of(tab: BrowserTab, target: Str) -> Point {
   box = tab.bounding_box(target)
-  Spot { x: box.x + box.width / 2.0, y: box.y + box.height / 2.0 }
+  Point { x: box.x + box.width / 2.0, y: box.y + box.height / 2.0 }
 }
 
 type Pointer = mouse | finger
 
 // Presses whatever is at the spot.
-fn press(tab: BrowserTab, pointer: Pointer, spot: Spot) {
+fn press(tab: BrowserTab, pointer: Pointer, spot: Point) {
   page = tab.bounding_box(css("html"))
   match pointer {
     :mouse => {
@@ -53,7 +53,9 @@ test "a double tap on Hint leaves the hint showing, and later taps each count" {
   wait(1s)
   tab.tap("Tell me who")
   expect ring(tab, 4) == "M.N."
-  tab.scroll_by(css(".board"), 0.0, -2000.0)
+
+  // This brings the first memory between the coach and the names.
+  tab.scroll_by(css(".board"), 0.0, tab.bounding_box(css(".memory:first-child")).y - 560.0)
   wait(1s)
   press_twice(tab, :finger, css(".memory:first-child button"), 100ms)
   expect memories(tab, ".aside").size == 2
@@ -86,14 +88,14 @@ test "a double click on Hint points out a wrong name, and doesn't remove it" {
 
 // All that a press could change: what's shown, chosen, outlined, focused and saved, and the scroll.
 fn everything(tab: BrowserTab) -> List<Text> {
-  var parts = [tab.screen(), tab.stored(:local, "sardana") else ""].list()
-  for selector in ["h1", ".table [aria-pressed=true]", ".hinted", ":focus", ".dragged"] {
-    parts.push(
-      if tab.is_visible(css(selector)) { "{tab.bounding_boxes(css(selector))}" } else { "" }
-    )
-  }
-
-  parts
+  [
+    tab.screen(),
+    outlined_place(tab) else "",
+    memories(tab, ".hinted").join(" "),
+    if tab.is_visible(css(":focus")) { tab.name_of(css(":focus")) } else { "" },
+    tab.stored(:local, "sardana") else "",
+    "{tab.bounding_box(css("h1"))}",
+  ]
 }
 
 test "a second press on Hint or Smaller step changes nothing, whatever is under it by then" {
@@ -117,12 +119,12 @@ test "a second press on Hint or Smaller step changes nothing, whatever is under 
 
       // A hand seldom lands twice on the same pixel, and may just miss the button.
       box = tab.bounding_box(button)
-      first = Spot {
+      first = Point {
         x: box.x + box.width * (0.1 + 0.8 * rng.float()),
         y: box.y + box.height * (0.1 + 0.8 * rng.float()),
       }
 
-      second = Spot { x: first.x + F64(rng.below(21) - 10), y: first.y + F64(rng.below(21) - 10) }
+      second = Point { x: first.x + F64(rng.below(21) - 10), y: first.y + F64(rng.below(21) - 10) }
 
       press(tab, pointer, first)
       wait(Duration.from_ms(50 + rng.below(350)))

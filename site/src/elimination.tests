@@ -2,7 +2,7 @@ import random
 import test_tabs { BrowserTab, css, open_tab }
 import ./mark { as_crossings, as_names }
 import ./plain
-import ./playing { crossed, status }
+import ./playing { ask_for, crossed, status }
 import ./progress { Number }
 import ./setter { Level, compose }
 
@@ -31,9 +31,9 @@ fn outlined(tab: BrowserTab) -> List<Text> { tab.texts(css(".memory.hinted p")) 
 test "smaller steps cross names out, until one memory settles a place" with test_tabs {
   tab = open_tab("/?puzzle=sunday-7")
   for id in ["seat-4-1", "seat-4-3"] {
-    tab.click("Hint")
+    ask_for(tab, "Hint")
     expect outlined(tab).size == 2
-    tab.click("Smaller step")
+    ask_for(tab, "Smaller step")
     expect status(tab) == "Berta’s memory rules someone out of the place that’s outlined in blue."
     expect outlined(tab) == ["When there were four of us, I stood directly opposite the painter."]
     expect tab.attribute(css("[data-mark].hinted"), "id") == id and crossed(tab, id) == ""
@@ -43,7 +43,7 @@ test "smaller steps cross names out, until one memory settles a place" with test
     expect crossed(tab, id) == "NFL"
   }
 
-  tab.click("Hint")
+  ask_for(tab, "Hint")
   expect outlined(tab) == ["I held the baker’s hand until the nurse arrived."]
   expect tab.texts(css(".memory.hinted cite")) == ["Pau the painter"]
   expect tab.texts(css(".coach button")) == ["Tell me who"]

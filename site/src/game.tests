@@ -1,6 +1,6 @@
 import test_tabs { BrowserTab, css, open_tab, wait }
 import ./playing {
-  arrivals, choose_level, heading, ring, solve_first_puzzle, status, turn_to, write_in,
+  arrivals, ask_for, choose_level, heading, ring, solve_first_puzzle, status, turn_to, write_in,
 }
 
 with test_tabs
@@ -146,7 +146,7 @@ test "after any move, a name from a save that was missed is still there, or one 
   write_in(tab, "seat-5-4", "p")
   write_in(tab, "seat-5-3", "n")
   tab.click("Undo")
-  tab.click("Hint")
+  ask_for(tab, "Hint")
   tab.store(:local, "sardana", other.stored(:local, "sardana"), is_heard: false)
 
   move = each(Move.all)

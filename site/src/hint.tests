@@ -3,7 +3,7 @@ import test_tabs { css, open_tab }
 import ./helpers { arriving, seated, small_puzzle }
 import ./mark { as_crossings, as_names }
 import ./plain
-import ./playing { ring, status, write_in }
+import ./playing { ask_for, ring, status, write_in }
 import ./progress { Number }
 import ./sheet { Sheet }
 
@@ -96,7 +96,7 @@ test "the page's hints go up to three memories, and finish the largest puzzle" w
   tab = open_tab("/?puzzle=festa-3")
   var most = 0
   while tab.is_visible("Hint") {
-    tab.click("Hint")
+    ask_for(tab, "Hint")
     expect tab.attribute(css("[data-mark].hinted"), "data-mark") == "blank"
     most = max(most, tab.count(css(".memory.hinted")))
     tab.click("Tell me who")
@@ -107,7 +107,7 @@ test "the page's hints go up to three memories, and finish the largest puzzle" w
 
 test "a hint points to a memory and a place before it gives the name" with test_tabs {
   tab = open_tab("/")
-  tab.click("Hint")
+  ask_for(tab, "Hint")
   expect status(tab)
     == "Look again at Montse’s memory. It settles the place that’s outlined in blue."
   expect tab.texts(css(".memory.hinted cite")) == ["Montse the mayor"]
@@ -120,7 +120,7 @@ test "a hint finds a wrong name that no one memory objects to" with test_tabs {
   tab = open_tab("/")
   write_in(tab, "seat-4-2", "n")
   write_in(tab, "seat-3-1", "p")
-  tab.click("Hint")
+  ask_for(tab, "Hint")
   expect status(tab) == "Pau doesn’t belong in the place that’s outlined in blue."
   tab.click("Remove it")
   expect ring(tab, 3) == "M.." and ring(tab, 4) == "M.N."
@@ -129,7 +129,7 @@ test "a hint finds a wrong name that no one memory objects to" with test_tabs {
 test "a hint goes when the sheet changes" with test_tabs {
   tab = open_tab("/")
   write_in(tab, "seat-3-1", "b")
-  tab.click("Hint")
+  ask_for(tab, "Hint")
   tab.click("Undo")
   expect tab.is_visible("Hint") and tab.count(css(".hinted")) == 0
 }
@@ -137,7 +137,7 @@ test "a hint goes when the sheet changes" with test_tabs {
 // The painter came late, so the fisherman can only have arrived opposite him in the ring of six.
 test "a hint may take two memories, and point to the order of arrival" with test_tabs {
   tab = open_tab("/?puzzle=sunday-2")
-  tab.click("Hint")
+  ask_for(tab, "Hint")
   expect status(tab).starts_with("Read the two outlined memories together.")
   expect tab.texts(css(".memory.hinted p")) == [
     "I stepped in directly opposite the painter.",

@@ -47,6 +47,12 @@ fn letter(tab: BrowserTab, place: Str, part: Str) -> Text {
 
 pub fn status(tab: BrowserTab) -> Text { tab.texts(css(".coach [role=status]")).join("") }
 
+// Clicks Hint or Smaller step, and waits until another click there would count.
+pub fn ask_for(tab: BrowserTab, button: Str) {
+  tab.click(button)
+  wait(1s)
+}
+
 pub fn solve_first_puzzle(tab: BrowserTab) {
   write_in(tab, "arrival-4", "n")
   for seat, name in ["f", "n", "p", "b"] { write_in(tab, "seat-5-{seat + 1}", name) }

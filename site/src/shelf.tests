@@ -89,6 +89,7 @@ test "nothing that's done in a linked puzzle moves my place" {
   write_in(tab, "seat-5-1", "f")
   for button in ["Hint", css(".coach button"), "Undo", "Start over", "Undo", "Redo"] {
     tab.click(button)
+    wait(1s)
     expect ways_back(tab) == ["Back to No. 2"]
   }
 
