@@ -204,3 +204,31 @@ test "a hint writes its name while the switch is on, and Rub out leaves the cros
   tab.click("Rub out")
   expect ring(tab, 4) == "M..." and crossed(tab, "seat-4-2") == "B"
 }
+
+fn crossings(tab: BrowserTab) -> Text {
+  ["seat-4-1", "seat-4-2", "seat-5-2"].map(id => crossed(tab, id)).join("/")
+}
+
+fn chosen(tab: BrowserTab) -> List<Text> {
+  pressed = css(".table [aria-pressed=true]")
+  if tab.is_visible(pressed) { [tab.name_of(pressed).cut(':').0] } else { [] }
+}
+
+test "a place stays chosen after a drag that ends outside the rings" {
+  tab = open_tab("/?puzzle=rehearsal-1")
+  cross_out_in(tab, "seat-4-1", "")
+  tab.drag("Núria the nurse", css("h1"))
+  tab.click("Berta the baker")
+  tab.click(css("#seat-5-2"))
+  expect crossings(tab) == "B//" and tab.count(css(".initial")) == 1
+  expect chosen(tab) == ["Ring of 5, place 3"]
+}
+
+test "a name stays chosen after Backspace" {
+  tab = open_tab("/?puzzle=rehearsal-1")
+  for control in ["Cross out", "Berta the baker", css("#seat-4-1")] { tab.click(control) }
+  tab.press("backspace")
+  expect crossings(tab) == "//" and chosen(tab) == ["Berta the baker"]
+  tab.click(css("#seat-4-2"))
+  expect crossings(tab) == "/B/" and tab.count(css(".initial")) == 1
+}
