@@ -1,7 +1,7 @@
 // Crossing out, as a player meets it. The first puzzle's rings are mfp, mfnp and mfnpb.
 import test_tabs { BrowserTab, css, open_tab, wait }
 import ./playing {
-  arrivals, ask_for, cross_out_in, crossed, heading, ring, status, turn_to, write_in,
+  arrivals, ask_for, chosen, cross_out_in, crossed, heading, ring, status, turn_to, write_in,
 }
 
 with test_tabs
@@ -207,11 +207,6 @@ test "a hint writes its name while the switch is on, and Rub out leaves the cros
 
 fn crossings(tab: BrowserTab) -> Text {
   ["seat-4-1", "seat-4-2", "seat-5-2"].map(id => crossed(tab, id)).join("/")
-}
-
-fn chosen(tab: BrowserTab) -> List<Text> {
-  pressed = css(".table [aria-pressed=true]")
-  if tab.is_visible(pressed) { [tab.name_of(pressed).cut(':').0] } else { [] }
 }
 
 test "a place stays chosen after a drag that ends outside the rings" {

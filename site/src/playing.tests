@@ -45,6 +45,12 @@ fn letter(tab: BrowserTab, place: Str, part: Str) -> Text {
   }
 }
 
+// The place or the name that's chosen, if any.
+pub fn chosen(tab: BrowserTab) -> List<Text> {
+  pressed = css(".table [aria-pressed=true]")
+  if tab.is_visible(pressed) { [tab.name_of(pressed).cut(':').0] } else { [] }
+}
+
 pub fn status(tab: BrowserTab) -> Text { tab.texts(css(".coach [role=status]")).join("") }
 
 // Clicks Hint or Smaller step, and waits until another click there would count.

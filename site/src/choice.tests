@@ -1,0 +1,135 @@
+// With Cross out on, dragging and rubbing out never change what's chosen.
+import test_tabs { BrowserTab, css, open_tab, wait }
+import ./playing { chosen, cross_out_in, crossed, open_on_phone, write_in }
+
+with test_tabs
+
+const nuria = "Núria the nurse"
+
+// The ways to choose nothing, either kind of place, the name that's dragged, or another.
+fn choices() -> List<Text> {
+  [css("h1"), css("#seat-4-1"), css("#arrival-5"), nuria, "Berta the baker"]
+}
+
+// Returns what's then chosen.
+fn choose(tab: BrowserTab, choice: Str) -> List<Text> {
+  tab.press("escape")
+  tab.click(choice)
+  expect chosen(tab).is_empty() == (choice == css("h1"))
+  chosen(tab)
+}
+
+type Ending = let_go | escape | held_escape | interrupted
+
+// Lifts Núria's name, and takes it over the middle of each target.
+fn drag_over(tab: BrowserTab, is_finger: Bool, route: [Text], ending: Ending) {
+  if is_finger {
+    tab.finger_down(nuria, 25.0, 10.0)
+    tab.finger_move(nuria, 25.0, 22.0)
+  } else {
+    tab.point_at(nuria, 25.0, 10.0)
+    tab.pointer_down()
+    tab.point_at(nuria, 25.0, 22.0)
+  }
+
+  for target in route {
+    box = tab.bounding_box(target)
+    (x, y) = (box.width / 2.0, box.height / 2.0)
+    if is_finger { tab.finger_move(target, x, y) } else { tab.point_at(target, x, y) }
+  }
+
+  expect tab.count(css(".dragged")) == 1
+  match ending {
+    :let_go => {}
+    :escape => tab.press("escape")
+    :held_escape => {
+      tab.key_down("escape")
+      tab.key_repeat("escape")
+      tab.key_up("escape")
+    }
+    :interrupted => return tab.cancel_touch()
+  }
+
+  if is_finger { tab.finger_up() } else { tab.pointer_up() }
+}
+
+test "a choice outlasts any drag, and only a drop on a place crosses a name out" {
+  set_time_limit(3m)
+  is_finger = each(false, true)
+  tab = if is_finger { open_on_phone("/") } else { open_tab("/") }
+  tab.click("Cross out")
+  before = choose(tab, each(choices()))
+  seat = css("#seat-5-2")
+  routes: List<List<Text>> = [
+    [],
+    [seat],
+    [seat, css("h1")],
+    [seat, "Pau the painter"],
+    [seat, nuria],
+  ]
+  for route in routes {
+    for ending in Ending.all {
+      // A press that never leaves its name is a click, and only a touch can be interrupted.
+      if (route.is_empty() and ending == :let_go) or (ending == :interrupted and not is_finger) {
+        continue
+      }
+
+      drag_over(tab, is_finger, route, ending)
+      expect (route, ending, chosen(tab)) == (route, ending, before)
+      if route == [seat] and ending == :let_go {
+        expect crossed(tab, "seat-5-2") == "N"
+        tab.press("ctrl+z")
+      }
+
+      expect tab.is_disabled("Start over") and tab.count(css(".dragged")) == 0
+    }
+  }
+}
+
+test "a choice outlasts any rubbing out, of a name, a crossing or nothing" {
+  set_time_limit(3m)
+  tab = open_tab("/")
+  write_in(tab, "seat-4-1", "f")
+  cross_out_in(tab, "arrival-5", "p")
+  focused = each("seat-4-1", "arrival-5", "seat-3-1")
+  for choice in choices() {
+    for way in ["backspace", "delete", "Rub out"] {
+      _ = choose(tab, choice)
+      tab.focus(css("#{focused}"))
+      if choice == css("h1") { tab.press("escape") }
+      before = chosen(tab)
+      if way != "Rub out" {
+        tab.press(way)
+      } else if tab.is_enabled(way) {
+        tab.click(way)
+      } else {
+        continue
+      }
+
+      expect chosen(tab) == before
+      expect tab.name_of(css("#{focused}")).ends_with("empty")
+      if focused != "seat-3-1" { tab.click("Undo") }
+    }
+  }
+}
+
+test "a choice outlasts a drag or a rubbing out that finds a save which its tab had missed" {
+  (tab, other) = (open_tab("/"), open_tab("/", browser: "other"))
+  cross_out_in(tab, "seat-4-1", "b")
+  write_in(other, "seat-5-1", "f")
+  tab.store(:local, "sardana", other.stored(:local, "sardana"), is_heard: false)
+  if each(false, true) { tab.press("backspace") } else { tab.drag(nuria, css("#seat-5-2")) }
+  expect tab.is_visible("Ring of 5, place 2: Ferran") and chosen(tab) == ["Ring of 4, place 2"]
+}
+
+test "after a drag, a name can still be chosen by a click or a key, and Escape drops it" {
+  tab = open_tab("/")
+  tab.click("Cross out")
+  drag_over(tab, false, [css("h1")], each(Ending.let_go, Ending.escape))
+  tab.press_in("Berta the baker", "enter")
+  expect chosen(tab) == ["Berta the baker"]
+  tab.click(nuria)
+  expect chosen(tab) == [nuria]
+  tab.press("escape")
+  expect chosen(tab).is_empty()
+}
