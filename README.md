@@ -19,7 +19,9 @@ Chromium.
 - Everyone faces the middle, so a dancer's left hand is clockwise.
 - While the Cross out switch is on, each way of writing a name crosses it out in that place instead,
   or lifts its crossing. X flips the switch, which is off whenever a puzzle opens. The place or name
-  that you chose first stays chosen, even through a drag, which itself chooses neither.
+  that you chose first stays chosen through any drag, however it ends, and through Rub out,
+  Backspace or Delete, unless they solve the puzzle. They choose nothing themselves, and Escape
+  during a drag cancels just the drag. A press that never leaves its name is a click.
 - Writing a name lifts its own crossing in that place, and crossing out a written name rubs it out.
   Rub out removes a place's written name or, if there's none, all its crossings.
 - Your *marks* are your written names and your crossings. Names that follow from them, just by the
@@ -195,6 +197,7 @@ These are only tested.
   ring's number (`layout.tests`).
 - That the page gives the rules the right puzzle, sheet and level, and shows and saves what they
   return, without writing over another tab's names (`game.stet`).
+- That with Cross out on, dragging and rubbing out never change what's chosen (`choice.tests`).
 - That a double click or tap on Hint or Smaller step does just what a single one does, in four
   layouts (`double_press.tests`).
 - All that's drawn, including the replay, and the controls, undo, the address and the browser's

@@ -133,8 +133,8 @@ pub fn aim_at(place: Place) { @pick = :place(place) }
 
 pub fn drop_pick() { @pick = :nothing }
 
-// A drag picks each place that it passes. Crossing out leaves chosen whatever was `before` that.
-pub fn end_drag(before: Pick) {
+// A drag or a key picks the place that it aims at. Crossing out restores the pick `before`.
+pub fn end_aim(before: Pick) {
   @pick = if @is_crossing and not @findings.is_solved { before } else { :nothing }
 }
 
@@ -157,13 +157,19 @@ pub fn mark(entry: Entry) {
   after_change()
 }
 
-pub fn rub_out() {
+// A place keeps the focus after its pick has been dropped, and is then still the one that's meant.
+pub fn rub_out(focused: Place? = none) {
+  before = @pick
+  if before is not :place(_) and focused is some(place) { aim_at(place) }
   before_change()
-  :place(place) = @pick else return
   if @findings.is_solved { return }
 
-  @history.change(edit @play, it => it.rub_out(place))
-  after_change()
+  if @pick is :place(place) {
+    @history.change(edit @play, it => it.rub_out(place))
+    after_change()
+  }
+
+  if @is_crossing { end_aim(before) }
 }
 
 pub fn start_over() {

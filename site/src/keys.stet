@@ -35,20 +35,15 @@ pub fn press(event: KeyEvent) {
 
   shortcut = @listener.press(event, @commands) else return
   match shortcut {
-    // A key that's held down would flip the switch or a crossing back and forth.
+    // A key that's held down would flip the switch or a crossing back and forth, or go on from
+    // canceling a drag to dropping the pick.
     :name(dancer) => if not (event.repeat and game.is_crossing) { game.type_name(dancer) }
     :flip_switch => if not event.repeat { game.flip_switch() }
-    :rub_out => rub_out()
-    :cancel => game.drop_pick()
+    :rub_out => game.rub_out(focused: focused_place())
+    :cancel => if not (event.repeat and game.is_crossing) { game.drop_pick() }
     :undo => game.undo_change()
     :redo => game.redo_change()
   }
-}
-
-// A place keeps the focus after its pick has been dropped, and is then still the one that's meant.
-fn rub_out() {
-  if game.pick is not :place(_) and focused_place() is some(place) { game.aim_at(place) }
-  game.rub_out()
 }
 
 fn focused_place() -> Place? { game.place_with_id((try document.active_element).id) }

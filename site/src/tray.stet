@@ -15,6 +15,9 @@ pub view Tray() {
   var has_left_name = false
   var earlier_pick = game.Pick.nothing
 
+  // Letting go over the name clicks it, even after a drag that went elsewhere or was canceled.
+  var was_drag = false
+
   live drag = dragging.drag<Dancer>(
     on.lift: lift(value),
     on.follow: aim(),
@@ -27,7 +30,17 @@ pub view Tray() {
 
     await Window.wait_for_key("Escape")
     @drag.stop()
+    @was_drag = true
     let_go()
+  }
+
+  fn press(dancer: Dancer, handle: EventHandle) {
+    @was_drag = false
+    @drag.begin(dancer, handle, on_handle: true)
+  }
+
+  fn click(dancer: Dancer, is_by_key: Bool) {
+    if is_by_key or not (@was_drag and game.is_crossing) { game.pick_name(dancer) }
   }
 
   fn lift(dancer: Dancer) {
@@ -46,7 +59,7 @@ pub view Tray() {
   fn put_down() {
     if @dragged is some(dancer) and place_under(@drag.pointer) is some(place) {
       game.mark(Entry { place, dancer })
-      game.end_drag(@earlier_pick)
+      game.end_aim(@earlier_pick)
       @dragged = none
     } else {
       let_go()
@@ -55,12 +68,19 @@ pub view Tray() {
 
   fn let_go() {
     @dragged = none
-    if @has_left_name { game.drop_pick() }
+    if @has_left_name {
+      @was_drag = true
+      game.end_aim(@earlier_pick)
+    }
   }
 
   <div class="tray" role="group" aria-label="The dancers">
     for dancer in cast(game.puzzle.size()) if dancer != anchor {
-      <Name dancer={dancer} on.pointerdown={@drag.begin(dancer, event.handle, on_handle: true)}/>
+      <Name
+        dancer={dancer}
+        on.pointerdown={press(dancer, event.handle)}
+        on.click={click(dancer, event.click_count == 0)}
+      />
     }
     <button class="plain name eraser" disabled={not game.can_rub_out} on.click={game.rub_out()}>
       <span class="round"><Icon name={icons.eraser}/></span>
@@ -101,7 +121,6 @@ view Name(dancer: Dancer, ...button) {
     aria-label={dancer.full_name()}
     aria-describedby="standing-{dancer.name}"
     aria-pressed={game.pick == :name(dancer)}
-    on.click={game.pick_name(dancer)}
     ...
   >
     <Portrait dancer={dancer}/>
