@@ -16,7 +16,7 @@ import tempfile
 import threading
 import time
 
-# A line through one initial is about this many pixels, and any other sign should be larger.
+# The fewest pixels that a line through some letters may take, and that any other sign may.
 LINE, SIGN = 4, 40
 
 # A state is the elements that have it, the JavaScript that takes it from one, and its least size.
@@ -25,15 +25,46 @@ UNSTRIKE = """for (const part of [it, ...it.querySelectorAll('*')]) {
     Object.assign(part.style, {textDecoration: 'none', backgroundImage: 'none', stroke: 'none'})
 }"""
 STRUCK_INITIAL = (".initial", UNSTRIKE, LINE)
-STRUCK_NAME = ("[data-standing=crossed_out]", "it.dataset.standing = 'plain'", SIGN)
+STRUCK_NAME = ("[data-standing=crossed_out]", "it.dataset.standing = 'plain'", LINE)
+DIMMED = ("[data-standing=dimmed]", "it.dataset.standing = 'plain'", SIGN)
+PENCILLED = ("[data-mark=pencilled]", "it.dataset.mark = 'written'", SIGN)
+CHOSEN = ("[aria-pressed=true]:not(.hinted)", "it.ariaPressed = 'false'", SIGN)
+SWITCHED_ON = (":checked", "it.checked = false", SIGN)
+ASIDE = (".aside", "it.classList.remove('aside')", SIGN)
+CLASHING = (".initial.clashing", "it.classList.remove('clashing')", SIGN)
+PLAYING = ("[aria-current]", "it.removeAttribute('aria-current')", SIGN)
+SHOWING = ("[aria-selected=true]", "it.ariaSelected = 'false'", SIGN)
 
 CROSS_OUT, HINT = ".cross-out input", "#hint"
-PAU = ".name[data-dancer=painter]"
+BERTA, NURIA, PAU, FERRAN = [
+    f".name[data-dancer={trade}]" for trade in ["baker", "nurse", "painter", "fisherman"]
+]
+SOLUTION = [
+    "#seat-5-1", FERRAN, "#seat-5-2", NURIA, "#seat-5-3", PAU, "#seat-5-4", BERTA,
+    "#arrival-5", BERTA, "#arrival-4", NURIA,
+]
 
 # A scene is a puzzle, what to click there, and the states that it then has.
 SCENES = [
-    ("sunday-2", [CROSS_OUT, "#arrival-5", PAU, HINT], [OUTLINED, STRUCK_INITIAL]),
-    ("sunday-2", [CROSS_OUT, "#arrival-5", PAU, HINT, "#arrival-5"], [OUTLINED, STRUCK_NAME]),
+    ("sunday-2", [CROSS_OUT, "#arrival-5", PAU, HINT], [OUTLINED, STRUCK_INITIAL, SWITCHED_ON]),
+    (
+        "sunday-2",
+        [CROSS_OUT, "#arrival-5", PAU, HINT, "#arrival-5"],
+        [OUTLINED, STRUCK_NAME, STRUCK_INITIAL, CHOSEN],
+    ),
+    ("rehearsal-1", ["#memory-0 button", HINT, "#seat-3-1"], [OUTLINED, ASIDE, CHOSEN]),
+    ("rehearsal-1", [BERTA], [CHOSEN]),
+    (
+        "rehearsal-1",
+        ["#arrival-5", BERTA, CROSS_OUT, "#arrival-4", PAU, FERRAN, "#seat-3-1", PAU],
+        [PENCILLED, DIMMED, STRUCK_NAME],
+    ),
+    (
+        "rehearsal-1",
+        [CROSS_OUT, "#seat-5-1", BERTA, "#arrival-4", BERTA, NURIA, PAU, FERRAN, "#seat-5-2"],
+        [CLASHING, STRUCK_INITIAL],
+    ),
+    ("rehearsal-1", SOLUTION + [".moment"], [PLAYING, SHOWING]),
 ]
 
 COUNT_CHANGES = """async pictures => {
@@ -59,7 +90,7 @@ class Browser:
         command = ["sh", "-c", 'exec "$@" 3<&0 4>&1 >/dev/null 2>&1', "sh", chromium, "--headless"]
         command += ["--no-sandbox", "--remote-debugging-pipe", f"--user-data-dir={profile}"]
         self.process = subprocess.Popen(command, stdin=subprocess.PIPE, stdout=subprocess.PIPE)
-        self.unread, self.session = b"", {}
+        self.unread, self.context, self.session = b"", None, {}
 
     def close(self):
         self.process.terminate()
@@ -87,19 +118,22 @@ class Browser:
         while not self.run(f"!!document.querySelector('{selector}')"):
             time.sleep(0.02)
 
-    def set_scene(self, address, scheme, clicks):
+    def set_scene(self, address, scheme, width, clicks):
         """Goes on in a new tab, which has nothing saved."""
         self.session = {}
-        context = self.call("Target.createBrowserContext")
-        target = self.call("Target.createTarget", url="about:blank", **context)
+        if self.context:
+            self.call("Target.disposeBrowserContext", **self.context)
+        self.context = self.call("Target.createBrowserContext")
+        target = self.call("Target.createTarget", url="about:blank", **self.context)
         self.session = self.call("Target.attachToTarget", flatten=True, **target)
         self.call(
             "Emulation.setDeviceMetricsOverride",
-            width=1280, height=1000, deviceScaleFactor=1, mobile=False,
+            width=width, height=1400, deviceScaleFactor=1, mobile=False,
         )
         self.call("Emulation.setEmulatedMedia", features=[
             {"name": "forced-colors", "value": "active"},
             {"name": "prefers-color-scheme", "value": scheme},
+            {"name": "prefers-reduced-motion", "value": "reduce"},
         ])
         self.call("Page.navigate", url=address)
         for selector in clicks:
@@ -116,8 +150,8 @@ class Browser:
         """Takes the state from a copy of the element, which stands in for it for one picture."""
         clip = self.run(f"""{{
             window.original = document.querySelectorAll('{selector}')[{index}]
-            const {{x, y, width, height}} = original.getBoundingClientRect();
-            ({{x: x - 24, y: y - 24, width: width + 48, height: height + 48, scale: 1}})
+            const {{y, height}} = original.getBoundingClientRect();
+            ({{x: 0, y: scrollY + y - 24, width: innerWidth, height: height + 48, scale: 1}})
         }}""")
         pictures = [self.picture(clip)]
         self.run(f"window.it = original.cloneNode(true); original.replaceWith(it); {take_away}")
@@ -126,16 +160,16 @@ class Browser:
         return self.run(f"({COUNT_CHANGES})({json.dumps(pictures)})")
 
 
-def faults(browser, address, scheme):
+def faults(browser, address, scheme, width):
     for puzzle, clicks, states in SCENES:
-        browser.set_scene(f"{address}/?puzzle={puzzle}", scheme, clicks)
+        browser.set_scene(f"{address}/?puzzle={puzzle}", scheme, width, clicks)
         for selector, take_away, least in states:
             browser.wait_for(selector)
             for index in range(browser.run(f"document.querySelectorAll('{selector}').length")):
                 changes = browser.changes_without(selector, index, take_away)
                 if changes < least:
                     name = browser.run("original.id || original.textContent")
-                    yield f"{scheme}, {puzzle}: {selector} changes {changes} pixels of {name}."
+                    yield f"{scheme} {width}, {puzzle}: {selector} changes {changes} pixels of {name}."
 
 
 class QuietFiles(http.server.SimpleHTTPRequestHandler):
@@ -160,7 +194,12 @@ with tempfile.TemporaryDirectory(ignore_cleanup_errors=True) as profile:
     browser = Browser(chromium, profile)
     try:
         address = f"http://127.0.0.1:{server.server_port}"
-        found = [fault for scheme in ["light", "dark"] for fault in faults(browser, address, scheme)]
+        found = [
+            fault
+            for scheme in ["light", "dark"]
+            for width in [1280, 390]
+            for fault in faults(browser, address, scheme, width)
+        ]
     finally:
         browser.close()
 
