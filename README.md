@@ -67,6 +67,9 @@ Chromium.
   and the guides to left and right at least 12. Undo and the switch stay beside the names. If the
   screen is at least 720 pixels high, the rings and the hint's message stay in view too, and a hint
   or a smaller step scrolls to the first memory that it outlines.
+- In forced colors, light or dark, whatever is outlined, struck through, dimmed, pencilled, chosen
+  or set aside still looks different. The rings keep their own colors, and so does an arrival while
+  it's chosen or outlined.
 - A ring's number moves to the mayor's other side while the "L" of a chosen seat would hide it.
 - There are four levels, of five to eight dancers, with 9,999 numbered puzzles in each. A level has
   a most difficulty, and no least. The address names the puzzle, so you can send it to a friend.
@@ -200,6 +203,8 @@ These are only tested.
 - That with Cross out on, dragging and rubbing out never change what's chosen (`choice.tests`).
 - That a double click or tap on Hint or Smaller step does just what a single one does, in four
   layouts (`double_press.tests`).
+- That outlines, crossings and the other looks show in forced colors, by comparing pictures from
+  Chromium, which only emulates them (`test/forced-colors`).
 - All that's drawn, including the replay, and the controls, undo, the address and the browser's
   storage. The switch, and what crossing out shows, are in `crossing.tests`.
 
@@ -207,7 +212,7 @@ The music is tested only for not breaking the page. Nobody has listened to it.
 
 ## The code
 
-It's all in site/src, apart from two scripts in test.
+It's all in site/src, apart from three scripts in test.
 
 | Part | Files |
 |-|-|
@@ -226,4 +231,4 @@ It leaves out the sortable list itself, since the order of arrival has blanks an
 any other place, and the memories keep a fixed order. It has no dialog or toast, because Start over
 can be undone, and on a phone a toast would cover the names or the rings. It leaves out
 extra/zoomable, since zooming in on one ring would put the others out of sight. Its colors are
-always light.
+always light, unless the browser forces its own.

@@ -48,3 +48,8 @@
 .seat .has-crossings .symbol { fill: #6b4a2f; font-size: 20px }
 .hand, .initial { pointer-events: none }
 .hand .disc { fill: #6b4a2f }
+
+/* The rings keep their own colors, but the guide is drawn on the page's. */
+@media (forced-colors: active) {
+  .guide, .guide .title { fill: CanvasText }
+}

@@ -42,3 +42,8 @@ button {
 [data-verdict=broken] { border-color: var(--alarm); background: #fff3ef }
 [data-verdict=broken] .verdict { color: var(--alarm) }
 .hinted { border-color: var(--hint); box-shadow: 0 0 0 2px var(--hint) }
+
+/* Forced colors take away shadows, and give every border the same color. */
+@media (forced-colors: active) {
+  .hinted { outline: 4px solid Highlight; outline-offset: -2px }
+}

@@ -88,3 +88,14 @@
   .arrival { flex: 1 1 0; gap: 0.15rem; min-width: 0; max-width: 6rem; height: 2.6rem; padding: 0; font-size: 0.85rem }
   .arrival small { font-size: 0.62rem }
 }
+
+/* Forced colors take away shadows and backgrounds. What's blue or red keeps its own colors, as it
+   does in the rings, and as Stet's look has it for what's chosen. */
+@media (forced-colors: active) {
+  .arrival.hinted, .initial.clashing { forced-color-adjust: none }
+  .arrival[data-mark=pencilled] { border-style: dashed }
+  .initial { display: flex; justify-content: center; background-image: none; text-decoration: line-through }
+
+  /* A narrow space on each side takes the line past the letter, or it would pass for the bar of a B. */
+  .initial::before, .initial::after { content: "\202f" }
+}
