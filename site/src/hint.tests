@@ -1,5 +1,5 @@
 import random
-import test_tabs { css, open_tab }
+import test_tabs { BrowserTab, css, open_tab }
 import ./helpers { arriving, seated, small_puzzle }
 import ./mark { as_crossings, as_names }
 import ./plain
@@ -146,4 +146,28 @@ test "a hint may take two memories, and point to the order of arrival" with test
   expect tab.attribute(css(".arrival.hinted"), "aria-label") == "Arrived 6th: empty"
   tab.click("Tell me who")
   expect tab.is_visible("Arrived 6th: Ferran")
+}
+
+// The words of each memory that tells a screen reader that it's part of the hint.
+fn said_to_be_in_hint(tab: BrowserTab) -> List<Text> {
+  tab.texts(css(".memory > div"))
+    .filter_map(words => words.strip_suffix(" This is part of the hint.").map(it => Text(it)))
+}
+
+test "a screen reader is told a hint's place and memories" with test_tabs {
+  tab = open_tab("/?puzzle=sunday-2")
+  ask_for(tab, "Hint")
+  expect status(tab).ends_with("Place: Arrived 6th. Memories: Ferran’s, Berta’s.")
+  expect said_to_be_in_hint(tab) == [
+    "Ferran the fisherman I stepped in directly opposite the painter.",
+    "Berta the baker I held the mayor’s hand until the painter arrived.",
+  ]
+
+  ask_for(tab, "Smaller step")
+  expect status(tab).ends_with("Place: Ring of 6, place 4. Memory: Pau’s.")
+  expect tab.name_of(css(".seat.hinted")) == "Ring of 6, place 4: empty"
+  expect said_to_be_in_hint(tab)
+    == ["Pau the painter When there were six of us, I stood directly opposite the fisherman."]
+  tab.click("Cross them out")
+  expect said_to_be_in_hint(tab).is_empty() and not status(tab).contains("Place:")
 }
