@@ -1,9 +1,10 @@
 import random
 import test_tabs { BrowserTab, css, open_tab }
+import ./dancer { Dancer }
 import ./helpers { arriving, seated, small_puzzle }
 import ./mark { as_crossings, as_names }
 import ./plain
-import ./playing { ask_for, ring, status, write_in }
+import ./playing { announcement, ask_for, ring, status, write_in }
 import ./progress { Number }
 import ./sheet { Sheet }
 
@@ -157,17 +158,64 @@ fn said_to_be_in_hint(tab: BrowserTab) -> List<Text> {
 test "a screen reader is told a hint's place and memories" with test_tabs {
   tab = open_tab("/?puzzle=sunday-2")
   ask_for(tab, "Hint")
-  expect status(tab).ends_with("Place: Arrived 6th. Memories: Ferran’s, Berta’s.")
+  expect announcement(tab).ends_with("Place: Arrived 6th. Memories: Ferran’s, Berta’s.")
   expect said_to_be_in_hint(tab) == [
     "Ferran the fisherman I stepped in directly opposite the painter.",
     "Berta the baker I held the mayor’s hand until the painter arrived.",
   ]
 
   ask_for(tab, "Smaller step")
-  expect status(tab).ends_with("Place: Ring of 6, place 4. Memory: Pau’s.")
+  expect announcement(tab).ends_with("Place: Ring of 6, place 4. Memory: Pau’s.")
   expect tab.name_of(css(".seat.hinted")) == "Ring of 6, place 4: empty"
   expect said_to_be_in_hint(tab)
     == ["Pau the painter When there were six of us, I stood directly opposite the fisherman."]
   tab.click("Cross them out")
-  expect said_to_be_in_hint(tab).is_empty() and not status(tab).contains("Place:")
+  expect said_to_be_in_hint(tab).is_empty() and not announcement(tab).contains("Place:")
+}
+
+// A screen reader has to be told of just the place and the memories that are outlined.
+fn expect_outlines_told(tab: BrowserTab) {
+  expect said_to_be_in_hint(tab).size == tab.count(css(".memory.hinted"))
+  expect tab.count(css(".memory.hinted"), showing: "part of the hint")
+    == said_to_be_in_hint(tab).size
+  if not tab.is_visible(css(".hinted")) {
+    expect announcement(tab) == status(tab)
+    return
+  }
+
+  (told, place) = (announcement(tab), tab.name_of(css("[data-mark].hinted")))
+  expect told.contains(place.cut(':').0)
+
+  // It names no other dancer than those on the screen, or it might give the answer away.
+  speakers = tab.texts(css(".memory.hinted cite"))
+  for dancer in Dancer.all {
+    expect told.contains(dancer.given_name)
+      == (speakers.has(dancer.full_name()) or status(tab).contains(dancer.given_name))
+  }
+}
+
+test "a screen reader is told of whatever a hint outlines, for as long as it does" with test_tabs {
+  set_time_limit(3m)
+  tab = open_tab("/?puzzle={each("rehearsal-1", "sunday-7", "festa-3")}")
+  tab.set_frame_rate(5)
+
+  // Berta can't both open the dance and join it, and somebody came fifth.
+  write_in(tab, "seat-3-1", "b")
+  write_in(tab, "arrival-4", "b")
+  tab.focus(css("#arrival-5"))
+  for key in ["x", "b", "n", "p", "f", "l", "t", "g"] { tab.press(key) }
+
+  var offers = Set<Text>()
+  while tab.is_visible("Hint") {
+    for button in ["Hint", css(".memory:first-child button"), "Hint", "Smaller step"] {
+      if tab.is_visible(button) { tab.press_in(button, "enter") }
+      expect_outlines_told(tab)
+    }
+
+    offers.add(tab.name_of(css("#hint")))
+    tab.press_in(css("#hint"), "enter")
+    expect_outlines_told(tab)
+  }
+
+  expect offers.has("Remove it") and offers.has("Tell me who")
 }

@@ -51,7 +51,14 @@ pub fn chosen(tab: BrowserTab) -> List<Text> {
   if tab.is_visible(pressed) { [tab.name_of(pressed).cut(':').0] } else { [] }
 }
 
-pub fn status(tab: BrowserTab) -> Text { tab.texts(css(".coach [role=status]")).join("") }
+// All that a screen reader is told by the coach.
+pub fn announcement(tab: BrowserTab) -> Text { tab.texts(css(".coach [role=status]")).join("") }
+
+// The part of that which is on the screen.
+pub fn status(tab: BrowserTab) -> Text {
+  unseen = tab.texts(css(".coach .sr-only")).join("")
+  (announcement(tab).strip_suffix(unseen) else panic("the unseen part comes last")).trim()
+}
 
 // Clicks Hint or Smaller step, and waits until another click there would count.
 pub fn ask_for(tab: BrowserTab, button: Str) {
