@@ -50,6 +50,8 @@ Chromium.
 - A hint points out the earliest wrong name, or else the earliest wrong crossing, or else a place
   and the fewest memories that settle it, of those that aren't set aside. It gives the name only if
   you ask again, and then writes it whether the switch is on or off.
+- A screen reader is also told a hint's place, as that place's label has it, and the speaker of each
+  of its memories. Each of those says that it's part of the hint, for as long as it is.
 - For half a second after a click or a tap on Hint or Smaller step, another in that spot does
   nothing, whatever is there by then. The spot is where the button was, and anywhere within 20
   pixels of the first press. Keys always count.
@@ -200,6 +202,8 @@ These are only tested.
   ring's number (`layout.tests`).
 - That the page gives the rules the right puzzle, sheet and level, and shows and saves what they
   return, without writing over another tab's names (`game.stet`).
+- That a screen reader is told of just what a hint outlines (`hint.tests`). No real one has been
+  tried.
 - That with Cross out on, dragging and rubbing out never change what's chosen (`choice.tests`).
 - That a double click or tap on Hint or Smaller step does just what a single one does, in four
   layouts (`double_press.tests`).

@@ -4,7 +4,7 @@ import ./double_press
 import ./game
 import ./hint { Hint }
 import ./shelf { WayBack }
-import ./wording { in_words }
+import ./wording { in_words, place_name }
 
 live objector = game.findings.verdicts.find(:broken).map(at => game.puzzle.memories[at].speaker)
 
@@ -64,6 +64,18 @@ fn advice(hint: Hint) -> Text {
   }
 }
 
+// What a hint outlines, for a screen reader.
+fn outlines(hint: Hint) -> Text {
+  place = "Place: {place_name(hint.place())}."
+  memories = game.puzzle.memories.filter(memory => hint.points_to(memory))
+  speakers = memories.map(memory => "{memory.speaker.given_name}’s").join(", ")
+  match memories.size {
+    0 => place
+    1 => "{place} Memory: {speakers}."
+    else => "{place} Memories: {speakers}."
+  }
+}
+
 fn give_hint(press: EventHandle) {
   game.ask_for_hint()
   double_press.ignore_second(press)
@@ -97,7 +109,12 @@ pub view Coach() {
     class.problem={@problem is not none}
     class.hinting={game.hint is not none}
   >
-    <p role="status">{@message}</p>
+    <p role="status">
+      {@message}
+      if game.hint is some(hint) and not game.open.running {
+        <span class="sr-only">" {outlines(hint)}"</span>
+      }
+    </p>
     if game.findings.is_solved {
       if game.way_back is some(id) {
         <WayBack id={id} class="primary"/>

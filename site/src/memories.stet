@@ -29,13 +29,14 @@ fn flip(memory: Memory) {
 
 view Card(at: Int, memory: Memory, verdict: Verdict) {
   live is_aside = game.desk.aside.has(memory)
+  live is_hinted = game.hint?.points_to(memory) else false
 
   <li
     id="memory-{at}"
     class="memory"
     class.aside={@is_aside}
     data-verdict={verdict.name}
-    class.hinted={game.hint?.points_to(memory) else false}
+    class.hinted={@is_hinted}
   >
     <span class="speaker"><Portrait dancer={memory.speaker}/></span>
     <div id="memory-{at}-words">
@@ -50,6 +51,7 @@ view Card(at: Int, memory: Memory, verdict: Verdict) {
         }
       </p>
       if @is_aside { <span class="sr-only">"This is set aside."</span> }
+      if @is_hinted { <span class="sr-only">"This is part of the hint."</span> }
     </div>
     <span class="verdict">
       match verdict {

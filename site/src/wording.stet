@@ -43,7 +43,7 @@ const numbers: List<Text> = ["no", "one", "two", "three", "four", "five", "six",
 pub fn in_words(number: Int) -> Text { numbers[number] }
 
 // Places in a ring are counted clockwise, and the mayor's is the first.
-fn place_name(place: Place) -> Text {
+pub fn place_name(place: Place) -> Text {
   match place {
     :seat(size, seat) => "Ring of {size}, place {seat + 1}"
     :arrival(size) => "Arrived {size}th"
