@@ -172,3 +172,32 @@ test "a save from before there were crossings opens whole, with no notice" {
   expect heading(tab) == "No. 2" and ring(tab, 5) == "MF..."
   expect tab.texts(css(".solved-count")) == ["★1"] and not tab.is_visible(damage_notice)
 }
+
+// Solves Rehearsal No. 2, which is then the player's place, and writes Berta in No. 1.
+fn open_with_two_sheets() -> BrowserTab {
+  tab = open_tab("/?puzzle=rehearsal-2")
+  while tab.is_visible(css("#hint")) { tab.press_in(css("#hint"), "enter") }
+  tab.visit("/?puzzle=rehearsal-1")
+  write_in(tab, "seat-4-1", "b")
+  tab
+}
+
+test "a saved puzzle whose number can't be read is dropped, and No. 1 keeps its own sheet" {
+  set_time_limit(2m)
+  tab = open_with_two_sheets()
+  alter_save(tab, `,"number":2},"sheet"`, each(`,"numbr":2},"sheet"`, `},"sheet"`))
+  tab.reload()
+  expect tab.is_visible(damage_notice)
+  expect ring(tab, 4) == "MB.." and tab.count(css("[data-mark=written]")) == 1
+  expect heading(tab) == "No. 1" and tab.count(css(".solved-count")) == 0
+}
+
+test "a saved place whose number can't be read is dropped, and costs no sheet or star" {
+  set_time_limit(2m)
+  tab = open_with_two_sheets()
+  alter_save(tab, `"number":2}]`, `"numbr":2}]`)
+  tab.reload()
+  expect tab.is_visible(damage_notice) and ring(tab, 4) == "MB.."
+  tab.visit("/?puzzle=rehearsal-2")
+  expect heading(tab) == "No. 2 ★" and tab.texts(css(".coach button")) == ["Another dance"]
+}
