@@ -122,3 +122,46 @@ test "a save in the first version's words opens whole, however it's laid out" {
   expect reading.progress.sheet(latest).entries == [seated(6, 1, :librarian)]
   expect not reading.is_damaged
 }
+
+// Each way for an id to lose its level or its number, and still be JSON.
+fn unreadable(id: PuzzleId) -> List<Text> {
+  (level, number) = (json.encode(id.level), json.encode(id.number))
+  var members: List<Text> = [""]
+  for (sound, name, value) in [
+    ("\"number\":{number}", "level", level),
+    ("\"level\":{level}", "number", number),
+  ] {
+    members.extend([sound, "{sound},\"{name[1..]}\":{value}"])
+    for garbled in ["null", "0", "-1", "1.5", "10000", "true", "[]", `""`, `"poet"`] {
+      members.push("{sound},\"{name}\":{garbled}")
+    }
+  }
+
+  members.map(text => "\{{text}\}") + ["null", "[]", number]
+}
+
+fn reading_of(attempts: [Text], bookmarks: [Text]) -> Reading {
+  Reading.of(`{"attempts":[` + attempts.join(",") + `],"bookmarks":[` + bookmarks.join(",") + "]}")
+}
+
+test "a puzzle or a place whose id can't be read leaves the save just as it would be without it" (
+  others: Progress,
+  lost: Attempt,
+  position: u8,
+) {
+  set_time_limit(2m)
+  sound = Reading.of(json.encode(others)).progress
+  attempts = sound.attempts.map(attempt => json.encode(attempt))
+  bookmarks = sound.bookmarks.map(id => json.encode(id))
+  expect reading_of(attempts, bookmarks) == Reading { progress: sound, is_damaged: false }
+
+  expected = Reading { progress: sound, is_damaged: true }
+  for id in unreadable(lost.id) {
+    var more_attempts = copy attempts, more_bookmarks = copy bookmarks
+    attempt = json.encode(lost).replace(json.encode(lost.id), id)
+    more_attempts.insert(Int(position) % (attempts.size + 1), attempt)
+    more_bookmarks.insert(Int(position) % (bookmarks.size + 1), id)
+    expect reading_of(more_attempts, bookmarks) == expected
+    expect reading_of(attempts, more_bookmarks) == expected
+  }
+}
