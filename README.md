@@ -91,9 +91,10 @@ Chromium.
   your place in the same level, that tab wins. A star is kept either way.
 - If all or part of a save can't be read, the page keeps what it can, and says so until that's
   dismissed. A name or a crossing that isn't for its puzzle counts as unreadable, and so does the
-  crossing of a name that's written in the same place. The notice doesn't return once the page has
-  saved again. The browser keeps the old text under `sardana.replaced`, or `sardana.unread` if none
-  could be read, unless stray marks were all that was wrong with it.
+  crossing of a name that's written in the same place. A puzzle or a place whose level or number
+  is missing or unreadable is dropped, and costs no other. The notice doesn't return once the page
+  has saved again. The browser keeps the old text under `sardana.replaced`, or `sardana.unread` if
+  none could be read, unless stray marks were all that was wrong with it.
 
 A puzzle is composed when it's opened. For eight dancers, that held the page for between a third of
 a second and two seconds on the machine that it was written on, even for the hardest to set. A
@@ -192,8 +193,8 @@ These are only tested.
 - That a save is read back as it was, even one from before there were crossings, and that a name, a
   crossing, a puzzle or a bookmark that can't be read doesn't cost the others (`progress.tests`). A
   save that isn't JSON, or has no list of puzzles, is a fresh start. That damage is reported just
-  when something was lost. REVIEWS.md has a case that these tests miss, in which a puzzle whose
-  number can't be read replaces No. 1's sheet.
+  when something was lost. That a puzzle whose level or number can't be read never gives its sheet
+  or star to another.
 - That a tab takes in the newest save before each change, and stores all its work once there's room
   (`saving.tests`). That a link never counts as a turn, and which numbers can be typed
   (`shelf.tests`, `progress.stet`).

@@ -40,8 +40,10 @@ pub Progress is Json
 
 pub fn Progress.new() -> Progress { Progress { attempts: [], bookmarks: [] } }
 
+// That it decodes isn't enough, since a garbled "number" is skipped, and passes for No. 1.
 pub fn Progress.from_text(text: Str) -> Progress? {
-  json.try_decode<Progress>(text) else try salvaged(text)
+  if json.try_decode<Progress>(text) is some(whole) and json.encode(whole) == text { return whole }
+  salvaged(text)
 }
 
 // What could be read of a save, and whether that's less than all of it.
@@ -53,7 +55,6 @@ pub fn Reading.of(text: Str?) -> Reading {
   var progress = Progress.from_text(saved) else Progress()
   progress.drop_strays()
 
-  // That it decodes isn't enough, since a garbled "number" is skipped, and passes for No. 1.
   kept = json.encode(progress)
   Reading { progress, is_damaged: kept != saved and not json.equals(kept, saved) }
 }
@@ -67,18 +68,27 @@ fn Progress.drop_strays(edit self) {
 
 // A save's outline, with each item of its lists left to be read by itself.
 data LooseProgress is Json { attempts: List<RawJson>, bookmarks: List<RawJson> = [] }
-data LooseAttempt is Json { id: PuzzleId, sheet: LooseSheet, was_solved: Bool }
+data LooseAttempt is Json { id: WholeId, sheet: LooseSheet, was_solved: Bool }
 data LooseSheet is Json { entries: List<RawJson>, crossings: RawJson? }
+
+// Unlike a PuzzleId, this can't be read without its number. A saved type can't give up a default.
+data WholeId is Json { level: Level, number: Number }
+
+fn WholeId.puzzle(self) -> PuzzleId { PuzzleId { level: @level, number: @number } }
 
 // A save may have been altered, by hand or by another version of the page. This drops each name,
 // crossing, puzzle or bookmark that can't be read, and keeps the rest.
 fn salvaged(text: Str) -> Progress? {
   loose = try json.try_decode<LooseProgress>(text)
   attempts = readable<LooseAttempt>(loose.attempts).map(attempt => {
-    Attempt { id: attempt.id, sheet: attempt.sheet.salvaged(), was_solved: attempt.was_solved }
+    Attempt {
+      id: attempt.id.puzzle(),
+      sheet: attempt.sheet.salvaged(),
+      was_solved: attempt.was_solved,
+    }
   })
 
-  Progress { attempts, bookmarks: readable<PuzzleId>(loose.bookmarks) }
+  Progress { attempts, bookmarks: readable<WholeId>(loose.bookmarks).map(id => id.puzzle()) }
 }
 
 // The names go in last, so that one that's also crossed out is kept.

@@ -110,6 +110,9 @@ test "an altered bookmark costs no puzzle or other bookmark" {
 
 test "a save that's whole is read back just as it was" (progress: Progress) {
   expect Progress.from_text(json.encode(progress)) == progress
+
+  // Any other layout is read an item at a time.
+  expect Progress.from_text(" {json.encode(progress)}\n") == progress
 }
 
 test "a save in the first version's words opens whole, however it's laid out" {
