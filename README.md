@@ -100,6 +100,15 @@ A puzzle is composed when it's opened. For eight dancers, that held the page for
 a second and two seconds on the machine that it was written on, even for the hardest to set. A
 move on the fullest sheet, with 224 crossings, took under a fifth of a second.
 
+## Limits
+
+- Star counts on a very narrow phone, or a large font, can make the page scroll sideways.
+- In a narrow window, the keyboard's focus can be out of sight.
+- The "couldn't be saved" notice covers a phone's names, and once dismissed stays away until a save
+  has worked.
+- A save that's cut short loses every sheet and star.
+- Some Rehearsal puzzles repeat.
+
 ## The rules, and how they're kept
 
 These are proved of the rules' functions. It's only tested that the page gives them the right

@@ -1,5 +1,8 @@
 # Reviews
 
+The bugs in these two reviews have since been fixed, apart from the stars on a narrow phone, which
+README.md lists among its limits.
+
 ## 2027-01-09, a second look, at f8e3fc3
 
 Four small bugs, all in the controls or the drawing. None loses a saved sheet, and no puzzle was
