@@ -110,7 +110,9 @@ class Browser:
                 return reply["result"]
 
     def run(self, code):
-        result = self.call("Runtime.evaluate", expression=code, returnByValue=True, awaitPromise=True)
+        result = self.call(
+            "Runtime.evaluate", expression=code, returnByValue=True, awaitPromise=True
+        )
         assert "exceptionDetails" not in result, (code, result)
         return result["result"].get("value")
 
@@ -169,7 +171,8 @@ def faults(browser, address, scheme, width):
                 changes = browser.changes_without(selector, index, take_away)
                 if changes < least:
                     name = browser.run("original.id || original.textContent")
-                    yield f"{scheme} {width}, {puzzle}: {selector} changes {changes} pixels of {name}."
+                    scene = f"{scheme}, {width} wide, {puzzle}"
+                    yield f"{scene}: {selector} changes {changes} pixels of {name}."
 
 
 class QuietFiles(http.server.SimpleHTTPRequestHandler):
