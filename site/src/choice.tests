@@ -1,6 +1,9 @@
 // With Cross out on, dragging and rubbing out never change what's chosen.
 import test_tabs { BrowserTab, css, open_tab, wait }
-import ./playing { chosen, cross_out_in, crossed, open_on_phone, write_in }
+import ./playing {
+  ask_for, chosen, cross_out_in, crossed, heading, open_on_desktop, open_on_phone, ring, status,
+  write_in,
+}
 
 with test_tabs
 
@@ -132,4 +135,56 @@ test "after a drag, a name can still be chosen by a click or a key, and Escape d
   expect chosen(tab) == [nuria]
   tab.press("escape")
   expect chosen(tab).is_empty()
+}
+
+test "with Cross out off, a drag that comes back to its name chooses that name" {
+  tab = open_on_desktop("/")
+  tab.click(css("#seat-4-1"))
+  drag_over(tab, false, [css("#seat-5-2"), nuria], :let_go)
+  expect tab.is_disabled("Start over") and chosen(tab) == [nuria]
+}
+
+test "with Cross out off, Backspace chooses the place that it rubs out, instead of a name" {
+  tab = open_on_desktop("/")
+  write_in(tab, "seat-4-1", "b")
+  tab.click("Pau the painter")
+  tab.focus(css("#seat-4-1"))
+  expect ring(tab, 4) == "MB.." and chosen(tab) == ["Pau the painter"]
+  tab.press("backspace")
+  expect ring(tab, 4) == "M..." and chosen(tab) == ["Ring of 4, place 2"]
+}
+
+test "with Cross out on, a hint chooses its place, and taking it or Start over drops the choice" {
+  tab = open_on_desktop("/")
+  for control in ["Cross out", "Berta the baker", css("#seat-4-1")] { tab.click(control) }
+  expect chosen(tab) == ["Berta the baker"]
+  ask_for(tab, "Hint")
+  expect chosen(tab) == ["Ring of 4, place 3"]
+  tab.click("Tell me who")
+  expect ring(tab, 4) == "M.N." and chosen(tab).is_empty()
+
+  tab.click("Pau the painter")
+  expect chosen(tab) == ["Pau the painter"]
+  tab.click("Start over")
+  expect ring(tab, 4) == "M..." and crossed(tab, "seat-4-1") == "" and tab.is_disabled("Start over")
+  expect chosen(tab).is_empty() and tab.is_checked("Cross out")
+}
+
+test "a rubbing out that solves the puzzle drops the choice, and leaves the switch on" {
+  tab = open_on_desktop("/")
+  cross_out_in(tab, "seat-3-1", "f")
+  tab.click("Cross out")
+  tab.press("escape")
+  for seat, name in ["f", "n", "p", "b"] { write_in(tab, "seat-5-{seat + 1}", name) }
+  write_in(tab, "arrival-4", "n")
+  write_in(tab, "arrival-5", "b")
+  expect status(tab).starts_with("No ring can grow like that.")
+
+  for control in ["Cross out", css("#seat-3-1")] { tab.click(control) }
+  tab.press("backspace")
+  expect status(tab) == "That’s just how it went!" and heading(tab) == "No. 1 ★"
+  tab.press("x")
+  tab.click("Undo")
+  expect crossed(tab, "seat-3-1") == "F" and status(tab).starts_with("No ring can grow like that.")
+  expect chosen(tab).is_empty() and tab.is_checked("Cross out")
 }

@@ -1,5 +1,5 @@
 import test_tabs { BrowserTab, css, wait }
-import ./playing { crossed, is_on_screen, memories, open_on_phone, ring, write_in }
+import ./playing { crossed, is_on_screen, memories, open_on_desktop, open_on_phone, ring, write_in }
 import ./setter { Level }
 
 with test_tabs
@@ -217,4 +217,31 @@ test "on a phone, a hint that brings its memories back is in view, wherever the 
   tab.tap("Hint")
   expect_hint_in_view(tab)
   expect tab.count(css(".memory.hinted")) == 3 and tab.count(css(".memory.aside")) == 4
+}
+
+test "the guide speaks of tapping a ring only while the window is at most 960 pixels wide" {
+  tab = open_on_desktop("/")
+  for width in [961, 960, 961] {
+    tab.resize(width, 800)
+    wait(100ms)
+    expect tab.is_visible("Tap a ring to widen it.") == (width == 960)
+  }
+}
+
+test "a hint scrolls to its memory only on a screen that's at least 720 pixels high" {
+  set_time_limit(2m)
+  height = each(720, 719)
+  tab = open_on_phone("/?puzzle=festa-3")
+  tab.resize(390, height)
+  scroll(tab, 100.0)
+  expect tab.bounding_box(css("html")).y == -100.0
+  tab.tap("Hint")
+  wait(1s)
+  expect memories(tab, ".hinted") == ["Pau: When I stepped in, that made five of us."]
+  top = tab.bounding_box(css("html")).y
+  expect if height == 720 {
+    top < -100.0 and is_in_view(tab, ".memory.hinted")
+  } else {
+    top == -100.0
+  }
 }

@@ -1,6 +1,6 @@
 // The first puzzle's rings are mfp, mfnp and mfnpb.
 import test_tabs { BrowserTab, css, open_tab, wait }
-import ./playing { heading, ring, solve_first_puzzle, status, write_in }
+import ./playing { heading, open_on_desktop, ring, solve_first_puzzle, status, write_in }
 
 with test_tabs
 
@@ -59,6 +59,19 @@ test "a paused dance shows each ring the same way round as the board" {
   expect tab.count(css(".person")) == 3
   wait(3s)
   expect tab.count(css(".person")) == 4
+}
+
+test "with reduced motion, the dance waits for Play" {
+  tab = open_on_desktop("/")
+  tab.set_frame_rate(5)
+  tab.set_reduced_motion(true)
+  solve_first_puzzle(tab)
+  wait(8s)
+  expect tab.is_visible(css(".scene"))
+    and tab.texts(css(".name-tag")) == ["Montse", "Ferran", "Pau"]
+  tab.click("Play")
+  wait(4s)
+  expect tab.texts(css(".caption")) == ["Núria the nurse steps in between Ferran and Pau."]
 }
 
 test "the finished rings can be looked at, but not written on" {

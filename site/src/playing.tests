@@ -72,6 +72,11 @@ pub fn solve_first_puzzle(tab: BrowserTab) {
   write_in(tab, "arrival-5", "b")
 }
 
+// A key always counts, so this needn't wait between a hint and taking it.
+pub fn solve_by_hints(tab: BrowserTab) {
+  while tab.is_visible(css("#hint")) { tab.press_in(css("#hint"), "enter") }
+}
+
 pub fn choose_level(tab: BrowserTab, title: Str) {
   tab.click(css(".level b", text: title))
   wait(1s)
@@ -92,6 +97,13 @@ pub fn type_number(tab: BrowserTab, typed: Str) {
 pub fn heading(tab: BrowserTab) -> Text {
   number = tab.value("Puzzle number")
   if tab.is_visible(css(".puzzle-number .star")) { "No. {number} ★" } else { "No. {number}" }
+}
+
+pub fn open_on_desktop(address: Str) -> BrowserTab {
+  tab = open_blank_tab()
+  tab.resize(1280, 800)
+  tab.visit(address)
+  tab
 }
 
 pub fn open_on_phone(address: Str) -> BrowserTab {

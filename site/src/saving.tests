@@ -2,7 +2,10 @@ import random
 import test_tabs { BrowserTab, css, open_blank_tab, open_tab, role, wait }
 import ./dancer { Dancer }
 import ./helpers { seated }
-import ./playing { cross_out_in, crossed, heading, ring, solve_first_puzzle, turn_to, write_in }
+import ./playing {
+  cross_out_in, crossed, heading, open_on_desktop, ring, solve_by_hints, solve_first_puzzle,
+  turn_to, write_in,
+}
 import ./progress { Progress, PuzzleId }
 import ./setter { Level }
 
@@ -161,6 +164,15 @@ test "crossings outlast full storage and another tab's save, and a damaged one c
   expect tab.is_visible(damage_notice)
 }
 
+test "a save has just the sheets, their stars and the bookmarks, in these words" {
+  tab = open_on_desktop("/")
+  cross_out_in(tab, "seat-4-1", "p")
+  tab.click("Cross out")
+  write_in(tab, "seat-4-1", "b")
+  expect tab.stored(:local, key)
+    == `{"attempts":[{"id":{"level":"rehearsal","number":1},"sheet":{"entries":[{"place":{"seat":[4,1]},"dancer":"baker"}],"crossings":[{"place":{"seat":[4,1]},"dancer":"painter"}]},"was_solved":false}],"bookmarks":[{"level":"rehearsal","number":1}]}`
+}
+
 test "a save from before there were crossings opens whole, with no notice" {
   tab = open_blank_tab()
   tab.store(
@@ -176,7 +188,7 @@ test "a save from before there were crossings opens whole, with no notice" {
 // Solves Rehearsal No. 2, which is then the player's place, and writes Berta in No. 1.
 fn open_with_two_sheets() -> BrowserTab {
   tab = open_tab("/?puzzle=rehearsal-2")
-  while tab.is_visible(css("#hint")) { tab.press_in(css("#hint"), "enter") }
+  solve_by_hints(tab)
   tab.visit("/?puzzle=rehearsal-1")
   write_in(tab, "seat-4-1", "b")
   tab

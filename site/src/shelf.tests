@@ -1,5 +1,8 @@
 import test_tabs { BrowserTab, css, open_tab, role, wait }
-import ./playing { choose_level, heading, ring, solve_first_puzzle, turn_to, type_number, write_in }
+import ./playing {
+  choose_level, heading, open_on_desktop, ring, solve_by_hints, solve_first_puzzle, status, turn_to,
+  type_number, write_in,
+}
 
 with test_tabs
 
@@ -148,4 +151,12 @@ test "no key that's pressed in the number changes the sheet" {
     tab.press_in("Puzzle number", key)
     expect ring(tab, 5) == "MF..."
   }
+}
+
+test "a level's last puzzle earns its star, and offers no next one" {
+  tab = open_on_desktop("/?puzzle=rehearsal-9999")
+  expect tab.is_disabled("Next puzzle")
+  solve_by_hints(tab)
+  expect heading(tab) == "No. 9999 ★" and status(tab) == "That’s just how it went!"
+  expect tab.count(css(".coach button")) == 0 and ways_back(tab).is_empty()
 }
