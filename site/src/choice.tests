@@ -1,9 +1,9 @@
 // With Cross out on, dragging and rubbing out never change what's chosen.
 import test_tabs { BrowserTab, css, open_tab, wait }
 import ./playing {
-  ask_for, chosen, cross_out_in, crossed, heading, open_on_desktop, open_on_phone, ring, status,
-  write_in,
+  ask_for, chosen, cross_out_in, crossed, heading, open_on_desktop, ring, status, write_in,
 }
+import ./pointer { Pointer, Spot, corner_of, middle_of, open_for }
 
 with test_tabs
 
@@ -25,22 +25,10 @@ fn choose(tab: BrowserTab, choice: Str) -> List<Text> {
 type Ending = let_go | escape | held_escape | interrupted
 
 // Lifts Núria's name, and takes it over the middle of each target.
-fn drag_over(tab: BrowserTab, is_finger: Bool, route: [Text], ending: Ending) {
-  if is_finger {
-    tab.finger_down(nuria, 25.0, 10.0)
-    tab.finger_move(nuria, 25.0, 22.0)
-  } else {
-    tab.point_at(nuria, 25.0, 10.0)
-    tab.pointer_down()
-    tab.point_at(nuria, 25.0, 22.0)
-  }
-
-  for target in route {
-    box = tab.bounding_box(target)
-    (x, y) = (box.width / 2.0, box.height / 2.0)
-    if is_finger { tab.finger_move(target, x, y) } else { tab.point_at(target, x, y) }
-  }
-
+fn drag_over(tab: BrowserTab, pointer: Pointer, route: [Text], ending: Ending) {
+  name = corner_of(tab, nuria)
+  lifting: List<Spot> = [name.plus(25.0, 10.0), name.plus(25.0, 22.0)]
+  pointer.hold(tab, lifting + route.map(target => middle_of(tab, target)))
   expect tab.count(css(".dragged")) == 1
   match ending {
     :let_go => {}
@@ -53,13 +41,13 @@ fn drag_over(tab: BrowserTab, is_finger: Bool, route: [Text], ending: Ending) {
     :interrupted => return tab.cancel_touch()
   }
 
-  if is_finger { tab.finger_up() } else { tab.pointer_up() }
+  pointer.let_go(tab)
 }
 
 test "a choice outlasts any drag, and only a drop on a place crosses a name out" {
   set_time_limit(3m)
-  is_finger = each(false, true)
-  tab = if is_finger { open_on_phone("/") } else { open_tab("/") }
+  pointer = each(Pointer.all)
+  tab = open_for(pointer)
   tab.click("Cross out")
   before = choose(tab, each(choices()))
   seat = css("#seat-5-2")
@@ -73,11 +61,12 @@ test "a choice outlasts any drag, and only a drop on a place crosses a name out"
   for route in routes {
     for ending in Ending.all {
       // A press that never leaves its name is a click, and only a touch can be interrupted.
-      if (route.is_empty() and ending == :let_go) or (ending == :interrupted and not is_finger) {
+      if (route.is_empty() and ending == :let_go)
+          or (ending == :interrupted and pointer == :mouse) {
         continue
       }
 
-      drag_over(tab, is_finger, route, ending)
+      drag_over(tab, pointer, route, ending)
       expect (route, ending, chosen(tab)) == (route, ending, before)
       if route == [seat] and ending == :let_go {
         expect crossed(tab, "seat-5-2") == "N"
@@ -128,7 +117,7 @@ test "a choice outlasts a drag or a rubbing out that finds a save which its tab 
 test "after a drag, a name can still be chosen by a click or a key, and Escape drops it" {
   tab = open_tab("/")
   tab.click("Cross out")
-  drag_over(tab, false, [css("h1")], each(Ending.let_go, Ending.escape))
+  drag_over(tab, :mouse, [css("h1")], each(Ending.let_go, Ending.escape))
   tab.press_in("Berta the baker", "enter")
   expect chosen(tab) == ["Berta the baker"]
   tab.click(nuria)
@@ -140,7 +129,7 @@ test "after a drag, a name can still be chosen by a click or a key, and Escape d
 test "with Cross out off, a drag that comes back to its name chooses that name" {
   tab = open_on_desktop("/")
   tab.click(css("#seat-4-1"))
-  drag_over(tab, false, [css("#seat-5-2"), nuria], :let_go)
+  drag_over(tab, :mouse, [css("#seat-5-2"), nuria], :let_go)
   expect tab.is_disabled("Start over") and chosen(tab) == [nuria]
 }
 

@@ -1,5 +1,8 @@
 import test_tabs { BrowserTab, css, wait }
-import ./playing { crossed, is_on_screen, memories, open_on_desktop, open_on_phone, ring, write_in }
+import ./playing {
+  crossed, is_on_screen, memories, open_on_desktop, open_on_phone, outlined_memories, ring,
+  write_in,
+}
 import ./setter { Level }
 
 with test_tabs
@@ -166,7 +169,7 @@ test "on a phone, the memories that aren't set aside come into view, and so do t
     expect_hint_in_view(tab)
   }
 
-  expect memories(tab, ".hinted") == [laias] and tab.is_visible(css("#seat-8-4.hinted"))
+  expect outlined_memories(tab) == [laias] and tab.is_visible(css("#seat-8-4.hinted"))
   tab.tap("Cross them out")
   expect crossed(tab, "seat-8-4") == "BL" and not tab.overflows_horizontally(css("html"))
 
@@ -237,7 +240,7 @@ test "a hint scrolls to its memory only on a screen that's at least 720 pixels h
   expect tab.bounding_box(css("html")).y == -100.0
   tab.tap("Hint")
   wait(1s)
-  expect memories(tab, ".hinted") == ["Pau: When I stepped in, that made five of us."]
+  expect outlined_memories(tab) == ["Pau: When I stepped in, that made five of us."]
   top = tab.bounding_box(css("html")).y
   expect if height == 720 {
     top < -100.0 and is_in_view(tab, ".memory.hinted")

@@ -1,7 +1,7 @@
 import test_tabs { BrowserTab, css, in_row, open_tab, wait }
 import ./playing {
-  arrivals, ask_for, cross_out_in, crossed, memories, ring, solve_first_puzzle, status, turn_to,
-  write_in,
+  arrivals, ask_for, cross_out_in, crossed, memories, outlined_memories, outlined_place, ring,
+  solve_first_puzzle, status, turn_to, write_in,
 }
 
 with test_tabs
@@ -125,22 +125,18 @@ test "another tab's change to the sheet brings no memory back, and that tab has 
   expect ring(tab, 4) == "M.N." and aside(tab) == [opposite_nurse] and aside(other).is_empty()
 }
 
-fn outlined(tab: BrowserTab) -> List<Text> { memories(tab, ".hinted") }
-
-fn outlined_place(tab: BrowserTab) -> Text? { tab.attribute(css("[data-mark].hinted"), "id") }
-
 test "a hint passes over a memory that's set aside, and either button puts the hint away" {
   tab = open_tab("/?puzzle=rehearsal-3")
   set_aside(tab, three_of_us)
   expect memories(tab) == [montses, four_of_us, bertas, three_of_us]
   ask_for(tab, "Hint")
-  expect outlined(tab) == [four_of_us] and outlined_place(tab) == "seat-4-2"
+  expect outlined_memories(tab) == [four_of_us] and outlined_place(tab) == "seat-4-2"
 
   bring_back(tab, three_of_us)
   expect memories(tab)[0] == three_of_us and tab.count(css(".hinted")) == 0
   set_aside(tab, four_of_us)
   ask_for(tab, "Hint")
-  expect outlined(tab) == [three_of_us] and outlined_place(tab) == "seat-3-1"
+  expect outlined_memories(tab) == [three_of_us] and outlined_place(tab) == "seat-3-1"
   expect aside(tab) == [four_of_us]
 
   set_aside(tab, bertas)
@@ -152,7 +148,7 @@ test "a hint takes two memories where one that's set aside would have done" {
   set_aside(tab, opposite_nurse)
   set_aside(tab, "Núria: When I stepped in, that made four of us.")
   ask_for(tab, "Hint")
-  expect outlined(tab) == [
+  expect outlined_memories(tab) == [
     "Pau: I stepped in directly opposite the fisherman.",
     "Laia: I held the nurse’s hand until the painter arrived.",
   ]
@@ -165,13 +161,13 @@ test "a smaller step passes over a memory that's set aside" {
   tab = open_tab("/?puzzle=sunday-7")
   set_aside(tab, "Berta: When there were four of us, I stood directly opposite the painter.")
   ask_for(tab, "Hint")
-  expect outlined(tab) == [
+  expect outlined_memories(tab) == [
     "Pau: When there were five of us, the nurse held my left hand.",
     "Núria: I held the painter’s hand until the librarian arrived.",
   ]
   expect outlined_place(tab) == "arrival-6"
   ask_for(tab, "Smaller step")
-  expect outlined(tab) == ["Núria: I held the baker’s hand until the fisherman arrived."]
+  expect outlined_memories(tab) == ["Núria: I held the baker’s hand until the fisherman arrived."]
   expect outlined_place(tab) == "arrival-6"
   tab.click("Cross them out")
   expect crossed(tab, "arrival-6") == "BN"
@@ -184,7 +180,7 @@ test "a hint that can't do without a memory brings back just that one, and says 
   expect status(tab)
     == "This hint brings back a memory. "
       + "Look again at Núria’s memory. It settles the place that’s outlined in blue."
-  expect outlined(tab) == [three_of_us] and outlined_place(tab) == "seat-3-1"
+  expect outlined_memories(tab) == [three_of_us] and outlined_place(tab) == "seat-3-1"
   expect memories(tab) == [three_of_us, montses, bertas, four_of_us] and aside(tab) == [four_of_us]
   expect tab.is_disabled("Undo") and tab.stored_keys(:local).is_empty()
 }
@@ -197,7 +193,8 @@ test "hints finish a puzzle though every memory is set aside before each" {
   while tab.is_visible("Hint") {
     for memory in memories(tab, ":not(.aside)") { set_aside(tab, memory) }
     ask_for(tab, "Hint")
-    expect memories(tab) == outlined(tab) + aside(tab) and memories(tab).size == listed.size
+    expect memories(tab) == outlined_memories(tab) + aside(tab)
+      and memories(tab).size == listed.size
     prefaces.add(status(tab).cut('.').0)
     tab.click("Tell me who")
   }

@@ -1,43 +1,18 @@
 import random
 import test_tabs { BrowserTab, css, open_tab, wait }
-import ./playing { memories, open_on_phone, ring, status, write_in }
+import ./playing {
+  memories, open_on_phone, outlined_memories, outlined_place, ring, status, write_in,
+}
+import ./pointer { Pointer, Spot, middle_of }
 
 with test_tabs
 
-// A point of the window, which stays where it is however the page moves.
-type Point { x: F64, y: F64 }
-
-fn middle_of(tab: BrowserTab, target: Str) -> Point {
-  box = tab.bounding_box(target)
-  Point { x: box.x + box.width / 2.0, y: box.y + box.height / 2.0 }
-}
-
-type Pointer = mouse | finger
-
-// Presses whatever is at the spot.
-fn press(tab: BrowserTab, pointer: Pointer, spot: Point) {
-  page = tab.bounding_box(css("html"))
-  match pointer {
-    :mouse => {
-      tab.point_at(css("html"), spot.x - page.x, spot.y - page.y)
-      tab.pointer_down()
-      tab.pointer_up()
-    }
-    :finger => {
-      tab.finger_down(css("html"), spot.x - page.x, spot.y - page.y)
-      tab.finger_up()
-    }
-  }
-}
-
 fn press_twice(tab: BrowserTab, pointer: Pointer, target: Str, gap: Duration) {
   spot = middle_of(tab, target)
-  press(tab, pointer, spot)
+  pointer.press(tab, [spot])
   wait(gap)
-  press(tab, pointer, spot)
+  pointer.press(tab, [spot])
 }
-
-fn outlined_place(tab: BrowserTab) -> Text? { tab.attribute(css("[data-mark].hinted"), "id") }
 
 test "a double tap on Hint leaves the hint showing, and later taps each count" {
   set_time_limit(2m)
@@ -45,7 +20,7 @@ test "a double tap on Hint leaves the hint showing, and later taps each count" {
   tab.scroll_by(css(".board"), 0.0, each(0.0, 2000.0))
   wait(1s)
   press_twice(tab, :finger, "Hint", 250ms)
-  expect memories(tab, ".hinted")
+  expect outlined_memories(tab)
     == ["Montse: When there were four of us, I stood directly opposite the nurse."]
   expect outlined_place(tab) == "seat-4-2"
   expect memories(tab, ".aside").is_empty() and tab.is_disabled("Start over")
@@ -65,7 +40,7 @@ test "a double click on Hint or Smaller step shows the step, and doesn't take it
   set_time_limit(2m)
   tab = open_tab("/?puzzle=sunday-2")
   tab.double_click("Hint")
-  expect memories(tab, ".hinted") == [
+  expect outlined_memories(tab) == [
     "Ferran: I stepped in directly opposite the painter.",
     "Berta: I held the mayor’s hand until the painter arrived.",
   ]
@@ -73,7 +48,7 @@ test "a double click on Hint or Smaller step shows the step, and doesn't take it
 
   wait(1s)
   tab.double_click("Smaller step")
-  [memory] = memories(tab, ".hinted") else panic("a smaller step has one memory")
+  [memory] = outlined_memories(tab) else panic("a smaller step has one memory")
   expect memory.starts_with("Pau: When there were six of us")
   expect outlined_place(tab) == "seat-6-3" and tab.is_disabled("Start over")
 }
@@ -91,7 +66,7 @@ fn everything(tab: BrowserTab) -> List<Text> {
   [
     tab.screen(),
     outlined_place(tab) else "",
-    memories(tab, ".hinted").join(" "),
+    outlined_memories(tab).join(" "),
     if tab.is_visible(css(":focus")) { tab.name_of(css(":focus")) } else { "" },
     tab.stored(:local, "sardana") else "",
     "{tab.bounding_box(css("h1"))}",
@@ -119,18 +94,18 @@ test "a second press on Hint or Smaller step changes nothing, whatever is under 
 
       // A hand seldom lands twice on the same pixel, and may just miss the button.
       box = tab.bounding_box(button)
-      first = Point {
+      first = Spot {
         x: box.x + box.width * (0.1 + 0.8 * rng.float()),
         y: box.y + box.height * (0.1 + 0.8 * rng.float()),
       }
 
-      second = Point { x: first.x + F64(rng.below(21) - 10), y: first.y + F64(rng.below(21) - 10) }
+      second = first.plus(F64(rng.below(21) - 10), F64(rng.below(21) - 10))
 
-      press(tab, pointer, first)
+      pointer.press(tab, [first])
       wait(Duration.from_ms(50 + rng.below(350)))
       after_one = everything(tab)
       expect tab.count(css("[data-mark].hinted")) == 1
-      press(tab, pointer, second)
+      pointer.press(tab, [second])
       wait(1s)
       expect everything(tab) == after_one
       pressed.add(button)
@@ -165,7 +140,7 @@ test "a press in the same spot counts after half a second, whatever was ignored 
   spot = middle_of(tab, "Hint")
   for (pause, expected) in [(0ms, "M..."), (300ms, "M..."), (220ms, "M.N.")] {
     wait(pause)
-    press(tab, :mouse, spot)
+    Pointer.mouse.press(tab, [spot])
     expect ring(tab, 4) == expected
   }
 }
@@ -173,7 +148,7 @@ test "a press in the same spot counts after half a second, whatever was ignored 
 test "just after Hint, a press elsewhere counts, and so does a key" {
   tab = open_tab("/?puzzle=sunday-2")
   tab.double_click("Hint")
-  press(tab, each(Pointer.all), middle_of(tab, css(".memory:first-child button")))
+  each(Pointer.all).press(tab, [middle_of(tab, css(".memory:first-child button"))])
   expect memories(tab, ".aside").size == 1
 
   wait(1s)

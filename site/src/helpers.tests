@@ -3,10 +3,13 @@ import random
 import ./dance { Dance }
 import ./dancer { Dancer }
 import ./deduction { given_names, next_deduction }
-import ./place { Entry }
+import ./mark { Mark, as_crossings, as_names }
 import ./memory { Memory }
+import ./place { Entry }
+import ./plain
 import ./puzzle { Puzzle }
 import ./ring { Ring }
+import ./setter { Level, compose }
 import ./solver { Possibilities }
 
 pub fn dancers(initials: Str) -> List<Dancer> {
@@ -58,4 +61,18 @@ pub fn after_deductions(
   }
 
   left
+}
+
+// A puzzle that the plain model can manage, some right marks, and some memories that are set aside.
+pub data Position { level: Level, puzzle: Puzzle, marks: List<Mark>, aside: List<Memory> }
+
+pub fn random_position(number: Int, seed: Int) -> Position {
+  var rng = random.new(seed)
+  level = if rng.below(4) == 0 { Level.sunday } else { Level.rehearsal }
+  puzzle = compose(level, number)
+  answer = plain.rings_of(puzzle.answer)
+  (written, crossed_out, count) = (rng.below(4), rng.below(16), rng.below(puzzle.memories.size + 1))
+  marks = as_names(rng.sample(plain.names_in(answer), written))
+    + as_crossings(rng.sample(plain.absences_in(answer), crossed_out))
+  Position { level, marks, aside: rng.sample(puzzle.memories, count), puzzle }
 }

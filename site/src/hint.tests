@@ -1,7 +1,7 @@
 import random
 import test_tabs { BrowserTab, css, open_tab }
 import ./dancer { Dancer }
-import ./helpers { arriving, seated, small_puzzle }
+import ./helpers { Position, arriving, random_position, seated, small_puzzle }
 import ./mark { as_crossings, as_names }
 import ./plain
 import ./playing { announcement, ask_for, ring, status, write_in }
@@ -59,15 +59,7 @@ test "a hint takes the memories that the plain model does, whichever are set asi
   seed: Int,
 ) {
   set_time_limit(2m)
-  var rng = random.new(seed)
-  level = if rng.below(4) == 0 { Level.sunday } else { Level.rehearsal }
-  puzzle = compose(level, number)
-  answer = plain.rings_of(puzzle.answer)
-  (written, crossed_out, count) = (rng.below(4), rng.below(16), rng.below(puzzle.memories.size + 1))
-  marks = as_names(rng.sample(plain.names_in(answer), written))
-    + as_crossings(rng.sample(plain.absences_in(answer), crossed_out))
-  aside = rng.sample(puzzle.memories, count)
-
+  Position { level, puzzle, marks, aside } = random_position(number, seed)
   dances = plain.having(plain.every_dance(level.size), marks)
   rest = puzzle.memories.filter(memory => not aside.has(memory))
   found = next_hint(puzzle, marks, aside, level.at_once)

@@ -126,3 +126,7 @@ pub fn memories(tab: BrowserTab, selector: Str = "") -> List<Text> {
   sentences = tab.texts(css(".memory{selector} p"))
   List.filled_by(speakers.size, at => "{speakers[at].cut(' ').0}: {sentences[at]}")
 }
+
+pub fn outlined_memories(tab: BrowserTab) -> List<Text> { memories(tab, ".hinted") }
+
+pub fn outlined_place(tab: BrowserTab) -> Text? { tab.attribute(css("[data-mark].hinted"), "id") }

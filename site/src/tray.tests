@@ -1,5 +1,6 @@
-import test_tabs { BrowserTab, css, open_blank_tab, open_tab, wait }
+import test_tabs { css, open_tab, wait }
 import ./playing { arrivals, ring, status }
+import ./pointer { Pointer, corner_of, open_for }
 
 with test_tabs
 
@@ -66,29 +67,10 @@ test "a click on a name fills the chosen place, even if the mouse slips" {
   expect ring(tab, 4) == "M.N."
 }
 
-// Presses and lets go of Núria's name, after sliding a little way across it.
-fn press_name(tab: BrowserTab, is_finger: Bool, across: F64, down: F64) {
-  name = "Núria the nurse"
-  if is_finger {
-    tab.finger_down(name, 25.0, 25.0)
-    tab.finger_move(name, 25.0 + across, 25.0 + down)
-    tab.finger_up()
-  } else {
-    tab.point_at(name, 25.0, 25.0)
-    tab.pointer_down()
-    tab.point_at(name, 25.0 + across, 25.0 + down)
-    tab.pointer_up()
-  }
-}
-
 test "a press that stays on a name is a click, whatever was chosen before" {
   set_time_limit(3m)
-  is_finger = each(false, true)
-  tab = open_blank_tab()
-  if is_finger { tab.add_touch_screen() }
-  tab.visit("/")
-  if is_finger { tab.resize(390, 800) }
-
+  pointer = each(Pointer.all)
+  tab = open_for(pointer)
   for (across, down) in [(0.0, 0.0), (6.0, 0.0), (-7.0, 7.0), (0.0, -12.0)] {
     for (earlier, written, held) in [
       (css("h1"), "M... ..", "Núria"),
@@ -98,7 +80,8 @@ test "a press that stays on a name is a click, whatever was chosen before" {
       ("Núria the nurse", "M... ..", ""),
     ] {
       tab.click(earlier)
-      press_name(tab, is_finger, across, down)
+      start = corner_of(tab, "Núria the nurse").plus(25.0, 25.0)
+      pointer.press(tab, [start, start.plus(across, down)])
       expect "{ring(tab, 4)} {arrivals(tab)}" == written and tab.count(css(".dragged")) == 0
       expect tab.texts(css(".name[aria-pressed=true] b")).join("") == held
       tab.press("escape")
