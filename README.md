@@ -208,7 +208,7 @@ These are only tested.
   (`saving.tests`). That a link never counts as a turn, and which numbers can be typed
   (`shelf.tests`, `progress.stet`).
 - The sizes on a phone, and what's in view there, in Chromium at 390 by 800 with an emulated touch
-  screen (`board.tests`, `coach.tests`). No real phone has been tried. That no "L" or "R" touches a
+  screen (`board.tests`, `phone.tests`). No real phone has been tried. That no "L" or "R" touches a
   ring's number (`layout.tests`).
 - That the page gives the rules the right puzzle, sheet and level, and shows and saves what they
   return, without writing over another tab's names (`game.stet`).

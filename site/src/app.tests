@@ -36,14 +36,6 @@ test "a name is written by choosing it and its place, in either order" {
   expect arrivals(tab) == ".B"
 }
 
-test "a name that's chosen twice is put down again" {
-  tab = open_tab("/")
-  tab.click("Berta the baker")
-  tab.click("Berta the baker")
-  tab.click(css("#seat-3-1"))
-  expect ring(tab, 3) == "M.."
-}
-
 test "a name moves within its ring, and can be rubbed out" {
   tab = open_tab("/")
   write_in(tab, "seat-5-1", "b")
@@ -105,25 +97,6 @@ test "the rules are unfolded only on the easiest level" {
   expect open_tab("/").texts(css(".guide b"))
     == ["left hand is clockwise", "Cross out", "Set aside"]
   expect not open_tab("/?puzzle=sunday-1").is_visible(css(".guide b"))
-}
-
-test "the largest puzzle fits a phone, with the names in reach" {
-  set_time_limit(2m)
-  tab = open_tab("/?puzzle=festa-2")
-  tab.resize(360, 740)
-  expect not tab.overflows_horizontally(css("html"))
-  tray = tab.bounding_box(css(".tray"))
-  expect tray.y + tray.height <= 741.0
-  write_in(tab, "seat-8-7", "g")
-  expect ring(tab, 8) == "M......G"
-}
-
-test "the switch and Undo share one row, even on the narrowest phone" {
-  tab = open_tab("/")
-  for width in [320, 360] {
-    tab.resize(width, 720)
-    expect (tab.bounding_box("Cross out").y - tab.bounding_box("Undo").y).abs() < 5.0
-  }
 }
 
 test "the rings are numbered from the outside in, and the mayor's left is clockwise" {

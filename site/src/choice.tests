@@ -1,7 +1,8 @@
-// With Cross out on, dragging and rubbing out never change what's chosen.
+// What stays chosen, as a player meets it.
 import test_tabs { BrowserTab, css, open_tab, wait }
 import ./playing {
-  ask_for, chosen, cross_out_in, crossed, heading, open_on_desktop, ring, status, write_in,
+  arrivals, ask_for, choose_level, chosen, cross_out_in, crossed, heading, open_on_desktop,
+  open_solved, ring, status, write_in,
 }
 import ./pointer { Pointer, Spot, corner_of, middle_of, open_for }
 
@@ -42,6 +43,142 @@ fn drag_over(tab: BrowserTab, pointer: Pointer, route: [Text], ending: Ending) {
   }
 
   pointer.let_go(tab)
+}
+
+test "a name that's chosen twice is put down again" {
+  tab = open_tab("/")
+  tab.click("Berta the baker")
+  tab.click("Berta the baker")
+  tab.click(css("#seat-3-1"))
+  expect ring(tab, 3) == "M.."
+}
+
+test "a name that's been picked up waits for Enter, or is dropped by Escape" {
+  tab = open_tab("/")
+  tab.press("n")
+  tab.focus(css("#seat-4-1"))
+  tab.press("right")
+  tab.press("enter")
+  expect ring(tab, 4) == "M.N."
+
+  tab.press("b")
+  expect status(tab) == "Now choose a place for Berta."
+  tab.press("escape")
+  tab.click(css("#seat-4-1"))
+  expect ring(tab, 4) == "M.N."
+}
+
+test "a name that's been picked up isn't carried to a puzzle that it's not in" {
+  tab = open_tab("/?puzzle=sunday-1")
+  tab.click("Laia the librarian")
+  choose_level(tab, "Rehearsal")
+  tab.click(css("#seat-5-1"))
+  expect ring(tab, 5) == "M...."
+}
+
+test "a click on a name fills the chosen place, even if the mouse slips" {
+  tab = open_tab("/")
+  tab.click(css("#seat-4-2"))
+  tab.point_at("Núria the nurse", 20.0, 20.0)
+  tab.pointer_down()
+  tab.point_at("Núria the nurse", 27.0, 20.0)
+  tab.pointer_up()
+  expect ring(tab, 4) == "M.N."
+}
+
+test "a press that stays on a name is a click, whatever was chosen before" {
+  set_time_limit(3m)
+  pointer = each(Pointer.all)
+  tab = open_for(pointer)
+  for (across, down) in [(0.0, 0.0), (6.0, 0.0), (-7.0, 7.0), (0.0, -12.0)] {
+    for (earlier, written, held) in [
+      (css("h1"), "M... ..", "Núria"),
+      (css("#seat-4-2"), "M.N. ..", ""),
+      (css("#arrival-5"), "M... .N", ""),
+      ("Pau the painter", "M... ..", "Núria"),
+      ("Núria the nurse", "M... ..", ""),
+    ] {
+      tab.click(earlier)
+      start = corner_of(tab, "Núria the nurse").plus(25.0, 25.0)
+      pointer.press(tab, [start, start.plus(across, down)])
+      expect "{ring(tab, 4)} {arrivals(tab)}" == written and tab.count(css(".dragged")) == 0
+      expect tab.texts(css(".name[aria-pressed=true] b")).join("") == held
+      tab.press("escape")
+      tab.press("ctrl+z")
+    }
+  }
+}
+
+test "a drag that reaches its place in one move leaves nothing chosen" {
+  tab = open_tab("/")
+  tab.click(css("#seat-3-1"))
+  tab.point_at("Pau the painter", 20.0, 20.0)
+  tab.pointer_down()
+  tab.point_at(css("#arrival-4"), 20.0, 10.0)
+  tab.pointer_up()
+  expect arrivals(tab) == "P." and tab.count(css(".table [aria-pressed=true]")) == 0
+}
+
+test "with Cross out off, a drag that comes back to its name chooses that name" {
+  tab = open_on_desktop("/")
+  tab.click(css("#seat-4-1"))
+  drag_over(tab, :mouse, [css("#seat-5-2"), nuria], :let_go)
+  expect tab.is_disabled("Start over") and chosen(tab) == [nuria]
+}
+
+test "with Cross out off, Backspace chooses the place that it rubs out, instead of a name" {
+  tab = open_on_desktop("/")
+  write_in(tab, "seat-4-1", "b")
+  tab.click("Pau the painter")
+  tab.focus(css("#seat-4-1"))
+  expect ring(tab, 4) == "MB.." and chosen(tab) == ["Pau the painter"]
+  tab.press("backspace")
+  expect ring(tab, 4) == "M..." and chosen(tab) == ["Ring of 4, place 2"]
+}
+
+test "whichever was chosen first stays chosen, by clicks, keys or a drag" {
+  tab = open_tab("/")
+  tab.resize(1280, 800)
+  tab.press("x")
+  tab.click("Berta the baker")
+  for id in ["seat-3-1", "seat-3-2", "arrival-4", "seat-3-1"] { tab.click(css("#{id}")) }
+  tab.drag("Pau the painter", css("#seat-3-1"))
+  tab.press_in(css("#seat-4-1"), "enter")
+  expect ["seat-3-1", "seat-3-2", "arrival-4", "seat-4-1"].map(id => crossed(tab, id))
+    == ["P", "B", "B", "B"]
+  expect status(tab) == "Now choose each place where Berta can’t be."
+
+  tab.press("escape")
+  tab.drag("Pau the painter", css("#seat-3-1"))
+  expect crossed(tab, "seat-3-1") == "" and tab.count(css(".table [aria-pressed=true]")) == 0
+
+  tab.click(css("#seat-5-1"))
+  tab.drag("Pau the painter", css("#seat-5-1"))
+  for key in ["n", "b", "n"] { tab.press(key) }
+  expect crossed(tab, "seat-5-1") == "BP" and tab.count(css("[data-mark=written]")) == 0
+}
+
+fn crossings(tab: BrowserTab) -> Text {
+  ["seat-4-1", "seat-4-2", "seat-5-2"].map(id => crossed(tab, id)).join("/")
+}
+
+test "a place stays chosen after a drag that ends outside the rings" {
+  tab = open_tab("/?puzzle=rehearsal-1")
+  cross_out_in(tab, "seat-4-1", "")
+  tab.drag("Núria the nurse", css("h1"))
+  tab.click("Berta the baker")
+  tab.click(css("#seat-5-2"))
+  expect crossings(tab) == "B//" and tab.count(css(".initial")) == 1
+  expect chosen(tab) == ["Ring of 5, place 3"]
+}
+
+test "a name stays chosen after Backspace" {
+  tab = open_tab("/?puzzle=rehearsal-1")
+  for control in ["Cross out", "Berta the baker", css("#seat-4-1")] { tab.click(control) }
+  tab.press("backspace")
+  expect crossings(tab) == "//" and chosen(tab) == ["Berta the baker"]
+  tab.click(css("#seat-4-2"))
+  expect crossings(tab) == "/B/" and tab.count(css(".initial")) == 1
 }
 
 test "a choice outlasts any drag, and only a drop on a place crosses a name out" {
@@ -126,23 +263,6 @@ test "after a drag, a name can still be chosen by a click or a key, and Escape d
   expect chosen(tab).is_empty()
 }
 
-test "with Cross out off, a drag that comes back to its name chooses that name" {
-  tab = open_on_desktop("/")
-  tab.click(css("#seat-4-1"))
-  drag_over(tab, :mouse, [css("#seat-5-2"), nuria], :let_go)
-  expect tab.is_disabled("Start over") and chosen(tab) == [nuria]
-}
-
-test "with Cross out off, Backspace chooses the place that it rubs out, instead of a name" {
-  tab = open_on_desktop("/")
-  write_in(tab, "seat-4-1", "b")
-  tab.click("Pau the painter")
-  tab.focus(css("#seat-4-1"))
-  expect ring(tab, 4) == "MB.." and chosen(tab) == ["Pau the painter"]
-  tab.press("backspace")
-  expect ring(tab, 4) == "M..." and chosen(tab) == ["Ring of 4, place 2"]
-}
-
 test "with Cross out on, a hint chooses its place, and taking it or Start over drops the choice" {
   tab = open_on_desktop("/")
   for control in ["Cross out", "Berta the baker", css("#seat-4-1")] { tab.click(control) }
@@ -176,4 +296,25 @@ test "a rubbing out that solves the puzzle drops the choice, and leaves the swit
   tab.click("Undo")
   expect crossed(tab, "seat-3-1") == "F" and status(tab).starts_with("No ring can grow like that.")
   expect chosen(tab).is_empty() and tab.is_checked("Cross out")
+}
+
+test "an initial that's typed during the dance isn't written after Undo" {
+  tab = open_solved()
+  tab.press("b")
+  tab.click("Undo")
+  tab.click(css("#seat-5-1"))
+  expect ring(tab, 5).starts_with("MF")
+}
+
+test "no key picks up a name while the puzzle is solved, in the dance or on the rings" {
+  set_time_limit(2m)
+  tab = open_solved()
+  pause = each(0s, 2s)
+  for key in ["b", "n", "p", "f", "shift+f"] {
+    wait(pause)
+    tab.press(key)
+    tab.click("Undo")
+    expect tab.count(css(".name")) == 5 and tab.count(css(".name[aria-pressed=true]")) == 0
+    tab.click("Redo")
+  }
 }

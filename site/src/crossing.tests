@@ -1,7 +1,7 @@
 // Crossing out, as a player meets it. The first puzzle's rings are mfp, mfnp and mfnpb.
 import test_tabs { BrowserTab, css, open_tab, wait }
 import ./playing {
-  arrivals, ask_for, chosen, cross_out_in, crossed, heading, ring, status, turn_to, write_in,
+  arrivals, ask_for, cross_out_in, crossed, heading, ring, status, turn_to, write_in,
 }
 
 with test_tabs
@@ -146,28 +146,6 @@ test "a crossing can be what solves a puzzle" {
   expect tab.is_visible(css(".scene"))
 }
 
-test "whichever was chosen first stays chosen, by clicks, keys or a drag" {
-  tab = open_tab("/")
-  tab.resize(1280, 800)
-  tab.press("x")
-  tab.click("Berta the baker")
-  for id in ["seat-3-1", "seat-3-2", "arrival-4", "seat-3-1"] { tab.click(css("#{id}")) }
-  tab.drag("Pau the painter", css("#seat-3-1"))
-  tab.press_in(css("#seat-4-1"), "enter")
-  expect ["seat-3-1", "seat-3-2", "arrival-4", "seat-4-1"].map(id => crossed(tab, id))
-    == ["P", "B", "B", "B"]
-  expect status(tab) == "Now choose each place where Berta can’t be."
-
-  tab.press("escape")
-  tab.drag("Pau the painter", css("#seat-3-1"))
-  expect crossed(tab, "seat-3-1") == "" and tab.count(css(".table [aria-pressed=true]")) == 0
-
-  tab.click(css("#seat-5-1"))
-  tab.drag("Pau the painter", css("#seat-5-1"))
-  for key in ["n", "b", "n"] { tab.press(key) }
-  expect crossed(tab, "seat-5-1") == "BP" and tab.count(css("[data-mark=written]")) == 0
-}
-
 test "X flips the switch, and a key that's held down counts once" {
   tab = open_tab("/")
   tab.focus(css("#seat-4-1"))
@@ -203,27 +181,4 @@ test "a hint writes its name while the switch is on, and Rub out leaves the cros
   tab.click(css("#seat-4-2"))
   tab.click("Rub out")
   expect ring(tab, 4) == "M..." and crossed(tab, "seat-4-2") == "B"
-}
-
-fn crossings(tab: BrowserTab) -> Text {
-  ["seat-4-1", "seat-4-2", "seat-5-2"].map(id => crossed(tab, id)).join("/")
-}
-
-test "a place stays chosen after a drag that ends outside the rings" {
-  tab = open_tab("/?puzzle=rehearsal-1")
-  cross_out_in(tab, "seat-4-1", "")
-  tab.drag("Núria the nurse", css("h1"))
-  tab.click("Berta the baker")
-  tab.click(css("#seat-5-2"))
-  expect crossings(tab) == "B//" and tab.count(css(".initial")) == 1
-  expect chosen(tab) == ["Ring of 5, place 3"]
-}
-
-test "a name stays chosen after Backspace" {
-  tab = open_tab("/?puzzle=rehearsal-1")
-  for control in ["Cross out", "Berta the baker", css("#seat-4-1")] { tab.click(control) }
-  tab.press("backspace")
-  expect crossings(tab) == "//" and chosen(tab) == ["Berta the baker"]
-  tab.click(css("#seat-4-2"))
-  expect crossings(tab) == "/B/" and tab.count(css(".initial")) == 1
 }

@@ -1,15 +1,10 @@
 // The first puzzle's rings are mfp, mfnp and mfnpb.
 import test_tabs { BrowserTab, css, open_tab, wait }
-import ./playing { heading, open_on_desktop, ring, solve_first_puzzle, status, write_in }
+import ./playing {
+  heading, open_on_desktop, open_solved, ring, solve_first_puzzle, status, write_in,
+}
 
 with test_tabs
-
-fn solved_tab() -> BrowserTab {
-  tab = open_tab("/")
-  tab.set_frame_rate(5)
-  solve_first_puzzle(tab)
-  tab
-}
 
 // Where a dancer's feet are drawn, to the nearest whole number.
 fn feet(tab: BrowserTab, trade: Str) -> List<Int> {
@@ -23,7 +18,7 @@ fn feet(tab: BrowserTab, trade: Str) -> List<Int> {
 
 test "the last name brings on the dance, one arrival after another" {
   set_time_limit(2m)
-  tab = solved_tab()
+  tab = open_solved()
   expect status(tab) == "That’s just how it went!" and tab.count(css(".scene")) == 0
   expect tab.texts(css(".moment b")) == ["Opening", "Núria", "Berta"]
   wait(2s)
@@ -40,7 +35,7 @@ test "the last name brings on the dance, one arrival after another" {
 }
 
 test "a paused dance shows each ring the same way round as the board" {
-  tab = solved_tab()
+  tab = open_solved()
   wait(2s)
   tab.click("Pause")
   tab.click(css(".moment b", text: "Núria"))
@@ -75,7 +70,7 @@ test "with reduced motion, the dance waits for Play" {
 }
 
 test "the finished rings can be looked at, but not written on" {
-  tab = solved_tab()
+  tab = open_solved()
   wait(2s)
   tab.click("The rings")
   tab.focus(css("#seat-5-1"))
@@ -85,14 +80,14 @@ test "the finished rings can be looked at, but not written on" {
 }
 
 test "undoing the last name calls the dance off" {
-  tab = solved_tab()
+  tab = open_solved()
   tab.click("Undo")
   wait(3s)
   expect tab.count(css(".scene")) == 0 and tab.is_visible("Hint")
 }
 
 test "another dance starts on an empty sheet" {
-  tab = solved_tab()
+  tab = open_solved()
   tab.click("Another dance")
   wait(3s)
   expect heading(tab) == "No. 2" and ring(tab, 5) == "M...." and tab.count(css(".scene")) == 0
@@ -109,31 +104,10 @@ test "the mirror image isn't danced" {
 }
 
 test "the music is off until it's asked for, and the dance goes on with it" {
-  tab = solved_tab()
+  tab = open_solved()
   wait(2s)
   expect tab.attribute("Music", "aria-pressed") == "false"
   tab.click("Music")
   wait(3s)
   expect tab.attribute("Music", "aria-pressed") == "true" and tab.count(css(".person")) == 4
-}
-
-test "an initial that's typed during the dance isn't written after Undo" {
-  tab = solved_tab()
-  tab.press("b")
-  tab.click("Undo")
-  tab.click(css("#seat-5-1"))
-  expect ring(tab, 5).starts_with("MF")
-}
-
-test "no key picks up a name while the puzzle is solved, in the dance or on the rings" {
-  set_time_limit(2m)
-  tab = solved_tab()
-  pause = each(0s, 2s)
-  for key in ["b", "n", "p", "f", "shift+f"] {
-    wait(pause)
-    tab.press(key)
-    tab.click("Undo")
-    expect tab.count(css(".name")) == 5 and tab.count(css(".name[aria-pressed=true]")) == 0
-    tab.click("Redo")
-  }
 }

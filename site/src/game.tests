@@ -40,14 +40,6 @@ test "each puzzle keeps its own sheet, and each level its place" {
   expect ring(tab, 5) == "MF..."
 }
 
-test "a name that's been picked up isn't carried to a puzzle that it's not in" {
-  tab = open_tab("/?puzzle=sunday-1")
-  tab.click("Laia the librarian")
-  choose_level(tab, "Rehearsal")
-  tab.click(css("#seat-5-1"))
-  expect ring(tab, 5) == "M...."
-}
-
 test "the address names the puzzle, and without one the last puzzle comes back" {
   tab = open_tab("/")
   expect tab.address() == "/?puzzle=rehearsal-1"

@@ -1,5 +1,5 @@
 import test_tabs { css, open_tab }
-import ./playing { arrivals, ring, status }
+import ./playing { arrivals, ring }
 
 with test_tabs
 
@@ -45,21 +45,6 @@ test "the mayor, and people who aren't in this dance, can't be typed" {
   tab.focus(css("#seat-5-1"))
   for key in ["m", "g", "x"] { tab.press(key) }
   expect ring(tab, 5) == "M...."
-}
-
-test "a name that's been picked up waits for Enter, or is dropped by Escape" {
-  tab = open_tab("/")
-  tab.press("n")
-  tab.focus(css("#seat-4-1"))
-  tab.press("right")
-  tab.press("enter")
-  expect ring(tab, 4) == "M.N."
-
-  tab.press("b")
-  expect status(tab) == "Now choose a place for Berta."
-  tab.press("escape")
-  tab.click(css("#seat-4-1"))
-  expect ring(tab, 4) == "M.N."
 }
 
 test "Backspace rubs out a name that Enter has just written" {

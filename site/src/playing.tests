@@ -1,5 +1,5 @@
 // Steps and readings that the page tests share.
-import test_tabs { BrowserTab, css, open_blank_tab, wait }
+import test_tabs { BrowserTab, css, open_blank_tab, open_tab, wait }
 import ./helpers { dancers }
 
 pub fn write_in(tab: BrowserTab, place_id: Str, initial: Str) {
@@ -70,6 +70,13 @@ pub fn solve_first_puzzle(tab: BrowserTab) {
   write_in(tab, "arrival-4", "n")
   for seat, name in ["f", "n", "p", "b"] { write_in(tab, "seat-5-{seat + 1}", name) }
   write_in(tab, "arrival-5", "b")
+}
+
+pub fn open_solved() -> BrowserTab {
+  tab = open_tab("/")
+  tab.set_frame_rate(5)
+  solve_first_puzzle(tab)
+  tab
 }
 
 // A key always counts, so this needn't wait between a hint and taking it.

@@ -1,4 +1,6 @@
-import test_tabs { BrowserTab, css, wait }
+// The layout for a narrow screen: what stays in view, and when the page scrolls. The sizes of the
+// rings themselves are in board.tests.
+import test_tabs { BrowserTab, css, open_tab, wait }
 import ./playing {
   crossed, is_on_screen, memories, open_on_desktop, open_on_phone, outlined_memories, ring,
   write_in,
@@ -32,6 +34,25 @@ fn expect_hint_in_view(tab: BrowserTab) {
 fn scroll(tab: BrowserTab, down: F64) {
   tab.scroll_by(css(".board"), 0.0, down)
   wait(1s)
+}
+
+test "the largest puzzle fits a phone, with the names in reach" {
+  set_time_limit(2m)
+  tab = open_tab("/?puzzle=festa-2")
+  tab.resize(360, 740)
+  expect not tab.overflows_horizontally(css("html"))
+  tray = tab.bounding_box(css(".tray"))
+  expect tray.y + tray.height <= 741.0
+  write_in(tab, "seat-8-7", "g")
+  expect ring(tab, 8) == "M......G"
+}
+
+test "the switch and Undo share one row, even on the narrowest phone" {
+  tab = open_tab("/")
+  for width in [320, 360] {
+    tab.resize(width, 720)
+    expect (tab.bounding_box("Cross out").y - tab.bounding_box("Undo").y).abs() < 5.0
+  }
 }
 
 test "on a phone, a hint brings its message, its place and its first memory into view" {
