@@ -1,6 +1,6 @@
 import test_tabs { BrowserTab, css, open_tab, wait }
 import ./playing {
-  arrivals, ask_for, choose_level, heading, ring, solve_first_puzzle, status, turn_to, write_in,
+  arrivals, ask_for, choose_level, heading, ring, solve_first_puzzle, turn_to, write_in,
 }
 
 with test_tabs
@@ -146,74 +146,6 @@ test "after any move, a name from a save that was missed is still there, or one 
   if move == :start_over { tab.click("Undo") }
   tab.reload()
   expect ring(tab, 5) == if move is :write | :type_initial { "MF..B" } else { "MF..." }
-}
-
-test "play goes on when nothing can be saved" {
-  tab = open_tab("/")
-  tab.set_storage_full(true)
-  write_in(tab, "seat-5-1", "f")
-  write_in(tab, "arrival-5", "b")
-  expect ring(tab, 5) == "MF..." and arrivals(tab) == ".B"
-
-  // The sheet outlasts a look at another puzzle, and is saved once there's room.
-  turn_to(tab, "Next")
-  tab.set_storage_full(false)
-  write_in(tab, "seat-5-2", "n")
-  tab.reload()
-  turn_to(tab, "Previous")
-  expect ring(tab, 5) == "MF..." and arrivals(tab) == ".B"
-}
-
-test "a damaged save is a fresh start" {
-  tab = open_tab("/")
-  tab.store(:local, "sardana", "[oops")
-  tab.reload()
-  write_in(tab, "seat-5-1", "f")
-  tab.reload()
-  expect ring(tab, 5) == "MF..."
-}
-
-test "a saved name that isn't for this puzzle is dropped, and the rest of the save is kept" {
-  set_time_limit(2m)
-  tab = open_tab("/")
-  solve_first_puzzle(tab)
-  tab.click("Start over")
-  write_in(tab, "seat-5-1", "f")
-  write_in(tab, "seat-5-2", "n")
-  text = tab.stored(:local, "sardana") else panic("nothing was saved")
-  for (was, altered) in [
-    (`"seat":[5,1]`, `"seat":[7,1]`),
-    (`"seat":[5,1]`, `"seat":[5,0]`),
-    (`"seat":[5,1]`, `"seat":[5,5]`),
-    (`"seat":[5,1]`, `"seat":[2,1]`),
-    ("fisherman", "gardener"),
-    ("fisherman", "mayor"),
-  ] {
-    // The page hears of it first as another tab's change, and then finds it as it loads.
-    tab.store(:local, "sardana", text.replace(was, altered))
-    for _ in 0..2 {
-      wait(1s)
-      tab.click("Hint")
-      expect status(tab).starts_with("Look again") and ring(tab, 5) == "M.N.."
-      expect tab.count(css("[data-mark].hinted")) == 1
-      expect heading(tab) == "No. 1 ★"
-      tab.reload()
-    }
-  }
-}
-
-test "one saved name that can't be read costs no other name or star" {
-  set_time_limit(2m)
-  tab = open_tab("/")
-  solve_first_puzzle(tab)
-  turn_to(tab, "Next")
-  write_in(tab, "seat-5-1", "f")
-  write_in(tab, "seat-3-1", "p")
-  text = tab.stored(:local, "sardana") else panic("nothing was saved")
-  tab.store(:local, "sardana", text.replace(`[3,1]},"dancer":"painter"`, `[3,1]},"dancer":"poet"`))
-  tab.reload()
-  expect tab.texts(css(".solved-count")) == ["★1"]
-  expect ring(tab, 5) == "MF..." and ring(tab, 3) == "M.."
 }
 
 test "clicking about at random breaks nothing" {

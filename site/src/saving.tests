@@ -3,13 +3,29 @@ import test_tabs { BrowserTab, css, open_blank_tab, open_tab, role, wait }
 import ./dancer { Dancer }
 import ./helpers { seated }
 import ./playing {
-  cross_out_in, crossed, heading, open_on_desktop, ring, solve_by_hints, solve_first_puzzle,
-  turn_to, write_in,
+  arrivals, cross_out_in, crossed, heading, open_on_desktop, ring, solve_by_hints,
+  solve_first_puzzle, status, turn_to, write_in,
 }
 import ./progress { Progress, PuzzleId }
 import ./setter { Level }
 
 with test_tabs
+
+test "play goes on when nothing can be saved" {
+  tab = open_tab("/")
+  tab.set_storage_full(true)
+  write_in(tab, "seat-5-1", "f")
+  write_in(tab, "arrival-5", "b")
+  expect ring(tab, 5) == "MF..." and arrivals(tab) == ".B"
+
+  // The sheet outlasts a look at another puzzle, and is saved once there's room.
+  turn_to(tab, "Next")
+  tab.set_storage_full(false)
+  write_in(tab, "seat-5-2", "n")
+  tab.reload()
+  turn_to(tab, "Previous")
+  expect ring(tab, 5) == "MF..." and arrivals(tab) == ".B"
+}
 
 test "names that met full storage are saved once there's room, though another tab saved first" {
   tab = open_tab("/")
@@ -98,6 +114,15 @@ fn alter_save(tab: BrowserTab, was: Str, altered: Str, is_heard: Bool = false) {
   tab.store(:local, key, text.replace(was, altered), is_heard: is_heard)
 }
 
+test "a damaged save is a fresh start" {
+  tab = open_tab("/")
+  tab.store(:local, key, "[oops")
+  tab.reload()
+  write_in(tab, "seat-5-1", "f")
+  tab.reload()
+  expect ring(tab, 5) == "MF..."
+}
+
 test "a damaged save is mentioned until the page has saved again, and a sound one isn't" {
   set_time_limit(2m)
   tab = open_tab("/")
@@ -109,7 +134,12 @@ test "a damaged save is mentioned until the page has saved again, and a sound on
   tab.reload()
   expect not tab.is_visible(damage_notice)
 
-  alter_save(tab, `[3,1]},"dancer":"painter"`, `[3,1]},"dancer":"poet"`)
+  alter_save(
+    tab,
+    `[3,1]},"dancer":"painter"`,
+    `[3,1]},"dancer":"poet"`,
+    is_heard: each(false, true),
+  )
   tab.reload()
   expect tab.is_visible(damage_notice) and tab.texts(css(".solved-count")) == ["★1"]
   expect ring(tab, 5) == "MF..." and ring(tab, 3) == "M.."
@@ -124,6 +154,36 @@ test "a damaged save is mentioned until the page has saved again, and a sound on
   expect ring(tab, 5) == "M...."
   write_in(tab, "seat-5-2", "n")
   expect tab.stored(:local, "sardana.unread") == "[oops"
+}
+
+test "a saved name that isn't for this puzzle is dropped, and the rest of the save is kept" {
+  set_time_limit(2m)
+  tab = open_tab("/")
+  solve_first_puzzle(tab)
+  tab.click("Start over")
+  write_in(tab, "seat-5-1", "f")
+  write_in(tab, "seat-5-2", "n")
+  sound = tab.stored(:local, key)
+  for (was, altered) in [
+    (`"seat":[5,1]`, `"seat":[7,1]`),
+    (`"seat":[5,1]`, `"seat":[5,0]`),
+    (`"seat":[5,1]`, `"seat":[5,5]`),
+    (`"seat":[5,1]`, `"seat":[2,1]`),
+    ("fisherman", "gardener"),
+    ("fisherman", "mayor"),
+  ] {
+    // The page hears of it first as another tab's change, and then finds it as it loads.
+    tab.store(:local, key, sound, is_heard: false)
+    alter_save(tab, was, altered, is_heard: true)
+    for _ in 0..2 {
+      wait(1s)
+      tab.click("Hint")
+      expect status(tab).starts_with("Look again") and ring(tab, 5) == "M.N.."
+      expect tab.count(css("[data-mark].hinted")) == 1
+      expect heading(tab) == "No. 1 ★"
+      tab.reload()
+    }
+  }
 }
 
 test "damage to a puzzle that isn't open is mentioned, and stays dismissed though saves fail" {
