@@ -9,7 +9,7 @@ pub type Dance { pub readonly size: CastSize, pub readonly steps: List<Step> }
   claim every at in 1..@steps.size { @steps[at].before == @steps[at - 1].after }
   claim every step in @steps { step.after.dancers.all(dancer => dancer.is_in_cast(@size)) }
 
-pub spec fn are_a_dance(size: CastSize, steps: [Step]) -> Bool {
+spec fn are_a_dance(size: CastSize, steps: [Step]) -> Bool {
   steps.size == size - opening_size and every at, step in steps {
     step.after.size() == opening_size + at + 1
       and (at == 0 or step.before == steps[at - 1].after)

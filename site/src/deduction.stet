@@ -8,6 +8,8 @@ import ./solver { Possibilities }
 
 part proofs/deduction
 
+// This is `given_marks` for names alone, and is kept for speed. The setter calls it after each of
+// its deductions, while the page waits, and would do up to 2% more work with marks.
 pub fn given_names(possible: Possibilities, entries: [Entry]) -> Possibilities {
   claim result.size == possible.size and result.has_no_dead_ends()
   claim every dance: Dance {

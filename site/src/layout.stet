@@ -31,7 +31,7 @@ pub data Plan { cast_size: CastSize, widened: Int? = none }
 // The strip that one ring runs along. A seat's length doesn't count its rounded ends.
 pub data Track { size: Int, radius: F64, width: F64, seat_length: F64 }
 
-pub fn Plan.is_compact(self) -> Bool { @widened is not none }
+fn Plan.is_compact(self) -> Bool { @widened is not none }
 
 fn Plan.width_of(self, size: Int) -> F64 {
   widened = @widened else return roomy_width

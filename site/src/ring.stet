@@ -53,7 +53,7 @@ pub fn Ring.size(self) -> Size { @dancers.size }
 pub fn Ring.has(self, dancer: Dancer) -> Bool { @dancers.has(dancer) }
 
 // Everyone faces the middle, so a dancer's left hand is held by the next one clockwise.
-pub fn seat_beside(seat: Int, hand: Hand, size: Int) -> Int {
+fn seat_beside(seat: Int, hand: Hand, size: Int) -> Int {
   match hand {
     :left => (seat + 1) % size
     :right => (seat + size - 1) % size
