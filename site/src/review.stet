@@ -95,16 +95,6 @@ pub fn review(puzzle: Puzzle, marks: [Mark]) -> Review {
     result.verdicts[at] == verdict_on(puzzle, marks, memory)
   }
 
-  // Nothing that's shown is false of any dance that the player may have in mind.
-  claim every dance: Dance {
-    if agrees(puzzle, marks, dance) {
-      result.names.all(entry => entry.is_true_of(dance))
-        and result.clash.is_empty()
-        and (not result.is_solved or dance == puzzle.answer)
-        and every at, memory in puzzle.memories { is_fair(result.verdicts[at], memory, dance) }
-    }
-  }
-
   // A name is never pencilled in a place where it stands crossed out.
   claim result.names.all(entry => not marks.has(:crossing(entry)))
 

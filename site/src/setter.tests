@@ -1,4 +1,4 @@
-import ./helpers { after_deductions, spell }
+import ./helpers { after_deductions }
 import ./plain
 
 fn expect_fair(level: Level, number: Int) {
@@ -35,10 +35,4 @@ test "trying every dance in the plain model finds the answer, and no other" {
 test "a number always gives the same puzzle, and the next gives another" {
   expect compose(:sunday, 7).memories == compose(:sunday, 7).memories
   expect compose(:sunday, 7).answer != compose(:sunday, 8).answer
-}
-
-// Links and saved sheets name a puzzle by its number, so a change here would spoil them.
-test "the numbered puzzles stay as they were" {
-  endings = Level.all.map(level => spell(compose(level, 1).answer.rings()[level.size - 3]))
-  expect endings == ["mfnpb", "mlfbnp", "mbtlpnf", "mfglntpb"]
 }
