@@ -3,7 +3,7 @@ import ./dance { Dance }
 import ./dancer { Dancer }
 import ./mark { Mark }
 import ./memory { Memory }
-import ./place { Entry, Place, open_places }
+import ./place { Entry, Place, fillable_places }
 import ./solver { Possibilities }
 
 part proofs/deduction
@@ -18,7 +18,7 @@ pub fn given_names(possible: Possibilities, entries: [Entry]) -> Possibilities {
   }
 
   // No step would object to a place that the dance doesn't have.
-  are_on_board = entries.all(entry => entry.place.is_open(possible.size))
+  are_on_board = entries.all(entry => entry.place.is_fillable(possible.size))
   possible.narrowed(step => are_on_board and entries.all(entry => entry.allows(step)))
 }
 
@@ -30,8 +30,9 @@ pub fn given_marks(possible: Possibilities, marks: [Mark]) -> Possibilities {
   }
 
   // In a place that the dance doesn't have, any name is wrong and any crossing is right.
-  can_hold = marks.all(mark => mark is :crossing(_) or mark.entry().place.is_open(possible.size))
-  on_board = marks.filter(mark => mark.entry().place.is_open(possible.size))
+  can_hold =
+    marks.all(mark => mark is :crossing(_) or mark.entry().place.is_fillable(possible.size))
+  on_board = marks.filter(mark => mark.entry().place.is_fillable(possible.size))
   possible.narrowed(step => can_hold and on_board.all(mark => mark.allows(step)))
 }
 
@@ -75,7 +76,7 @@ pub fn certain_names(possible: Possibilities) -> List<Entry> {
   }
 
   var entries = List<Entry>()
-  places = open_places(possible.size)
+  places = fillable_places(possible.size)
   for at, place in places {
     invariant if possible.has_no_dead_ends() and any dance: Dance { possible.includes(dance) } {
       every entry: Entry {
@@ -90,7 +91,7 @@ pub fn certain_names(possible: Possibilities) -> List<Entry> {
 }
 
 fn certain_name(possible: Possibilities, place: Place) -> Dancer? {
-  proved require place.is_open(possible.size)
+  proved require place.is_fillable(possible.size)
   claim if result is some(dancer) { is_certain(possible, Entry { place, dancer }) }
   claim if possible.has_no_dead_ends() and any dance: Dance { possible.includes(dance) } {
     every dancer: Dancer {
@@ -109,7 +110,7 @@ pub spec fn is_possible(possible: Possibilities, entry: Entry) -> Bool {
 
 // Everyone that some dance that's left has in this place.
 pub fn possible_names(possible: Possibilities, place: Place) -> List<Dancer> {
-  proved require possible.has_no_dead_ends() and place.is_open(possible.size)
+  proved require possible.has_no_dead_ends() and place.is_fillable(possible.size)
   claim every dancer: Dancer {
     result.has(dancer) == is_possible(possible, Entry { place, dancer })
   }

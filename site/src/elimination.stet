@@ -4,7 +4,7 @@ import ./dancer { Dancer }
 import ./deduction { given_marks, given_memories, is_possible, possible_names }
 import ./mark { Mark }
 import ./memory { Memory }
-import ./place { Entry, Place, open_places }
+import ./place { Entry, Place, fillable_places }
 import ./puzzle { Puzzle }
 import ./review { agrees, leaves_open }
 import ./solver { Possibilities }
@@ -60,8 +60,8 @@ spec fn are_open(names: [Dancer], puzzle: Puzzle, marks: [Mark], place: Place) -
 }
 
 // Of all the ways for one memory to rule an open name out of a place, this is the one that leaves
-// the fewest open there. Ties go to the first memory, and then to the first of `open_places`. The
-// memories that are set `aside` are passed over.
+// the fewest open there. Ties go to the first memory, and then to the first of `fillable_places`.
+// The memories that are set `aside` are passed over.
 pub fn best_elimination(puzzle: Puzzle, marks: [Mark], aside: [Memory]) -> Elimination? {
   claim never panics
   claim terminates
@@ -83,7 +83,7 @@ pub fn best_elimination(puzzle: Puzzle, marks: [Mark], aside: [Memory]) -> Elimi
   }
 
   possible = given_marks(puzzle.dances, marks)
-  places = open_places(possible.size)
+  places = fillable_places(possible.size)
   open = places.map(place => possible_names(possible, place))
   prove every at, place in places { are_open(open[at], puzzle, marks, place) } by {
     prove every dancer: Dancer {

@@ -6,7 +6,7 @@ import ./dancer { Dancer }
 import ./desk { Desk }
 import ./hint { Hint, next_hint }
 import ./memory { Memory }
-import ./place { Crossing, Entry, Look, Place, name_at, open_places }
+import ./place { Crossing, Entry, Look, Place, fillable_places, name_at }
 import ./play { Play }
 import ./progress { PuzzleId }
 import ./review { review }
@@ -20,8 +20,8 @@ pub type Pick = nothing | place(Place) | name(Dancer)
 // How a name is shown among those to choose from, for the place that's been chosen.
 pub type Standing = plain | crossed_out | dimmed
 
-// How the player came to a puzzle. Only a turn moves their place in its level.
-pub type Way = turn | back_to_place | link
+// How the player came to a puzzle. Only a turn moves their bookmark in its level.
+pub type Way = turn | back_to_bookmark | link
 
 live other_tabs = storage.watch(saving.key, on.outside_change: follow_other_tabs())
 
@@ -54,7 +54,7 @@ pub live hint = @desk.hint
 pub live smaller_step = @hint?.smaller_step(@puzzle, @marks, @desk.aside)
 pub live can_rub_out = @pick is :place(place) and not @sheet.is_blank_at(place)
 
-// The player's place in this level, while some other puzzle is open.
+// The bookmark in this level, while some other puzzle is open.
 pub live way_back: PuzzleId? = if @progress.bookmark(@current.level) is some(id)
     and id != @current {
   id
@@ -88,7 +88,7 @@ pub fn standing_of(dancer: Dancer) -> Standing {
 }
 
 pub fn place_with_id(id: Str) -> Place? {
-  open_places(@current.level.size).first_where(place => "{place.id()}" == id)
+  fillable_places(@current.level.size).first_where(place => "{place.id()}" == id)
 }
 
 pub fn work_on_ring(size: Int) { @worked_ring = size }
@@ -252,9 +252,9 @@ fn load(take play: Play) {
   drop_pick()
 }
 
-// The player's place in a level starts at its first puzzle.
-pub fn go_to_place_in(level: Level) {
-  open(@progress.bookmark(level) else PuzzleId { level }, :back_to_place)
+// A level that has no bookmark yet starts at its first puzzle.
+pub fn go_to_bookmark_in(level: Level) {
+  open(@progress.bookmark(level) else PuzzleId { level }, :back_to_bookmark)
 }
 
 pub action open(id: PuzzleId, way: Way) {
@@ -265,7 +265,7 @@ pub action open(id: PuzzleId, way: Way) {
   follow_other_tabs()
   match way {
     :turn => saving.visit(id)
-    :back_to_place => saving.stay_at(id)
+    :back_to_bookmark => saving.stay_at(id)
     :link => {}
   }
 

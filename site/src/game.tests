@@ -24,7 +24,7 @@ test "undo and redo go through the changes, and starting over is one of them" {
   expect ring(tab, 5) == "MF..."
 }
 
-test "each puzzle keeps its own sheet, and each level its place" {
+test "each puzzle keeps its own sheet, and each level its bookmark" {
   tab = open_tab("/")
   expect tab.is_disabled("Previous puzzle")
   write_in(tab, "seat-5-1", "f")

@@ -39,7 +39,7 @@ pub fn Hint.smaller_step(self, puzzle: Puzzle, marks: [Mark], aside: [Memory]) -
   :elimination(try best_elimination(puzzle, marks, aside))
 }
 
-// Whether it takes these memories to settle this name, which the marks alone leave open.
+// Whether it takes these memories to settle this name, which doesn't follow from the marks alone.
 spec fn newly_settle(puzzle: Puzzle, marks: [Mark], memories: [Memory], entry: Entry) -> Bool {
   memories.all(memory => puzzle.memories.has(memory))
     and not follows(puzzle, marks, entry)
@@ -97,7 +97,7 @@ pub fn next_hint(puzzle: Puzzle, marks: [Mark], aside: [Memory], most: Int) -> H
 
   // Its place is on the board, and has no name in it yet, whether written or pencilled.
   claim if result is some(:deduction(_, entry)) {
-    entry.place.is_open(puzzle.size()) and every name: Entry {
+    entry.place.is_fillable(puzzle.size()) and every name: Entry {
       if marks.has(:name(name)) or follows(puzzle, marks, name) { name.place != entry.place }
     }
   }

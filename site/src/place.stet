@@ -18,7 +18,7 @@ pub type Look = blank | written | pencilled | clashing
 pub data Crossing { key dancer: Dancer, is_clashing: Bool }
 
 // Whether a puzzle for this many dancers has this place to fill in. The anchor's seats are given.
-pub fn Place.is_open(self, cast_size: Int) -> Bool {
+pub fn Place.is_fillable(self, cast_size: Int) -> Bool {
   match self {
     :seat(size, seat) => opening_size <= size <= cast_size and 1 <= seat < size
     :arrival(size) => opening_size < size <= cast_size
@@ -26,8 +26,8 @@ pub fn Place.is_open(self, cast_size: Int) -> Bool {
 }
 
 // Every place but the anchor's, from the inside out.
-pub fn open_places(cast_size: CastSize) -> List<Place> {
-  claim every place: Place { result.has(place) == place.is_open(cast_size) }
+pub fn fillable_places(cast_size: CastSize) -> List<Place> {
+  claim every place: Place { result.has(place) == place.is_fillable(cast_size) }
 
   var places = List<Place>()
   for size in opening_size..=cast_size {
@@ -77,7 +77,7 @@ pub fn Place.in_step(self, step: Step) -> Dancer? {
 
 // Who belongs here. It's none unless this is one of the places that the player fills in.
 pub fn Place.in_dance(self, dance: Dance) -> Dancer? {
-  claim (result is not none) == @is_open(dance.size)
+  claim (result is not none) == @is_fillable(dance.size)
   claim if result is some(dancer) {
     match self {
       :seat(size, seat) => dance.ring_of(size).get(seat) == dancer
@@ -85,7 +85,7 @@ pub fn Place.in_dance(self, dance: Dance) -> Dancer? {
     }
   }
 
-  if not @is_open(dance.size) { return none }
+  if not @is_fillable(dance.size) { return none }
   @in_step(try dance.steps.get(@step_index()))
 }
 
@@ -101,7 +101,7 @@ pub fn Entry.allows(self, step: Step) -> Bool { (@place.in_step(step) else @danc
 
 // Whether this could be written in a puzzle for this many dancers, rightly or wrongly.
 pub fn Entry.suits(self, cast_size: Int) -> Bool {
-  @place.is_open(cast_size) and @dancer.is_in_cast(cast_size) and @dancer != anchor
+  @place.is_fillable(cast_size) and @dancer.is_in_cast(cast_size) and @dancer != anchor
 }
 
 pub fn Entry.is_true_of(self, dance: Dance) -> Bool { @place.in_dance(dance) == @dancer }

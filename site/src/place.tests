@@ -2,7 +2,7 @@ import ./helpers { dance }
 import ./plain
 
 test "the places spell out each arrival and each ring, apart from the mayor" {
-  names = open_places(6).filter_map(place => place.in_dance(dance("mfbnlp", "nfl")))
+  names = fillable_places(6).filter_map(place => place.in_dance(dance("mfbnlp", "nfl")))
   expect names.map(dancer => dancer.initial()).join("") == "bp" + "nbnp" + "ffbnp" + "lfbnlp"
 }
 

@@ -34,7 +34,7 @@ pub fn PuzzleId.with_typed_number(self, typed: Str) -> PuzzleId? {
 data Attempt { id: PuzzleId, sheet: Sheet, was_solved: Bool }
 Attempt is Json
 
-// A bookmark is the player's place in a level. There's at most one for each, with the latest last.
+// A bookmark is where the player has got to in a level. Each has at most one, with the latest last.
 pub type Progress { attempts: List<Attempt>, pub readonly bookmarks: List<PuzzleId> }
 pub Progress is Json
 
@@ -128,14 +128,14 @@ pub fn Progress.visit(edit self, id: PuzzleId) {
 
 // Notes that the player is at this puzzle, but didn't turn to it.
 pub fn Progress.stay_at(edit self, id: PuzzleId) {
-  claim @keeps_places_of(old self, id)
+  claim @keeps_bookmarks_of(old self, id)
   claim @attempts == old @attempts
 
   if (@bookmark(id.level) else id) == id { @visit(id) }
 }
 
-// No place has moved, and `id` has become one if its level had none. It's the latest if it is one.
-pub spec fn Progress.keeps_places_of(self, before: Progress, id: PuzzleId) -> Bool {
+// No bookmark has moved, and `id` is one if its level had none. If it's one, it's the latest.
+pub spec fn Progress.keeps_bookmarks_of(self, before: Progress, id: PuzzleId) -> Bool {
   @bookmark(id.level) == (before.bookmark(id.level) else id)
     and @latest() == (if @bookmark(id.level) == id { id } else { before.latest() })
     and every level: Level {
@@ -173,7 +173,7 @@ pub fn Progress.record(edit self, id: PuzzleId, sheet: Sheet, is_solved: Bool) {
   claim @sheet(id) == sheet
   claim @was_solved(id) == (is_solved or old @was_solved(id))
 
-  // Every other sheet and star stays as it was, and so does the player's place on each level.
+  // Every other sheet and star stays as it was, and so does each bookmark.
   claim every other: PuzzleId {
     if other != id {
       @sheet(other) == (old self).sheet(other)

@@ -147,7 +147,7 @@ fn reading_of(attempts: [Text], bookmarks: [Text]) -> Reading {
   Reading.of(`{"attempts":[` + attempts.join(",") + `],"bookmarks":[` + bookmarks.join(",") + "]}")
 }
 
-test "a puzzle or a place whose id can't be read leaves the save just as it would be without it" (
+test "a puzzle or a bookmark whose id can't be read leaves the save as it would be without it" (
   others: Progress,
   lost: Attempt,
   position: u8,

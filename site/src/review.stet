@@ -6,7 +6,7 @@ import ./deduction {
 }
 import ./mark { Mark }
 import ./memory { Memory }
-import ./place { Entry, Place, open_places, places_tell_dances_apart }
+import ./place { Entry, Place, fillable_places, places_tell_dances_apart }
 import ./puzzle { Puzzle }
 import ./solver { Possibilities }
 
@@ -189,7 +189,7 @@ fn dimmed_names(possible: Possibilities, marks: [Mark]) -> List<Entry> {
   claim every entry: Entry { result.has(entry) == is_dimmed(possible, marks, entry) }
 
   var dimmed = List<Entry>()
-  places = open_places(possible.size)
+  places = fillable_places(possible.size)
   for at, place in places {
     invariant every entry: Entry {
       dimmed.has(entry) == (places[..at].has(entry.place) and is_dimmed(possible, marks, entry))
@@ -202,7 +202,7 @@ fn dimmed_names(possible: Possibilities, marks: [Mark]) -> List<Entry> {
 }
 
 fn dimmed_in(possible: Possibilities, marks: [Mark], place: Place) -> List<Dancer> {
-  proved require possible.has_no_dead_ends() and place.is_open(possible.size)
+  proved require possible.has_no_dead_ends() and place.is_fillable(possible.size)
   claim every dancer: Dancer {
     result.has(dancer) == is_dimmed(possible, marks, Entry { place, dancer })
   }

@@ -1,7 +1,7 @@
 import random
 import ./helpers { arriving, random_dance, seated, small_puzzle }
 import ./mark { as_crossings, as_names }
-import ./place { open_places }
+import ./place { fillable_places }
 import ./plain
 import ./progress { Number }
 import ./setter { Level, compose }
@@ -50,7 +50,7 @@ test "the answer solves the puzzle, and its mirror image doesn't" {
     small_puzzle(),
     as_names(arrivals + [seated(5, 1, :fisherman), seated(5, 2, :baker), seated(5, 3, :painter)]),
   )
-  expect right.is_solved and right.names.size == open_places(5).size
+  expect right.is_solved and right.names.size == fillable_places(5).size
 
   mirrored = review(
     small_puzzle(),

@@ -9,11 +9,11 @@ import ./deduction {
   Deduction, certain_names, given_memories, given_names, is_implied, is_within_reach,
 }
 import ./memory { Memory }
-import ./place { Place, name_at, open_places }
+import ./place { Place, fillable_places, name_at }
 import ./ring { Step }
 import ./solver { Possibilities }
 
-// A bit for each of a puzzle's open places. The largest has 32.
+// A bit for each of a puzzle's fillable places. The largest has 32.
 type Places = u32
 
 data Rival { dance: Dance, wrong_in: Places }
@@ -88,7 +88,7 @@ fn Rivals.next_deduction(
       if not entries.is_empty() { return Deduction { memories: chosen, entries } }
 
       // These settle nothing after all, so there are rivals that would have said so.
-      for at, place in open_places(@answer.size) {
+      for at, place in fillable_places(@answer.size) {
         if (empty & ~doubted & (u32(1) << at)) == 0 { continue }
 
         rival = find_rival(left, @answer, place, telling)
@@ -135,7 +135,7 @@ fn first_dance(possible: Possibilities) -> Dance? {
 
 fn places_where(cast_size: CastSize, is_wanted: fn(Place) -> Bool) -> Places {
   var places: Places = 0
-  for at, place in open_places(cast_size) {
+  for at, place in fillable_places(cast_size) {
     if is_wanted(place) { places |= u32(1) << at }
   }
 

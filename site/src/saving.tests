@@ -86,7 +86,7 @@ test "a change that has room saves all of its tab's work, and keeps all that the
     id,
   })
 
-  var is_full = false, names = Map<PuzzleId, Dancer>(), places = Map<Level, PuzzleId>()
+  var is_full = false, names = Map<PuzzleId, Dancer>(), bookmarks = Map<Level, PuzzleId>()
   for _ in 0..30 {
     if rng.below(3) == 0 {
       is_full = not is_full
@@ -97,12 +97,12 @@ test "a change that has room saves all of its tab's work, and keeps all that the
     if rng.below(3) == 0 { player.turn() } else { player.write(Dancer.all[1 + rng.below(4)]) }
     if not is_full {
       for id, dancer in player.names { names[id] = dancer }
-      places[player.id.level] = player.id
+      bookmarks[player.id.level] = player.id
     }
 
     saved = saved_in(player.tab)
     for id, dancer in names { expect saved.sheet(id).entries == [seated(5, 1, dancer)] }
-    for level, id in places { expect saved.bookmark(level) == id }
+    for level, id in bookmarks { expect saved.bookmark(level) == id }
   }
 }
 
@@ -245,7 +245,7 @@ test "a save from before there were crossings opens whole, with no notice" {
   expect tab.texts(css(".solved-count")) == ["★1"] and not tab.is_visible(damage_notice)
 }
 
-// Solves Rehearsal No. 2, which is then the player's place, and writes Berta in No. 1.
+// Solves Rehearsal No. 2, which is then the bookmark, and writes Berta in No. 1.
 fn open_with_two_sheets() -> BrowserTab {
   tab = open_tab("/?puzzle=rehearsal-2")
   solve_by_hints(tab)
@@ -264,7 +264,7 @@ test "a saved puzzle whose number can't be read is dropped, and No. 1 keeps its 
   expect heading(tab) == "No. 1" and tab.count(css(".solved-count")) == 0
 }
 
-test "a saved place whose number can't be read is dropped, and costs no sheet or star" {
+test "a saved bookmark whose number can't be read is dropped, and costs no sheet or star" {
   set_time_limit(2m)
   tab = open_with_two_sheets()
   alter_save(tab, `"number":2}]`, `"numbr":2}]`)

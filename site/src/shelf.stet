@@ -28,7 +28,7 @@ pub view Shelf() {
 }
 
 pub view WayBack(id: PuzzleId, ...button) {
-  <button on.click={game.go_to_place_in(id.level)} ...>"Back to No. {id.number}"</button>
+  <button on.click={game.go_to_bookmark_in(id.level)} ...>"Back to No. {id.number}"</button>
 }
 
 // It asks for no numeric keypad, since an iPhone's has no Enter.
@@ -73,7 +73,7 @@ view LevelButton(level: Level) {
   <button
     class="plain level"
     aria-pressed={game.current.level == level}
-    on.click={if game.current.level != level { game.go_to_place_in(level) }}
+    on.click={if game.current.level != level { game.go_to_bookmark_in(level) }}
   >
     <b>{level.title}</b>
     <small>

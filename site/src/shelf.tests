@@ -6,7 +6,7 @@ import ./playing {
 
 with test_tabs
 
-// The buttons that offer a way back to the player's place.
+// The buttons that offer a way back to the bookmark.
 fn ways_back(tab: BrowserTab) -> List<Text> {
   tab.texts(css("button")).filter(text => text.starts_with("Back to"))
 }
@@ -19,7 +19,7 @@ fn home() -> Text {
   address.replace("/?puzzle=", "")
 }
 
-test "solving a friend's puzzle earns its star, and leaves my place where it was" {
+test "solving a friend's puzzle earns its star, and leaves my bookmark where it was" {
   set_time_limit(2m)
   tab = open_tab("/")
   type_number(tab, "12")
@@ -39,7 +39,7 @@ test "solving a friend's puzzle earns its star, and leaves my place where it was
   expect tab.address() == "/?puzzle=rehearsal-12" and ways_back(tab).is_empty()
 }
 
-test "writing in a linked puzzle sets my place if I have none, and Next moves it" {
+test "writing in a linked puzzle sets my bookmark if I have none, and Next moves it" {
   set_time_limit(2m)
   tab = open_tab("/?puzzle=market-7")
   expect ways_back(tab).is_empty() and home() == "rehearsal-1"
@@ -55,7 +55,7 @@ test "writing in a linked puzzle sets my place if I have none, and Next moves it
   expect home() == "market-31"
 }
 
-test "an address with no puzzle opens the place that I last turned to or wrote in" {
+test "an address with no puzzle opens the bookmark that I last turned to or wrote in" {
   set_time_limit(2m)
   tab = open_tab("/")
   tab.set_frame_rate(2)
@@ -66,7 +66,7 @@ test "an address with no puzzle opens the place that I last turned to or wrote i
   choose_level(tab, "Sunday")
   expect home() == "sunday-1"
 
-  // A friend's puzzle isn't one of my places, but a link to my own place is.
+  // A friend's puzzle isn't one of my bookmarks, but a link to my own bookmark is.
   for (link, expected) in [("rehearsal-9", "sunday-1"), ("rehearsal-2", "rehearsal-2")] {
     tab.visit("/?puzzle={link}")
     expect home() == "sunday-1"
@@ -84,7 +84,7 @@ test "Back and Forward open a puzzle as a link does" {
   expect tab.address() == "/?puzzle=rehearsal-4" and ways_back(tab) == ["Back to No. 5"]
 }
 
-test "nothing that's done in a linked puzzle moves my place" {
+test "nothing that's done in a linked puzzle moves my bookmark" {
   set_time_limit(2m)
   tab = open_tab("/")
   turn_to(tab, "Next")
@@ -133,7 +133,7 @@ test "Escape, or leaving the number, puts it back" {
   }
 }
 
-test "typing a linked puzzle's own number makes it my place, and leaves its Undo" {
+test "typing a linked puzzle's own number makes it my bookmark, and leaves its Undo" {
   tab = open_tab("/")
   turn_to(tab, "Next")
   tab.visit("/?puzzle=rehearsal-9")

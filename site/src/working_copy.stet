@@ -18,7 +18,7 @@ pub fn WorkingCopy.record(edit self, id: PuzzleId, sheet: Sheet, is_solved: Bool
   claim @progress.sheet(id) == sheet
   claim @progress.was_solved(id) == (is_solved or (old @progress).was_solved(id))
   claim every other: PuzzleId { other == id or @progress.agrees_on(other, old @progress) }
-  claim @progress.keeps_places_of(old @progress, id)
+  claim @progress.keeps_bookmarks_of(old @progress, id)
 
   @progress.record(id, sheet, is_solved)
   @progress.stay_at(id)
@@ -35,12 +35,12 @@ pub fn WorkingCopy.visit(edit self, id: PuzzleId) {
 pub fn WorkingCopy.stay_at(edit self, id: PuzzleId) {
   claim @base == old @base
   claim every other: PuzzleId { @progress.agrees_on(other, old @progress) }
-  claim @progress.keeps_places_of(old @progress, id)
+  claim @progress.keeps_bookmarks_of(old @progress, id)
 
   @progress.stay_at(id)
 }
 
-// Takes in another tab's save. Where both have changed a sheet or a place, the saved one wins.
+// Takes in another tab's save. Where both have changed a sheet or a bookmark, theirs wins.
 pub fn WorkingCopy.take_in(edit self, theirs: Progress) {
   claim @base == theirs
   claim every id: PuzzleId {
@@ -103,7 +103,7 @@ fn WorkingCopy.sheet_to_keep(self, id: PuzzleId, theirs: Progress) -> Sheet {
   if theirs.sheet(id) == @base.sheet(id) { @progress.sheet(id) } else { theirs.sheet(id) }
 }
 
-// Whether this tab has moved the player's place to this puzzle, and the other has left it alone.
+// Whether this tab has moved a bookmark to this puzzle, and the other has left it alone.
 fn WorkingCopy.keeps_move(self, id: PuzzleId, theirs: Progress) -> Bool {
   was = @base.bookmark(id.level)
   @progress.bookmark(id.level) == id and was != id and theirs.bookmark(id.level) == was
