@@ -2,7 +2,7 @@ import test_tabs { css, open_tab }
 import ./helpers { Position, random_position }
 import ./plain
 import ./playing { ask_for, crossed, outlined_memories, outlined_place, status }
-import ./progress { Number }
+import ./puzzle_id { Number }
 
 test "the smaller step is the one that the plain model chooses" (number: Number, seed: Int) {
   set_time_limit(2m)

@@ -8,7 +8,7 @@ import ./hint { Hint, next_hint }
 import ./memory { Memory }
 import ./place { Crossing, Entry, Look, Place, fillable_places, name_at }
 import ./play { Play }
-import ./progress { PuzzleId }
+import ./puzzle_id { PuzzleId }
 import ./review { review }
 import ./saving
 import ./setter { Level, compose }

@@ -5,7 +5,7 @@ import ./helpers { Position, arriving, random_position, seated, small_puzzle }
 import ./mark { as_crossings, as_names }
 import ./plain
 import ./playing { announcement, ask_for, ring, status, write_in }
-import ./progress { Number }
+import ./puzzle_id { Number }
 import ./sheet { Sheet }
 
 test "hints alone solve any puzzle, one new name at a time" {

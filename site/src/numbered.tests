@@ -5,7 +5,7 @@ import sha256
 import test_tabs { open_tab }
 import ./helpers { spell }
 import ./playing { memories }
-import ./progress { last_number }
+import ./puzzle_id { last_number }
 import ./setter { Level, compose }
 
 // A puzzle's memories in their order, and every ring of its answer.

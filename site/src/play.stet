@@ -2,7 +2,7 @@
 import ./dance { Dance }
 import ./dancer { Dancer }
 import ./place { Entry, Place }
-import ./progress { PuzzleId }
+import ./puzzle_id { PuzzleId }
 import ./sheet { Sheet }
 
 pub type Play { pub readonly id: PuzzleId, pub readonly sheet: Sheet }

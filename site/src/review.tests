@@ -3,7 +3,7 @@ import ./helpers { arriving, random_dance, seated, small_puzzle }
 import ./mark { as_crossings, as_names }
 import ./place { fillable_places }
 import ./plain
-import ./progress { Number }
+import ./puzzle_id { Number }
 import ./setter { Level, compose }
 
 test "an empty sheet has nothing to say" {

@@ -1,6 +1,7 @@
 // Keeps the player's progress in the browser's storage, which other tabs share.
 import storage
-import ./progress { Progress, PuzzleId, Reading }
+import ./progress { Progress, Reading }
+import ./puzzle_id { PuzzleId }
 import ./sheet { Sheet }
 import ./working_copy { WorkingCopy }
 

@@ -6,7 +6,8 @@ import ./playing {
   arrivals, cross_out_in, crossed, heading, open_on_desktop, ring, solve_by_hints,
   solve_first_puzzle, status, turn_to, write_in,
 }
-import ./progress { Progress, PuzzleId }
+import ./progress { Progress }
+import ./puzzle_id { PuzzleId }
 import ./setter { Level }
 
 with test_tabs
@@ -86,7 +87,9 @@ test "a change that has room saves all of its tab's work, and keeps all that the
     id,
   })
 
-  var is_full = false, names = Map<PuzzleId, Dancer>(), bookmarks = Map<Level, PuzzleId>()
+  var is_full = false
+  var names = Map<PuzzleId, Dancer>()
+  var bookmarks = Map<Level, PuzzleId>()
   for _ in 0..30 {
     if rng.below(3) == 0 {
       is_full = not is_full

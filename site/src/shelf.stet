@@ -2,7 +2,7 @@
 import browser
 import icons { Icon }
 import ./game
-import ./progress { PuzzleId, last_number }
+import ./puzzle_id { PuzzleId, last_number }
 import ./setter { Level }
 
 pub view Shelf() {

@@ -1,5 +1,6 @@
 // One tab's progress, which runs ahead of the save while there's no room to store it.
-import ./progress { Progress, PuzzleId }
+import ./progress { Progress }
+import ./puzzle_id { PuzzleId }
 import ./setter { Level }
 import ./sheet { Sheet }
 
