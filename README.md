@@ -200,7 +200,7 @@ These are only tested.
   work is bounded for 25 of the largest puzzles (`test/composing-work`).
 - That the names which suit a puzzle are just its own cast in its own places (`place.tests`).
 - That a save is read back as it was, even one from before there were crossings, and that a name, a
-  crossing, a puzzle or a bookmark that can't be read doesn't cost the others (`progress.tests`). A
+  crossing, a puzzle or a bookmark that can't be read doesn't cost the others (`salvage.tests`). A
   save that isn't JSON, or has no list of puzzles, is a fresh start. That damage is reported just
   when something was lost. That a puzzle whose level or number can't be read never gives its sheet
   or star to another.

@@ -10,8 +10,8 @@ pub type Play { pub readonly id: PuzzleId, pub readonly sheet: Sheet }
   claim @sheet.entries.all(entry => entry.suits(@id.level.size))
   claim @sheet.crossings.all(crossing => crossing.suits(@id.level.size))
 
-// A saved sheet may have been altered. Just its stray names are dropped, where a claim on the saved
-// type would throw away every sheet and star.
+// Stray marks were dropped as the save was read, but the claims above can't rest on that. Progress
+// has no claim about them, since a save that broke it would lose every sheet and star.
 pub fn Play.new(id: PuzzleId, saved: Sheet) -> Play {
   claim result.id == id
   claim result.sheet.entries == saved.entries.filter(entry => entry.suits(id.level.size))

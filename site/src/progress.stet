@@ -1,83 +1,27 @@
 // What's remembered between visits: each puzzle's sheet, and where the player was on each level.
-import json { Json, RawJson }
-import ./place { Entry }
-import ./puzzle_id { Number, PuzzleId }
+import json { Json }
+import ./puzzle_id { PuzzleId }
 import ./setter { Level }
 import ./sheet { Sheet }
 
-data Attempt { id: PuzzleId, sheet: Sheet, was_solved: Bool }
-Attempt is Json
+pub data Attempt { id: PuzzleId, sheet: Sheet, was_solved: Bool }
+pub Attempt is Json
 
 // A bookmark is where the player has got to in a level. Each has at most one, with the latest last.
-pub type Progress { attempts: List<Attempt>, pub readonly bookmarks: List<PuzzleId> }
+pub type Progress { pub readonly attempts: List<Attempt>, pub readonly bookmarks: List<PuzzleId> }
 pub Progress is Json
 
 pub fn Progress.new() -> Progress { Progress { attempts: [], bookmarks: [] } }
 
-// That it decodes isn't enough, since a garbled "number" is skipped, and passes for No. 1.
-pub fn Progress.from_text(text: Str) -> Progress? {
-  if json.try_decode<Progress>(text) is some(whole) and json.encode(whole) == text { return whole }
-  salvaged(text)
+pub fn Progress.of(take attempts: List<Attempt>, take bookmarks: List<PuzzleId>) -> Progress {
+  Progress { attempts, bookmarks }
 }
 
-// What could be read of a save, and whether that's less than all of it.
-pub data Reading { progress: Progress, is_damaged: Bool }
-
-// `text` is none if nothing has been saved yet.
-pub fn Reading.of(text: Str?) -> Reading {
-  saved = text else return Reading { progress: Progress(), is_damaged: false }
-  var progress = Progress.from_text(saved) else Progress()
-  progress.drop_strays()
-
-  kept = json.encode(progress)
-  Reading { progress, is_damaged: kept != saved and not json.equals(kept, saved) }
-}
-
-// A name that isn't for its puzzle is damage too, and mustn't be left for the next reading to find.
-fn Progress.drop_strays(edit self) {
+// A stray mark has a dancer or a place that its puzzle doesn't.
+pub fn Progress.drop_strays(edit self) {
   for edit attempt in @attempts {
     attempt.sheet = attempt.sheet.suited_to(attempt.id.level.size)
   }
-}
-
-// A save's outline, with each item of its lists left to be read by itself.
-data LooseProgress is Json { attempts: List<RawJson>, bookmarks: List<RawJson> = [] }
-data LooseAttempt is Json { id: WholeId, sheet: LooseSheet, was_solved: Bool }
-data LooseSheet is Json { entries: List<RawJson>, crossings: RawJson? }
-
-// Unlike a PuzzleId, this can't be read without its number. A saved type can't give up a default.
-data WholeId is Json { level: Level, number: Number }
-
-fn WholeId.puzzle(self) -> PuzzleId { PuzzleId { level: @level, number: @number } }
-
-// A save may have been altered, by hand or by another version of the page. This drops each name,
-// crossing, puzzle or bookmark that can't be read, and keeps the rest.
-fn salvaged(text: Str) -> Progress? {
-  loose = try json.try_decode<LooseProgress>(text)
-  attempts = readable<LooseAttempt>(loose.attempts).map(attempt => {
-    Attempt {
-      id: attempt.id.puzzle(),
-      sheet: attempt.sheet.salvaged(),
-      was_solved: attempt.was_solved,
-    }
-  })
-
-  Progress { attempts, bookmarks: readable<WholeId>(loose.bookmarks).map(id => id.puzzle()) }
-}
-
-// The names go in last, so that one that's also crossed out is kept.
-fn LooseSheet.salvaged(self) -> Sheet {
-  var sheet = Sheet()
-  if @crossings is some(list) and json.try_decode<List<RawJson>>(list.text()) is some(items) {
-    for crossing in readable<Entry>(items) { sheet.cross_out(crossing) }
-  }
-
-  for entry in readable<Entry>(@entries) { sheet.write(entry) }
-  sheet
-}
-
-fn readable<T: Json + Owned>(items: [RawJson]) -> List<T> {
-  items.filter_map(item => json.try_decode<T>(item.text()))
 }
 
 pub fn Progress.latest(self) -> PuzzleId { @bookmarks.last() else PuzzleId { level: :rehearsal } }

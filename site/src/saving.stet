@@ -1,7 +1,8 @@
 // Keeps the player's progress in the browser's storage, which other tabs share.
 import storage
-import ./progress { Progress, Reading }
+import ./progress { Progress }
 import ./puzzle_id { PuzzleId }
+import ./salvage { Salvage, read_save }
 import ./sheet { Sheet }
 import ./working_copy { WorkingCopy }
 
@@ -9,13 +10,13 @@ pub const key = "sardana"
 
 // This is only written to. Once a save has failed, a slot stops taking in other tabs' saves, and
 // its `change` refuses to go past one.
-live slot = storage.slot(key, Progress(), from_text: Progress.from_text)
+live slot = storage.slot(key, Progress(), from_text: read_save)
 
 var seen_text = Storage.get(:local, key)
-var first_reading = Reading.of(@seen_text)
-var working = WorkingCopy(@first_reading.progress)
+var first_salvage = Salvage.of(@seen_text)
+var working = WorkingCopy(@first_salvage.progress)
 
-pub var has_damage_to_report = @first_reading.is_damaged
+pub var has_damage_to_report = @first_salvage.is_damaged
 
 pub live current = @working.progress
 
@@ -26,9 +27,9 @@ pub fn catch_up() {
   text = Storage.get(:local, key)
   if text == @seen_text { return }
 
-  reading = Reading.of(text)
-  @working.take_in(reading.progress)
-  if reading.is_damaged { @has_damage_to_report = true }
+  salvage = Salvage.of(text)
+  @working.take_in(salvage.progress)
+  if salvage.is_damaged { @has_damage_to_report = true }
   @seen_text = text
 }
 

@@ -76,7 +76,7 @@ fn Player.turn(edit self) {
 
 fn saved_in(tab: BrowserTab) -> Progress {
   text = tab.stored(:local, "sardana") else return Progress()
-  Progress.from_text(text) else panic("the page saved something unreadable")
+  read_save(text) else panic("the page saved something unreadable")
 }
 
 test "a change that has room saves all of its tab's work, and keeps all that the other has saved" {

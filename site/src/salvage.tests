@@ -9,8 +9,8 @@ fn solved_attempt(level: Level, entries: [Entry], crossings: [Entry] = []) -> At
 
 // No two of its parts are alike, so that each can be found in its text.
 fn sample() -> Progress {
-  Progress {
-    attempts: [
+  Progress.of(
+    [
       solved_attempt(:rehearsal, [seated(3, 1, :baker)]),
       solved_attempt(:sunday, [
         seated(4, 1, :baker), seated(4, 2, :nurse), seated(5, 1, :painter), arriving(5, :nurse),
@@ -19,42 +19,42 @@ fn sample() -> Progress {
         arriving(8, :tailor), seated(7, 1, :tailor), seated(7, 1, :baker),
       ]),
     ],
-    bookmarks: [PuzzleId { level: :market, number: 22 }, PuzzleId { level: :festa, number: 33 }],
-  }
+    [PuzzleId { level: :market, number: 22 }, PuzzleId { level: :festa, number: 33 }],
+  )
 }
 
 const word_bytes = ascii_set_where(byte => byte is 'a'..='z' | '0'..='9' | '_')
 
 // What's read from the sample, for each way to alter one word of this part and still have JSON.
-fn readings_with_altered<T: Json>(part: T) -> List<Progress> {
+fn kept_with_altered<T: Json>(part: T) -> List<Progress> {
   (save, text) = (json.encode(sample()), json.encode(part))
-  var readings = List<Progress>()
+  var outcomes = List<Progress>()
   for from in 1..text.size {
     if not word_bytes.has(text[from]) or word_bytes.has(text[from - 1]) { continue }
     to = text.bytes.skip(from, word_bytes)
     for word in ["poet", "baker", "0", "1", "-1", "1.5", "10000", "null", "[]"] {
       altered = save.replace(text, text[..from] + word + text[to..])
       _ = json.parse(altered) catch _ { continue }
-      reading = Reading.of(altered)
-      readings.push(reading.progress)
+      salvage = Salvage.of(altered)
+      outcomes.push(salvage.progress)
 
       // Damage is reported just when something was lost, and saving again mends it.
-      saved_again = json.encode(reading.progress)
-      expect reading.is_damaged == (saved_again != altered)
-      expect Reading.of(saved_again) == Reading { progress: reading.progress, is_damaged: false }
+      saved_again = json.encode(salvage.progress)
+      expect salvage.is_damaged == (saved_again != altered)
+      expect Salvage.of(saved_again) == Salvage { progress: salvage.progress, is_damaged: false }
     }
   }
 
-  expect readings.any(reading => reading != sample())
-  readings
+  expect outcomes.any(progress => progress != sample())
+  outcomes
 }
 
 test "an altered name costs no star, and no other name but one that it collides with" {
   attempt = sample().attempts[1]
   for entry in attempt.sheet.entries {
-    for reading in readings_with_altered(entry) {
-      kept = reading.sheet(attempt.id).entries
-      expect reading.was_solved(attempt.id)
+    for progress in kept_with_altered(entry) {
+      kept = progress.sheet(attempt.id).entries
+      expect progress.was_solved(attempt.id)
       expect attempt.sheet.entries.count(other => other != entry and not kept.has(other)) <= 1
     }
   }
@@ -63,9 +63,9 @@ test "an altered name costs no star, and no other name but one that it collides 
 test "an altered crossing costs no star, name or other crossing" {
   attempt = sample().attempts[2]
   for crossing in attempt.sheet.crossings {
-    for reading in readings_with_altered(crossing) {
-      kept = reading.sheet(attempt.id)
-      expect reading.was_solved(attempt.id) and kept.entries == attempt.sheet.entries
+    for progress in kept_with_altered(crossing) {
+      kept = progress.sheet(attempt.id)
+      expect progress.was_solved(attempt.id) and kept.entries == attempt.sheet.entries
       expect attempt.sheet.crossings.all(other => other == crossing or kept.crossings.has(other))
     }
   }
@@ -82,48 +82,48 @@ test "crossings that are stray, written over or not a list are damage, and cost 
     ("null", []),
   ]
   for (altered, kept) in cases {
-    reading =
-      Reading.of(json.encode(sample()).replace(json.encode(attempt.sheet.crossings), altered))
-    expect reading.is_damaged and reading.progress.was_solved(attempt.id)
-    expect reading.progress.sheet(attempt.id).entries == attempt.sheet.entries
-    expect reading.progress.sheet(attempt.id).crossings == kept
+    salvage =
+      Salvage.of(json.encode(sample()).replace(json.encode(attempt.sheet.crossings), altered))
+    expect salvage.is_damaged and salvage.progress.was_solved(attempt.id)
+    expect salvage.progress.sheet(attempt.id).entries == attempt.sheet.entries
+    expect salvage.progress.sheet(attempt.id).crossings == kept
   }
 }
 
 test "an altered puzzle costs no other puzzle or bookmark" {
   for attempt in sample().attempts {
-    for reading in readings_with_altered(attempt) {
-      expect sample().attempts.all(other => other == attempt or reading.attempts.has(other))
-      expect reading.bookmarks == sample().bookmarks
+    for progress in kept_with_altered(attempt) {
+      expect sample().attempts.all(other => other == attempt or progress.attempts.has(other))
+      expect progress.bookmarks == sample().bookmarks
     }
   }
 }
 
 test "an altered bookmark costs no puzzle or other bookmark" {
   for id in sample().bookmarks {
-    for reading in readings_with_altered(id) {
-      expect sample().bookmarks.all(other => other == id or reading.bookmarks.has(other))
-      expect reading.attempts == sample().attempts
+    for progress in kept_with_altered(id) {
+      expect sample().bookmarks.all(other => other == id or progress.bookmarks.has(other))
+      expect progress.attempts == sample().attempts
     }
   }
 }
 
 test "a save that's whole is read back just as it was" (progress: Progress) {
-  expect Progress.from_text(json.encode(progress)) == progress
+  expect read_save(json.encode(progress)) == progress
 
   // Any other layout is read an item at a time.
-  expect Progress.from_text(" {json.encode(progress)}\n") == progress
+  expect read_save(" {json.encode(progress)}\n") == progress
 }
 
 test "a save in the first version's words opens whole, however it's laid out" {
   sheet = `{"entries":[{"place":{"seat":[6,1]},"dancer":"librarian"}]}`
   id = `{"level":"sunday","number":12}`
   attempt = `{"id":` + id + `,"sheet":` + sheet + `,"was_solved":true}`
-  reading = Reading.of(`{"bookmarks": [` + id + `], "attempts": [` + attempt + `]}`)
-  latest = reading.progress.latest()
-  expect latest.text() == "sunday-12" and reading.progress.was_solved(latest)
-  expect reading.progress.sheet(latest).entries == [seated(6, 1, :librarian)]
-  expect not reading.is_damaged
+  salvage = Salvage.of(`{"bookmarks": [` + id + `], "attempts": [` + attempt + `]}`)
+  latest = salvage.progress.latest()
+  expect latest.text() == "sunday-12" and salvage.progress.was_solved(latest)
+  expect salvage.progress.sheet(latest).entries == [seated(6, 1, :librarian)]
+  expect not salvage.is_damaged
 }
 
 // Each way for an id to lose its level or its number, and still be JSON.
@@ -143,8 +143,8 @@ fn unreadable(id: PuzzleId) -> List<Text> {
   members.map(text => "\{{text}\}") + ["null", "[]", number]
 }
 
-fn reading_of(attempts: [Text], bookmarks: [Text]) -> Reading {
-  Reading.of(`{"attempts":[` + attempts.join(",") + `],"bookmarks":[` + bookmarks.join(",") + "]}")
+fn salvage_of(attempts: [Text], bookmarks: [Text]) -> Salvage {
+  Salvage.of(`{"attempts":[` + attempts.join(",") + `],"bookmarks":[` + bookmarks.join(",") + "]}")
 }
 
 test "a puzzle or a bookmark whose id can't be read leaves the save as it would be without it" (
@@ -153,18 +153,18 @@ test "a puzzle or a bookmark whose id can't be read leaves the save as it would 
   position: u8,
 ) {
   set_time_limit(2m)
-  sound = Reading.of(json.encode(others)).progress
+  sound = Salvage.of(json.encode(others)).progress
   attempts = sound.attempts.map(attempt => json.encode(attempt))
   bookmarks = sound.bookmarks.map(id => json.encode(id))
-  expect reading_of(attempts, bookmarks) == Reading { progress: sound, is_damaged: false }
+  expect salvage_of(attempts, bookmarks) == Salvage { progress: sound, is_damaged: false }
 
-  expected = Reading { progress: sound, is_damaged: true }
+  expected = Salvage { progress: sound, is_damaged: true }
   for id in unreadable(lost.id) {
     var more_attempts = copy attempts, more_bookmarks = copy bookmarks
     attempt = json.encode(lost).replace(json.encode(lost.id), id)
     more_attempts.insert(Int(position) % (attempts.size + 1), attempt)
     more_bookmarks.insert(Int(position) % (bookmarks.size + 1), id)
-    expect reading_of(more_attempts, bookmarks) == expected
-    expect reading_of(attempts, more_bookmarks) == expected
+    expect salvage_of(more_attempts, bookmarks) == expected
+    expect salvage_of(attempts, more_bookmarks) == expected
   }
 }
