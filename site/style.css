@@ -113,7 +113,7 @@ h2 { font-family: var(--font-heading) }
 }
 
 /* If there's the height for it, the rings and the coach stay in view while the memories scroll under
-   them. coach.stet tests for this layout too. */
+   them. screen.stet tests for this layout too. */
 @media (max-width: 60rem) and (min-height: 45rem) {
   .table { --stage-height: calc(min(100vw - 1.2rem, 42.8rem, 48dvh) * 1.05 + 3.3rem) }
 

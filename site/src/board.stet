@@ -5,6 +5,7 @@ import ./game
 import ./keys
 import ./layout { Plan, Point, Track, badge_radius, number_radius }
 import ./place { Crossing, Place }
+import ./screen
 import ./wording { place_label }
 
 // The Tab key stops at just one seat, and the arrow keys reach the rest.
@@ -13,30 +14,18 @@ live tab_stop: Place = match game.pick {
   else => :seat(opening_size, 1)
 }
 
-// This is the width at which the style sheets go to one column.
-const narrow_screen = "(max-width: 60rem)"
-
-pub var is_narrow = Window.matches_media(narrow_screen)
-
-task follow_screen {
-  loop {
-    await Window.wait_for(["resize"])
-    @is_narrow = Window.matches_media(narrow_screen)
-  }
-}
-
 pub view Board() {
   live cast_size = game.puzzle.size()
   live plan = Plan {
     cast_size: @cast_size,
-    widened: if @is_narrow { game.worked_ring } else { none },
+    widened: if screen.is_narrow { game.worked_ring } else { none },
   }
 
   live middle = @plan.reach_of(opening_size - 1) - 2.0
 
   <svg
     class="board"
-    class.compact={@is_narrow}
+    class.compact={screen.is_narrow}
     viewBox={@plan.view_box()}
     role="group"
     aria-label="The rings"

@@ -3,6 +3,7 @@ import icons { Icon }
 import ./double_press
 import ./game
 import ./hint { Hint }
+import ./screen
 import ./shelf { WayBack }
 import ./wording { in_words, place_name }
 
@@ -90,10 +91,10 @@ fn give_smaller_step(press: EventHandle) {
   scroll_to_hint()
 }
 
-// On a phone the rings and the coach keep their places, which leaves room for just a few memories.
+// On a phone the rings and the coach stay in view, which leaves room for just a few memories.
 fn scroll_to_hint() {
   hint = game.hint else return
-  if not Window.matches_media("(max-width: 60rem) and (min-height: 45rem)") { return }
+  if not screen.pins_rings() { return }
 
   if game.puzzle.memories.find_where(memory => hint.points_to(memory)) is some(at) {
     Window.scroll_into_view("memory-{at}")

@@ -1,7 +1,7 @@
 // The rules, which are unfolded for the easiest level.
 import widgets/shortcuts { KeyCaps }
-import ./board
 import ./game
+import ./screen
 
 pub view Guide() {
   <details class="guide" open={game.current.level == :rehearsal}>
@@ -27,7 +27,7 @@ pub view Guide() {
         " moves it to the end of the list, where it still has to fit. "
         "Hints go by the other memories, and bring one back only if those leave you stuck."
       </li>
-      if board.is_narrow { <li>"Tap a ring to widen it."</li> }
+      if screen.is_narrow { <li>"Tap a ring to widen it."</li> }
       <li>"Every memory is true, and exactly one dance fits them all."</li>
     </ul>
     <p class="keys">

@@ -1,11 +1,11 @@
 // The list of what the dancers remember.
 import browser
 import icons { Icon }
-import ./board
 import ./game
 import ./memory { Memory }
 import ./portrait { Portrait }
 import ./review { Verdict }
+import ./screen
 import ./wording { sentence }
 
 pub view Memories() {
@@ -22,7 +22,7 @@ pub view Memories() {
 // After a key, the page would scroll to follow the focus. On a phone it has to stay where it is.
 fn flip(memory: Memory) {
   game.flip_memory(memory)
-  if board.is_narrow and window.scroll_y.round().to_int() is some(top) {
+  if screen.is_narrow and window.scroll_y.round().to_int() is some(top) {
     Window.scroll("html", 0, top)
   }
 }
