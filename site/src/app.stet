@@ -1,4 +1,5 @@
 // A puzzle about the sardana, a Catalan circle dance that passersby may join.
+import ./arrivals { Arrivals }
 import ./board { Board }
 import ./coach { Coach }
 import ./finale { Finale }
@@ -9,7 +10,7 @@ import ./memories { Memories }
 import ./saving
 import ./shelf { Shelf }
 import ./toolbar { Toolbar }
-import ./tray { Arrivals, CrossOutSwitch, Tray }
+import ./tray { CrossOutSwitch, Tray }
 
 view Page() {
   <div class="page light" on.keydown={keys.press(event)}>

@@ -4,8 +4,9 @@ import ./dancer { Dancer, anchor, cast, opening_size }
 import ./game
 import ./keys
 import ./layout { Plan, Point, Track, badge_radius, number_radius }
-import ./place { Crossing, Place }
+import ./place { Place }
 import ./screen
+import ./shown_place { ShownCrossing }
 import ./wording { place_label }
 
 // The Tab key stops at just one seat, and the arrow keys reach the rest.
@@ -101,9 +102,7 @@ view Seat(track: Track, seat: Int) {
   live place = Place.seat(track.size, seat)
   live center = track.beside_seat(seat, 0.0)
   live end = track.beside_seat(seat, track.plate_end())
-  live dancer = game.name_in(@place)
-  live look = game.look_of(@place)
-  live crossings = game.crossings_in(@place)
+  live shown = game.shown(@place)
   live is_picked = game.pick == :place(@place)
 
   <g
@@ -112,11 +111,11 @@ view Seat(track: Track, seat: Int) {
     class.hinted={game.hint?.place() == @place}
     role="button"
     tabindex={if @place == @tab_stop { 0 } else { -1 }}
-    data-dancer={@dancer?.name}
-    data-mark={@look.name}
+    data-dancer={@shown.dancer?.name}
+    data-mark={@shown.look.name}
     // Widening a ring brings another seat under the finger, and a quick second tap is meant for it.
     data-allow-double-press=""
-    aria-label={place_label(@place, @dancer, @look, @crossings)}
+    aria-label={place_label(@shown)}
     aria-pressed={@is_picked}
     on.click={game.pick_place(@place)}
     on.focus={game.focus_on(@place)}
@@ -125,28 +124,28 @@ view Seat(track: Track, seat: Int) {
     // A browser leaves strokes out of an element's box, so this gives the seat its true thickness.
     <circle cx={@center.x} cy={@center.y} r={track.width / 2.0} fill="transparent"/>
     <path class="glow" d={track.seat_path(seat, track.seat_length)}/>
-    <Plate track={track} seat={seat} dancer={@dancer}/>
-    if @dancer is none and track.fits_initials(@crossings.size) {
-      for at, crossing in @crossings {
+    <Plate track={track} seat={seat} dancer={@shown.dancer}/>
+    if @shown.dancer is none and track.fits_initials(@shown.crossings.size) {
+      for at, crossing in @shown.crossings {
         <Initial
           crossing={crossing}
-          transform={track.initial_transform(seat, at, @crossings.size)}
+          transform={track.initial_transform(seat, at, @shown.crossings.size)}
         />
       }
-    } else if not @crossings.is_empty() {
+    } else if not @shown.crossings.is_empty() {
       start = track.beside_seat(seat, -track.plate_end())
       <Badge class="has-crossings" at={start} scale={0.65} label="×"/>
     }
-    if @look == :clashing {
-      at = if @dancer is none { track.corner_of(seat) } else { @end }
+    if @shown.look == :clashing {
+      at = if @shown.dancer is none { track.corner_of(seat) } else { @end }
       <Badge class="alarm" at={at} scale={track.mark_scale()} label="!"/>
-    } else if @dancer is not none and @dancer == game.name_in(:arrival(track.size)) {
+    } else if @shown.dancer is not none and @shown.dancer == game.newcomer_to(track.size) {
       <Badge class="newcomer" at={@end} scale={track.mark_scale()} label="★"/>
     }
   </g>
 }
 
-view Initial(crossing: Crossing, ...g) {
+view Initial(crossing: ShownCrossing, ...g) {
   <g class="initial" class.clashing={crossing.is_clashing} data-dancer={crossing.dancer.name} ...>
     if crossing.is_clashing { <rect x="-6" y="-8" width="12" height="16" rx="3"/> }
     <path d="M -7 0.5 H 7"/>

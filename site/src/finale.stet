@@ -1,6 +1,7 @@
 // The reward for a solved puzzle, which replays the dance from the opening ring.
 import icons { Icon }
 import widgets/tabs
+import ./arrivals { Arrivals }
 import ./board { Board }
 import ./choreography { end_of, rest_of, size_at, start_of }
 import ./dance { Dance }
@@ -9,7 +10,6 @@ import ./music
 import ./portrait { Portrait }
 import ./scene { Scene }
 import ./toolbar { Toolbar }
-import ./tray { Arrivals }
 import ./wording { caption }
 
 type Showing = dance | rings

@@ -6,13 +6,14 @@ import ./dancer { Dancer }
 import ./desk { Desk }
 import ./hint { Hint, next_hint }
 import ./memory { Memory }
-import ./place { Crossing, Entry, Look, Place, fillable_places, name_at }
+import ./place { Entry, Place, fillable_places }
 import ./play { Play }
 import ./puzzle_id { PuzzleId }
 import ./review { review }
 import ./saving
 import ./setter { Level, compose }
 import ./sheet { Sheet }
+import ./shown_place { ShownPlace, name_in }
 
 // A name is written by picking it and its place, in either order. This is whichever came first.
 pub type Pick = nothing | place(Place) | name(Dancer)
@@ -62,23 +63,9 @@ pub live way_back: PuzzleId? = if @progress.bookmark(@current.level) is some(id)
   none
 }
 
-pub fn name_in(place: Place) -> Dancer? { name_at(@sheet.entries + @findings.names, place) }
+pub fn shown(place: Place) -> ShownPlace { ShownPlace.of(place, @sheet, @findings) }
 
-pub fn look_of(place: Place) -> Look {
-  if @findings.clash.any(mark => mark.entry().place == place) { return :clashing }
-  if name_at(@sheet.entries, place) is not none { return :written }
-  if name_at(@findings.names, place) is not none { :pencilled } else { :blank }
-}
-
-// They're in the order of the cast, so that an initial is easy to find.
-pub fn crossings_in(place: Place) -> List<Crossing> {
-  here =
-    @sheet.crossings.filter(entry => entry.place == place).sorted_by(entry => Int(entry.dancer))
-  here.map(entry => Crossing {
-    dancer: entry.dancer,
-    is_clashing: @findings.clash.has(:crossing(entry)),
-  })
-}
+pub fn newcomer_to(size: Int) -> Dancer? { name_in(:arrival(size), @sheet, @findings) }
 
 pub fn standing_of(dancer: Dancer) -> Standing {
   :place(place) = @pick else return :plain

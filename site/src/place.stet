@@ -11,12 +11,6 @@ pub Place is Json
 pub data Entry { place: Place, dancer: Dancer }
 pub Entry is Json
 
-// How a place is shown. A pencilled name wasn't written, but follows from the player's marks.
-pub type Look = blank | written | pencilled | clashing
-
-// A crossed-out name, as its place shows it.
-pub data Crossing { key dancer: Dancer, is_clashing: Bool }
-
 // Whether a puzzle for this many dancers has this place to fill in. The anchor's seats are given.
 pub fn Place.is_fillable(self, cast_size: Int) -> Bool {
   match self {

@@ -1,12 +1,11 @@
-// The names to write, and the order of arrival to write them in.
+// The names to write, and the switch that crosses them out instead.
 import browser
 import icons { Icon }
 import extra/sortable/dragging
-import ./dancer { Dancer, anchor, cast, opening_size }
+import ./dancer { Dancer, anchor, cast }
 import ./game
 import ./place { Entry, Place }
 import ./portrait { Portrait }
-import ./wording { place_label }
 
 pub view Tray() {
   var dragged: Dancer? = none
@@ -132,48 +131,5 @@ view Name(dancer: Dancer, ...button) {
         :dimmed => "Can’t be here, by your other marks"
       }
     </span>
-  </button>
-}
-
-pub view Arrivals() {
-  <div class="arrivals" role="group" aria-labelledby="arrivals-title">
-    <h2 id="arrivals-title">"Order of arrival"</h2>
-    for size in opening_size + 1..=game.puzzle.size() { <Arrival place={:arrival(size)}/> }
-  </div>
-}
-
-view Arrival(place: Place) {
-  live dancer = game.name_in(place)
-  live look = game.look_of(place)
-  live crossings = game.crossings_in(place)
-
-  <button
-    class="plain arrival"
-    class.hinted={game.hint?.place() == place}
-    id={place.id()}
-    data-dancer={@dancer?.name}
-    data-mark={@look.name}
-    aria-label={place_label(place, @dancer, @look, @crossings)}
-    aria-pressed={game.pick == :place(place)}
-    on.click={game.pick_place(place)}
-    on.focus={game.focus_on(place)}
-  >
-    <small>"{place.size()}th"</small>
-    if @dancer is some(named) {
-      <span>{named.given_name}</span>
-      if not @crossings.is_empty() { <i class="has-crossings">"×"</i> }
-    } else {
-      <s class="initials">
-        for crossing in @crossings {
-          <b
-            class="initial"
-            class.clashing={crossing.is_clashing}
-            data-dancer={crossing.dancer.name}
-          >
-            {crossing.dancer.initial().upper_ascii()}
-          </b>
-        }
-      </s>
-    }
   </button>
 }

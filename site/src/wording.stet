@@ -2,7 +2,8 @@
 import ./dance { Dance }
 import ./dancer { Dancer, opening_size }
 import ./memory { Recollection }
-import ./place { Crossing, Look, Place }
+import ./place { Place }
+import ./shown_place { ShownCrossing, ShownPlace }
 
 // A sentence comes in pieces, so that the page can stress some and color others.
 pub type Piece = words(Text) | stressed(Text) | person(Dancer)
@@ -51,7 +52,8 @@ pub fn place_name(place: Place) -> Text {
 }
 
 // What a screen reader says of a place.
-pub fn place_label(place: Place, dancer: Dancer?, look: Look, crossings: [Crossing]) -> Text {
+pub fn place_label(shown: ShownPlace) -> Text {
+  ShownPlace { place, dancer, look, crossings } = shown
   var label = "{place_name(place)}: {dancer?.given_name else "empty"}"
   if dancer is not none and look is :pencilled | :clashing { label.add(", {look.name}") }
   if not crossings.is_empty() {
@@ -61,7 +63,7 @@ pub fn place_label(place: Place, dancer: Dancer?, look: Look, crossings: [Crossi
   label
 }
 
-fn crossing_label(crossing: Crossing) -> Text {
+fn crossing_label(crossing: ShownCrossing) -> Text {
   name = crossing.dancer.given_name
   if crossing.is_clashing { "{name} (clashing)" } else { name }
 }
