@@ -7,6 +7,7 @@ import ./game
 import ./guide { Guide }
 import ./keys
 import ./memories { Memories }
+import ./navigation
 import ./saving
 import ./shelf { Shelf }
 import ./toolbar { Toolbar }
@@ -27,7 +28,7 @@ view Page() {
         <button class="ghost" on.click={saving.dismiss_damage()}>"Dismiss"</button>
       </div>
     }
-    <main class="table" class.tuning={game.open.running}>
+    <main class="table" class.tuning={navigation.go_to.running}>
       if game.findings.is_solved {
         <Finale key={game.current} dance={game.puzzle.answer}/>
       } else {

@@ -1,6 +1,7 @@
 // The order of arrival, which is filled in like a ring.
 import ./dancer { opening_size }
 import ./game
+import ./hinting
 import ./place { Place }
 import ./wording { place_label }
 
@@ -16,7 +17,7 @@ view Arrival(place: Place) {
 
   <button
     class="plain arrival"
-    class.hinted={game.hint?.place() == place}
+    class.hinted={hinting.hint?.place() == place}
     id={place.id()}
     data-dancer={@shown.dancer?.name}
     data-mark={@shown.look.name}

@@ -2,6 +2,7 @@
 import ./bags { Pile }
 import ./dancer { Dancer, anchor, cast, opening_size }
 import ./game
+import ./hinting
 import ./keys
 import ./layout { Plan, Point, Track, badge_radius, number_radius }
 import ./place { Place }
@@ -108,7 +109,7 @@ view Seat(track: Track, seat: Int) {
   <g
     class="seat"
     id={@place.id()}
-    class.hinted={game.hint?.place() == @place}
+    class.hinted={hinting.hint?.place() == @place}
     role="button"
     tabindex={if @place == @tab_stop { 0 } else { -1 }}
     data-dancer={@shown.dancer?.name}

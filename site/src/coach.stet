@@ -3,6 +3,8 @@ import icons { Icon }
 import ./double_press
 import ./game
 import ./hint { Hint }
+import ./hinting
+import ./navigation
 import ./screen
 import ./shelf { WayBack }
 import ./wording { in_words, place_name }
@@ -38,12 +40,14 @@ live prompt = match game.pick {
   :place(:arrival(size)) => "Who stepped in to make it {in_words(size)}?"
 }
 
-live message: Text = if game.open.running {
+live message: Text = if navigation.go_to.running {
   "The band is tuning up…"
 } else if game.findings.is_solved {
   "That’s just how it went!"
 } else {
-  game.hint.map(hint => preface(game.desk.brought_back) + advice(hint)) else @problem else @prompt
+  hinting.hint.map(hint => preface(game.desk.brought_back) + advice(hint))
+    else @problem
+    else @prompt
 }
 
 fn preface(brought_back: Int) -> Text {
@@ -78,14 +82,14 @@ fn outlines(hint: Hint) -> Text {
 }
 
 fn give_hint(press: EventHandle) {
-  game.ask_for_hint()
+  hinting.ask_for_hint()
   double_press.ignore_second(press)
   scroll_to_hint()
 }
 
 // Its button goes away, so the focus moves to the one that takes the step.
 fn give_smaller_step(press: EventHandle) {
-  game.ask_for_smaller_step()
+  hinting.ask_for_smaller_step()
   double_press.ignore_second(press)
   Window.focus("hint")
   scroll_to_hint()
@@ -93,7 +97,7 @@ fn give_smaller_step(press: EventHandle) {
 
 // On a phone the rings and the coach stay in view, which leaves room for just a few memories.
 fn scroll_to_hint() {
-  hint = game.hint else return
+  hint = hinting.hint else return
   if not screen.pins_rings() { return }
 
   if game.puzzle.memories.find_where(memory => hint.points_to(memory)) is some(at) {
@@ -108,34 +112,36 @@ pub view Coach() {
     id="coach"
     class="coach"
     class.problem={@problem is not none}
-    class.hinting={game.hint is not none}
+    class.hinting={hinting.hint is not none}
   >
     <p role="status">
       {@message}
-      if game.hint is some(hint) and not game.open.running {
+      if hinting.hint is some(hint) and not navigation.go_to.running {
         <span class="sr-only">" {outlines(hint)}"</span>
       }
     </p>
     if game.findings.is_solved {
-      if game.way_back is some(id) {
+      if navigation.way_back is some(id) {
         <WayBack id={id} class="primary"/>
       } else if game.current.plus(1) is some(next) {
-        <button class="primary" on.click={game.open(next, :turn)}>"Another dance"</button>
+        <button class="primary" on.click={navigation.go_to(next, :turn)}>"Another dance"</button>
       }
     } else {
       <div class="offers">
         <button
           id="hint"
-          on.click={if game.hint is none { give_hint(event.handle) } else { game.take_hint() }}
+          on.click={
+            if hinting.hint is none { give_hint(event.handle) } else { hinting.take_hint() }
+          }
         >
-          match game.hint {
+          match hinting.hint {
             none => { <Icon name={icons.lightbulb}/>"Hint" }
             some(:mistake(_)) => "Remove it"
             some(:deduction(_, _)) => "Tell me who"
             some(:elimination(_)) => "Cross them out"
           }
         </button>
-        if game.smaller_step is not none {
+        if hinting.smaller_step is not none {
           <button on.click={give_smaller_step(event.handle)}>"Smaller step"</button>
         }
       </div>

@@ -1,17 +1,15 @@
 // The puzzle that's being played, and what the player has done to it.
-import router
 import storage
 import extra/undo
+import ./address
 import ./dancer { Dancer }
 import ./desk { Desk }
-import ./hint { Hint, next_hint }
-import ./memory { Memory }
 import ./place { Entry, Place, fillable_places }
 import ./play { Play }
 import ./puzzle_id { PuzzleId }
 import ./review { review }
 import ./saving
-import ./setter { Level, compose }
+import ./setter { compose }
 import ./sheet { Sheet }
 import ./shown_place { ShownPlace, name_in }
 
@@ -21,12 +19,7 @@ pub type Pick = nothing | place(Place) | name(Dancer)
 // How a name is shown among those to choose from, for the place that's been chosen.
 pub type Standing = plain | crossed_out | dimmed
 
-// How the player came to a puzzle. Only a turn moves their bookmark in its level.
-pub type Way = turn | back_to_bookmark | link
-
 live other_tabs = storage.watch(saving.key, on.outside_change: follow_other_tabs())
-
-live linked = PuzzleId.parse(router.query("puzzle") else "")
 
 pub var pick = Pick.nothing
 pub var desk = Desk()
@@ -35,15 +28,15 @@ pub var desk = Desk()
 pub var is_crossing = false
 
 // The sheet has a var of its own, so that play goes on in a browser that won't save it.
-var play = resume(@linked else saving.current.latest())
+var play = resume(address.linked else saving.current.latest())
 var history = undo.History<Play>.new()
 
 // The size of the ring that's being worked on, which a phone draws wider than the rest.
 pub var worked_ring: Int = @play.id.level.size
 
 live sheet = @play.sheet
-live marks = @sheet.marks()
 
+pub live marks = @sheet.marks()
 pub live current = @play.id
 pub live progress = saving.current
 pub live puzzle = Frozen.of(compose(@current.level, @current.number))
@@ -51,17 +44,7 @@ pub live is_blank = @marks.is_empty()
 pub live can_undo = @history.can_undo()
 pub live can_redo = @history.can_redo()
 pub live findings = review(@puzzle, @marks)
-pub live hint = @desk.hint
-pub live smaller_step = @hint?.smaller_step(@puzzle, @marks, @desk.aside)
 pub live can_rub_out = @pick is :place(place) and not @sheet.is_blank_at(place)
-
-// The bookmark in this level, while some other puzzle is open.
-pub live way_back: PuzzleId? = if @progress.bookmark(@current.level) is some(id)
-    and id != @current {
-  id
-} else {
-  none
-}
 
 pub fn shown(place: Place) -> ShownPlace { ShownPlace.of(place, @sheet, @findings) }
 
@@ -80,7 +63,7 @@ pub fn place_with_id(id: Str) -> Place? {
 
 pub fn work_on_ring(size: Int) { @worked_ring = size }
 
-fn work_on(place: Place) {
+pub fn work_on(place: Place) {
   if place is :seat(size, _) { work_on_ring(size) }
 }
 
@@ -131,85 +114,47 @@ pub fn flip_switch() {
 }
 
 pub fn mark(entry: Entry) {
-  before_change()
+  follow_other_tabs()
   if @findings.is_solved { return }
 
   work_on(entry.place)
-  @history.change(edit @play, it => if @is_crossing {
-    it.flip_crossing(entry)
-  } else {
-    it.write(entry)
-  })
-
-  after_change()
+  change_sheet(it => if @is_crossing { it.flip_crossing(entry) } else { it.write(entry) })
 }
 
 // A place keeps the focus after its pick has been dropped, and is then still the one that's meant.
 pub fn rub_out(focused: Place? = none) {
   before = @pick
   if before is not :place(_) and focused is some(place) { aim_at(place) }
-  before_change()
+  follow_other_tabs()
   if @findings.is_solved { return }
 
-  if @pick is :place(place) {
-    @history.change(edit @play, it => it.rub_out(place))
-    after_change()
-  }
-
+  if @pick is :place(place) { change_sheet(it => it.rub_out(place)) }
   if @is_crossing { end_aim(before) }
 }
 
 pub fn start_over() {
-  before_change()
-  @history.change(edit @play, it => it = Play(it.id, Sheet()))
+  follow_other_tabs()
   @desk = Desk()
   drop_pick()
-  after_change()
+  change_sheet(it => it = Play(it.id, Sheet()))
 }
 
 pub fn undo_change() {
-  before_change()
+  follow_other_tabs()
   if @history.undo(edit @play) { after_change() }
 }
 
 pub fn redo_change() {
-  before_change()
+  follow_other_tabs()
   if @history.redo(edit @play) { after_change() }
 }
 
-pub fn flip_memory(memory: Memory) { @desk.flip(memory) }
+pub fn change_desk(change: fn(edit Desk)) { change(edit @desk) }
 
-pub fn ask_for_hint() {
-  show(next_hint(@puzzle, @marks, @desk.aside, @current.level.at_once))
-}
-
-pub fn ask_for_smaller_step() { show(@smaller_step) }
-
-fn show(hint: Hint?) {
-  given = hint else return
-  @desk.show(given)
-  work_on(given.place())
-  @pick = :place(given.place())
-}
-
-pub fn take_hint() {
-  before_change()
-  given = @hint else return
-  match given {
-    :mistake(:name(entry)) => @history.change(edit @play, it => it.rub_out(entry.place))
-    :mistake(:crossing(entry)) => @history.change(edit @play, it => it.flip_crossing(entry))
-    :deduction(_, entry) => @history.change(edit @play, it => it.write(entry))
-    :elimination(found) =>
-      @history.change(edit @play, it => it.cross_out(found.place, found.ruled_out))
-  }
-
-  drop_pick()
+pub fn change_sheet(change: fn(edit Play)) {
+  @history.change(edit @play, it => change(edit it))
   after_change()
 }
-
-// The whole sheet is saved, so a change has to start from the newest one. A tab that was frozen or
-// cached may not have heard of it.
-fn before_change() { follow_other_tabs() }
 
 fn after_change() {
   @desk.put_hint_away()
@@ -220,55 +165,25 @@ fn after_change() {
 
 fn resume(id: PuzzleId) -> Play { Play(id, saving.current.sheet(id)) }
 
-fn follow_other_tabs() {
+// The whole sheet is saved, so each change calls this first, to start from the newest one. A tab
+// that was frozen or cached may not have heard of it.
+pub fn follow_other_tabs() {
   saving.catch_up()
   theirs = resume(@current)
   if theirs != @play { load(theirs) }
 }
 
-fn load(take play: Play) {
-  if play.id != @current {
-    work_on_ring(play.id.level.size)
-    @is_crossing = false
-    @desk = Desk()
-  }
+// Puts another puzzle in play.
+pub fn begin(id: PuzzleId) {
+  work_on_ring(id.level.size)
+  @is_crossing = false
+  @desk = Desk()
+  load(resume(id))
+}
 
+fn load(take play: Play) {
   @play = play
   @history.clear()
   @desk.put_hint_away()
   drop_pick()
-}
-
-// A level that has no bookmark yet starts at its first puzzle.
-pub fn go_to_bookmark_in(level: Level) {
-  open(@progress.bookmark(level) else PuzzleId { level }, :back_to_bookmark)
-}
-
-pub action open(id: PuzzleId, way: Way) {
-  restart if running
-
-  // A large puzzle takes a moment to compose, so the page is given time to say so.
-  await sleep(50ms)
-  follow_other_tabs()
-  match way {
-    :turn => saving.visit(id)
-    :back_to_bookmark => saving.stay_at(id)
-    :link => {}
-  }
-
-  if id != @current { load(resume(id)) }
-}
-
-// The address always names the puzzle, so that it can be sent to a friend.
-task show_address {
-  restart on @current
-
-  router.replace("?puzzle={@current.text()}")
-}
-
-// Back and Forward can change the address without loading the page again.
-task follow_address {
-  restart on @linked
-
-  if @linked is some(id) and id != @current { open(id, :link) }
 }

@@ -2,6 +2,7 @@
 import browser
 import icons { Icon }
 import ./game
+import ./hinting
 import ./memory { Memory }
 import ./portrait { Portrait }
 import ./review { Verdict }
@@ -21,7 +22,7 @@ pub view Memories() {
 
 // After a key, the page would scroll to follow the focus. On a phone it has to stay where it is.
 fn flip(memory: Memory) {
-  game.flip_memory(memory)
+  game.change_desk(it => it.flip(memory))
   if screen.is_narrow and window.scroll_y.round().to_int() is some(top) {
     Window.scroll("html", 0, top)
   }
@@ -29,7 +30,7 @@ fn flip(memory: Memory) {
 
 view Card(at: Int, memory: Memory, verdict: Verdict) {
   live is_aside = game.desk.aside.has(memory)
-  live is_hinted = game.hint?.points_to(memory) else false
+  live is_hinted = hinting.hint?.points_to(memory) else false
 
   <li
     id="memory-{at}"

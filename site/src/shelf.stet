@@ -2,6 +2,7 @@
 import browser
 import icons { Icon }
 import ./game
+import ./navigation
 import ./puzzle_id { PuzzleId, last_number }
 import ./setter { Level }
 
@@ -21,14 +22,14 @@ pub view Shelf() {
       <Turn steps={1} label="Next puzzle"><Icon name={icons.chevron_right}/></Turn>
     </div>
     // Once the puzzle is solved, the coach offers this.
-    if game.way_back is some(id) and not game.findings.is_solved {
+    if navigation.way_back is some(id) and not game.findings.is_solved {
       <WayBack id={id} class="small"/>
     }
   </nav>
 }
 
 pub view WayBack(id: PuzzleId, ...button) {
-  <button on.click={game.go_to_bookmark_in(id.level)} ...>"Back to No. {id.number}"</button>
+  <button on.click={navigation.go_to_bookmark_in(id.level)} ...>"Back to No. {id.number}"</button>
 }
 
 // It asks for no numeric keypad, since an iPhone's has no Enter.
@@ -39,7 +40,7 @@ view NumberField(id: PuzzleId) {
   fn enter() {
     target = id.with_typed_number(@typed)
     @is_refused = target is none
-    if target is some(chosen) { game.open(chosen, :turn) } else { select_number() }
+    if target is some(chosen) { navigation.go_to(chosen, :turn) } else { select_number() }
   }
 
   fn cancel() { (@typed, @is_refused) = ("{id.number}", false) }
@@ -73,7 +74,7 @@ view LevelButton(level: Level) {
   <button
     class="plain level"
     aria-pressed={game.current.level == level}
-    on.click={if game.current.level != level { game.go_to_bookmark_in(level) }}
+    on.click={if game.current.level != level { navigation.go_to_bookmark_in(level) }}
   >
     <b>{level.title}</b>
     <small>
@@ -92,7 +93,7 @@ view Turn(steps: Int, label: Str, children: view()) {
     class="ghost icon"
     aria-label={label}
     disabled={@target is none}
-    on.click={if @target is some(id) { game.open(id, :turn) }}
+    on.click={if @target is some(id) { navigation.go_to(id, :turn) }}
   >
     children()
   </button>
