@@ -2,7 +2,7 @@
 import test_tabs { BrowserTab, css, open_tab, wait }
 import ./playing {
   arrivals, ask_for, choose_level, chosen, cross_out_in, crossed, heading, open_on_desktop,
-  open_solved, ring, status, write_in,
+  open_solved, ring, solve_by_hints, status, write_in,
 }
 import ./pointer { Pointer, Spot, corner_of, middle_of, open_for }
 
@@ -26,11 +26,15 @@ fn choose(tab: BrowserTab, choice: Str) -> List<Text> {
 type Ending = let_go | escape | held_escape | interrupted
 
 // Lifts Núria's name, and takes it over the middle of each target.
-fn drag_over(tab: BrowserTab, pointer: Pointer, route: [Text], ending: Ending) {
+fn carry_over(tab: BrowserTab, pointer: Pointer, route: [Text]) {
   name = corner_of(tab, nuria)
   lifting: List<Spot> = [name.plus(25.0, 10.0), name.plus(25.0, 22.0)]
   pointer.hold(tab, lifting + route.map(target => middle_of(tab, target)))
   expect tab.count(css(".dragged")) == 1
+}
+
+fn drag_over(tab: BrowserTab, pointer: Pointer, route: [Text], ending: Ending) {
+  carry_over(tab, pointer, route)
   match ending {
     :let_go => {}
     :escape => tab.press("escape")
@@ -263,6 +267,35 @@ test "after a drag, a name can still be chosen by a click or a key, and Escape d
   expect chosen(tab).is_empty()
 }
 
+test "keys act on the place that a drag is over, and the choice outlasts them" {
+  tab = open_tab("/")
+  for control in ["Cross out", "Berta the baker"] { tab.click(control) }
+  carry_over(tab, :mouse, [css("#seat-5-2")])
+  for (key, expected) in [("p", "P"), ("backspace", ""), ("f", "F")] {
+    tab.press(key)
+    expect crossed(tab, "seat-5-2") == expected and chosen(tab) == ["Ring of 5, place 3"]
+  }
+
+  tab.pointer_up()
+  expect crossed(tab, "seat-5-2") == "NF" and chosen(tab) == ["Berta the baker"]
+}
+
+test "a drag that a key's solution cuts short leaves nothing chosen" {
+  tab = open_tab("/")
+  tab.set_frame_rate(5)
+  for seat, name in ["f", "n", "p"] { write_in(tab, "seat-5-{seat + 1}", name) }
+  write_in(tab, "arrival-5", "b")
+  cross_out_in(tab, "arrival-4", "f")
+  carry_over(tab, :mouse, [css("#arrival-4")])
+  tab.press("p")
+  tab.pointer_up()
+  expect heading(tab) == "No. 1 ★" and chosen(tab).is_empty()
+  tab.click("Undo")
+  expect chosen(tab).is_empty() and tab.count(css(".dragged")) == 0
+  tab.click(nuria)
+  expect chosen(tab) == [nuria]
+}
+
 test "with Cross out on, a hint chooses its place, and taking it or Start over drops the choice" {
   tab = open_on_desktop("/")
   for control in ["Cross out", "Berta the baker", css("#seat-4-1")] { tab.click(control) }
@@ -317,4 +350,14 @@ test "no key picks up a name while the puzzle is solved, in the dance or on the 
     expect tab.count(css(".name")) == 5 and tab.count(css(".name[aria-pressed=true]")) == 0
     tab.click("Redo")
   }
+}
+
+test "on the finished rings, Backspace only chooses the place, even with Cross out on" {
+  tab = open_tab("/")
+  tab.click("Cross out")
+  solve_by_hints(tab)
+  tab.press_in(css("#seat-5-1"), "escape")
+  expect chosen(tab).is_empty()
+  tab.press("backspace")
+  expect chosen(tab) == ["Ring of 5, place 2"] and heading(tab) == "No. 1 ★"
 }
