@@ -2,6 +2,7 @@
 import ./dancer { opening_size }
 import ./game
 import ./hinting
+import ./moves
 import ./place { Place }
 import ./wording { place_label }
 
@@ -23,8 +24,8 @@ view Arrival(place: Place) {
     data-mark={@shown.look.name}
     aria-label={place_label(@shown)}
     aria-pressed={game.pick == :place(place)}
-    on.click={game.pick_place(place)}
-    on.focus={game.focus_on(place)}
+    on.click={moves.pick_place(place)}
+    on.focus={moves.focus_on(place)}
   >
     <small>"{place.size()}th"</small>
     if @shown.dancer is some(named) {

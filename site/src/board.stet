@@ -5,6 +5,7 @@ import ./game
 import ./hinting
 import ./keys
 import ./layout { Plan, Point, Track, badge_radius, number_radius }
+import ./moves
 import ./place { Place }
 import ./screen
 import ./shown_place { ShownCrossing }
@@ -118,8 +119,8 @@ view Seat(track: Track, seat: Int) {
     data-allow-double-press=""
     aria-label={place_label(@shown)}
     aria-pressed={@is_picked}
-    on.click={game.pick_place(@place)}
-    on.focus={game.focus_on(@place)}
+    on.click={moves.pick_place(@place)}
+    on.focus={moves.focus_on(@place)}
     on.keydown={keys.press_on_seat(event, track.size, seat)}
   >
     // A browser leaves strokes out of an element's box, so this gives the seat its true thickness.

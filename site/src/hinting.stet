@@ -15,13 +15,13 @@ fn show(hint: Hint?) {
   given = hint else return
   game.change_desk(it => it.show(given))
   game.work_on(given.place())
-  game.aim_at(given.place())
+  game.change_choice(it => it.set(:place(given.place())))
 }
 
 pub fn take_hint() {
   game.follow_other_tabs()
   given = @hint else return
-  game.drop_pick()
+  game.change_choice(it => it.set(:nothing))
   game.change_sheet(it => match given {
     :mistake(:name(entry)) => it.rub_out(entry.place)
     :mistake(:crossing(entry)) => it.flip_crossing(entry)

@@ -3,6 +3,7 @@ import browser
 import widgets/shortcuts { Command }
 import ./dancer { Dancer, anchor, cast, opening_size }
 import ./game
+import ./moves
 import ./place { Place }
 
 type Shortcut = name(Dancer) | flip_switch | rub_out | cancel | undo | redo
@@ -35,12 +36,11 @@ pub fn press(event: KeyEvent) {
 
   shortcut = @listener.press(event, @commands) else return
   match shortcut {
-    // A key that's held down would flip the switch or a crossing back and forth, or go on from
-    // canceling a drag to dropping the pick.
-    :name(dancer) => if not (event.repeat and game.is_crossing) { game.type_name(dancer) }
-    :flip_switch => if not event.repeat { game.flip_switch() }
-    :rub_out => game.rub_out(focused: focused_place())
-    :cancel => if not (event.repeat and game.is_crossing) { game.drop_pick() }
+    // A key that's held down would flip the switch or a crossing back and forth.
+    :name(dancer) => if not (event.repeat and game.is_crossing) { moves.type_name(dancer) }
+    :flip_switch => if not event.repeat { moves.flip_switch() }
+    :rub_out => moves.rub_out(focused: focused_place())
+    :cancel => game.change_choice(it => it.escape(event.repeat))
     :undo => game.undo_change()
     :redo => game.redo_change()
   }
@@ -54,7 +54,7 @@ pub fn press_on_seat(event: KeyEvent, size: Int, seat: Int) {
   if event.alt or event.ctrl or event.meta { return }
 
   if event.key == "Enter" or event.key == " " {
-    game.pick_place(:seat(size, seat))
+    moves.pick_place(:seat(size, seat))
   } else {
     next = seat_toward(event.key, size, seat, game.puzzle.size()) else return
     Window.focus(next.id())

@@ -4,18 +4,15 @@ import icons { Icon }
 import extra/sortable/dragging
 import ./dancer { Dancer, anchor, cast }
 import ./game
+import ./moves
 import ./place { Entry, Place }
 import ./portrait { Portrait }
 
+// How a name is shown among those to choose from, for the place that's been chosen.
+type Standing = plain | crossed_out | dimmed
+
 pub view Tray() {
   var dragged: Dancer? = none
-
-  // A press that slips but stays on its name is still a click, which needs whatever was picked.
-  var has_left_name = false
-  var earlier_pick = game.Pick.nothing
-
-  // Letting go over the name clicks it, even after a drag that went elsewhere or was canceled.
-  var was_drag = false
 
   live drag = dragging.drag<Dancer>(
     on.lift: lift(value),
@@ -29,36 +26,33 @@ pub view Tray() {
 
     await Window.wait_for_key("Escape")
     @drag.stop()
-    @was_drag = true
-    let_go()
+    @dragged = none
+    game.change_choice(it => it.cancel_drag())
   }
 
   fn press(dancer: Dancer, handle: EventHandle) {
-    @was_drag = false
+    game.change_choice(it => it.press_name())
     @drag.begin(dancer, handle, on_handle: true)
   }
 
   fn click(dancer: Dancer, is_by_key: Bool) {
-    if is_by_key or not (@was_drag and game.is_crossing) { game.pick_name(dancer) }
+    if is_by_key or not game.choice.ignores_click() { moves.pick_name(dancer) }
   }
 
   fn lift(dancer: Dancer) {
-    (@dragged, @has_left_name, @earlier_pick) = (dancer, false, game.pick)
+    @dragged = dancer
+    game.change_choice(it => it.lift_name())
     aim()
   }
 
-  // The place under the pointer is picked, so that it lights up as it would for a click.
   fn aim() {
-    if name_under(@drag.pointer) != @dragged { @has_left_name = true }
-    if not @has_left_name { return }
-
-    if place_under(@drag.pointer) is some(place) { game.aim_at(place) } else { game.drop_pick() }
+    (place, is_over_name) = (place_under(@drag.pointer), name_under(@drag.pointer) == @dragged)
+    game.change_choice(it => it.aim(place, is_over_name))
   }
 
   fn put_down() {
     if @dragged is some(dancer) and place_under(@drag.pointer) is some(place) {
-      game.mark(Entry { place, dancer })
-      game.end_aim(@earlier_pick)
+      moves.drop_name(Entry { place, dancer })
       @dragged = none
     } else {
       let_go()
@@ -67,10 +61,7 @@ pub view Tray() {
 
   fn let_go() {
     @dragged = none
-    if @has_left_name {
-      @was_drag = true
-      game.end_aim(@earlier_pick)
-    }
+    game.change_choice(it => it.let_go())
   }
 
   <div class="tray" role="group" aria-label="The dancers">
@@ -81,7 +72,7 @@ pub view Tray() {
         on.click={click(dancer, event.click_count == 0)}
       />
     }
-    <button class="plain name eraser" disabled={not game.can_rub_out} on.click={game.rub_out()}>
+    <button class="plain name eraser" disabled={not moves.can_rub_out} on.click={moves.rub_out()}>
       <span class="round"><Icon name={icons.eraser}/></span>
       <span>"Rub out"</span>
     </button>
@@ -95,7 +86,12 @@ pub view Tray() {
 
 pub view CrossOutSwitch() {
   <label class="cross-out">
-    <input type="checkbox" role="switch" checked={game.is_crossing} on.change={game.flip_switch()}/>
+    <input
+      type="checkbox"
+      role="switch"
+      checked={game.is_crossing}
+      on.change={moves.flip_switch()}
+    />
     "Cross out"
   </label>
 }
@@ -110,8 +106,15 @@ fn place_under(pointer: dragging.Point) -> Place? {
   game.place_with_id(element.id)
 }
 
+fn standing_of(dancer: Dancer) -> Standing {
+  :place(place) = game.pick else return :plain
+  entry = Entry { place, dancer }
+  if game.sheet.crossings.has(entry) { return :crossed_out }
+  if game.findings.dimmed.has(entry) { :dimmed } else { :plain }
+}
+
 view Name(dancer: Dancer, ...button) {
-  live standing = game.standing_of(dancer)
+  live standing = standing_of(dancer)
 
   <button
     class="plain name"
