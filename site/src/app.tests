@@ -1,6 +1,6 @@
 // The first puzzle's rings are mfp, mfnp and mfnpb.
 import test_tabs { css, open_tab }
-import ./playing { arrivals, ring, status, write_in }
+import ./playing { arrivals, heading, ring, status, write_in }
 
 with test_tabs
 
@@ -21,6 +21,24 @@ test "the memories are listed with their speakers" {
     "I held the painter’s hand until the nurse arrived.",
     "When there were four of us, I stood directly opposite the nurse.",
   ]
+}
+
+test "the first puzzle is solved by the steps in the README" {
+  tab = open_tab("/?puzzle=rehearsal-1")
+  for (place, name, expected, ticked) in [
+    ("seat-4-2", "n", "M.. M.N. M.... ..", "Montse"),
+    ("arrival-4", "n", "M.. M.N. M.... N.", "Montse"),
+    ("seat-4-3", "p", "M.p M.NP M.... N.", "Núria Montse"),
+    ("seat-4-1", "f", "Mfp MFNP M.... Nb", "Núria Ferran Montse"),
+    ("seat-5-4", "b", "Mfp MFNP MfnpB Nb", "Núria Pau Ferran Montse"),
+  ] {
+    write_in(tab, place, name)
+    expect "{ring(tab, 3)} {ring(tab, 4)} {ring(tab, 5)} {arrivals(tab)}" == expected
+    speakers = tab.texts(css("[data-verdict=kept] cite"))
+    expect speakers.map(speaker => Text(speaker.cut(' ').0)).join(" ") == ticked
+  }
+
+  expect status(tab) == "That’s just how it went!" and heading(tab) == "No. 1 ★"
 }
 
 test "a name is written by choosing it and its place, in either order" {
